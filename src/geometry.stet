@@ -6,3 +6,55 @@ pub data Point { x: Int, y: Int }
 pub fn Point.squared_distance(self, other: Point) -> Int {
   (@x - other.x) * (@x - other.x) + (@y - other.y) * (@y - other.y)
 }
+
+pub table Heading | dx: Int | dy: Int {
+  north           | 0       | -1
+  east            | 1       | 0
+  south           | 0       | 1
+  west            | -1      | 0
+}
+
+pub fn Heading.turned_clockwise(self, quarters: u8) -> Heading {
+  Heading.all[(Int(self) + quarters) % 4]
+}
+
+pub data Rect { west: Int, north: Int, east: Int, south: Int }
+
+// Returns the size from left to right, for someone who faces that way.
+pub fn Rect.breadth(self, heading: Heading) -> Int {
+  if heading is :north | :south { @east - @west } else { @south - @north }
+}
+
+// Returns the middle of the side that faces that way.
+pub fn Rect.middle_of_side(self, side: Heading) -> Point {
+  x = (@west + @east).floor_div(2)
+  y = (@north + @south).floor_div(2)
+  match side {
+    :north => Point { x, y: @north }
+    :east => Point { x: @east, y }
+    :south => Point { x, y: @south }
+    :west => Point { x: @west, y }
+  }
+}
+
+// Returns the rectangle that leads away from one side of this one. For someone who walks that way,
+// its left edge is `indent` to the right of this one's.
+pub fn Rect.beyond(self, side: Heading, indent: Int, width: Int, length: Int) -> Rect {
+  end = indent + width
+  match side {
+    :north => Rect {
+      west: @west + indent,
+      east: @west + end,
+      north: @north - length,
+      south: @north,
+    }
+    :east => Rect { north: @north + indent, south: @north + end, west: @east, east: @east + length }
+    :south => Rect {
+      west: @east - end,
+      east: @east - indent,
+      north: @south,
+      south: @south + length,
+    }
+    :west => Rect { north: @south - end, south: @south - indent, west: @west - length, east: @west }
+  }
+}

@@ -1,5 +1,5 @@
 // Everything that the user enters. Lengths and heights are whole millimetres.
-import ./geometry { Point }
+import ./geometry { Point, Rect }
 
 // These ranges are far beyond any entrance. They keep the arithmetic from overflowing.
 pub const max_length = 100_000
@@ -7,6 +7,11 @@ pub const max_height = 10_000_000
 
 pub type Length = Int where 1 <= it <= max_length
 pub type Distance = Int where 0 <= it <= max_length
+pub type Shift = Int where -max_length <= it <= max_length
+pub type Spacing = Int where 100 <= it <= max_length
+
+// The N of a slope of 1 in N.
+pub type Gradient = Decimal(2) where 1 <= it <= 1000
 
 // Heights can be measured from any level, even the sea's, as long as they all use the same one.
 pub type Height = Int where -max_height <= it <= max_height
@@ -28,9 +33,57 @@ pub data Door {
   swing: Swing = :out_west_hinge,
 }
 
+pub fn Door.threshold(self) -> Rect { Rect { west: @x, north: 0, east: @x + @width, south: 0 } }
+
 // A measured height of the ground.
 pub data Spot { x: Distance, y: Distance, height: Height }
 
 pub fn Spot.point(self) -> Point { Point { x: @x, y: @y } }
 
-pub data Plan { yard: Yard = Yard {}, door: Door = Door {}, spots: List<Spot> = [] }
+// The defaults are typical figures, and aren't taken from any one code.
+pub data Limits {
+  steepest: Gradient = 12,
+  max_rise: Length = 760,
+  max_run: Length = 9000,
+  min_width: Length = 1200,
+  min_landing: Length = 1500,
+  turning_room: Length = 1500,
+  // How far below the ground the deck may lie.
+  max_dig: Distance = 50,
+  rail_height: Length = 900,
+  post_spacing: Spacing = 1500,
+}
+
+pub type Kind = run | landing
+
+// Which edge of a piece lines up with the side that it leaves, for someone who is going down.
+pub type Alignment = left_edge | middle | right_edge
+
+// How a piece leaves the one above it, for someone who is going down. A piece that turns starts in
+// the corner that gives the widest turn.
+pub table Turn | quarters_clockwise: u8 | alignment: Alignment {
+  straight     | 0                      | :middle
+  right        | 1                      | :left_edge
+  back_right   | 2                      | :left_edge
+  back_left    | 2                      | :right_edge
+  left         | 3                      | :right_edge
+}
+
+// A run or a landing. It's placed relative to the piece above it, and so moves with that one.
+pub data Piece {
+  kind: Kind,
+  length: Length,
+  width: Length,
+  turn: Turn = :straight,
+  // How far to the right it lies of where `turn` would put it.
+  shift: Shift = 0,
+}
+
+pub data Plan {
+  yard: Yard = Yard {},
+  door: Door = Door {},
+  limits: Limits = Limits {},
+  spots: List<Spot> = [],
+  // These are in order from the door down to the ground.
+  pieces: List<Piece> = [],
+}

@@ -1,0 +1,129 @@
+// Works out where each run and landing lies, and how high it is.
+import ./climb { Slot }
+import ./geometry { Heading, Point, Rect }
+import ./ground
+import ./plan { Limits, Piece, Plan }
+
+// Where a piece lies on the plan. `heading` is the way that leads from the door.
+pub data Place { area: Rect, heading: Heading }
+
+// A piece in its place. `top` is its height at the end nearer the door, and `rise` is how much
+// higher that is than its other end.
+pub data Deck { piece: Piece, place: Place, top: Int, rise: Int }
+
+pub fn Deck.bottom(self) -> Int { @top - @rise }
+
+// `climb` is how much higher the door is than the ground at the ramp's `foot`.
+pub data Layout { decks: List<Deck>, foot: Point, climb: Int }
+
+pub fn lay_out(design: Plan) -> Layout {
+  claim is_layout_of(result, design)
+
+  // **Exact rises.** They add up to the height between the ground at the foot and the door.
+  claim result.climb == design.door.height - ground.height_at(design.spots, result.foot)
+  claim if has_run(design.pieces) { result.decks.sum(deck => deck.rise) == result.climb }
+  claim if result.decks.last() is some(last) { result.foot == last.place.far_end() }
+
+  // **No steps.** Landings are level, and each piece starts where the one above it ends.
+  claim every deck in result.decks { deck.piece.kind is :run or deck.rise == 0 }
+  claim every i, deck in result.decks {
+    deck.top == if i == 0 { design.door.height } else { result.decks[i - 1].bottom() }
+  }
+
+  claim if has_run(design.pieces) and result.decks.last() is some(last) {
+    last.bottom() == ground.height_at(design.spots, result.foot)
+  }
+
+  // **A fair share.** If the runs can take the climb between them, none is given too much.
+  claim if result.climb.abs() <= design.pieces.sum(piece => capacity(piece, design.limits)) {
+    every deck in result.decks { deck.rise.abs() <= capacity(deck.piece, design.limits) }
+  }
+
+  places = place_all(design)
+  foot = (places.last() else doorway(design)).far_end()
+  height = design.door.height - ground.height_at(design.spots, foot)
+  rises = rises_for(height, design.pieces, design.limits)
+
+  var decks = List<Deck>(), top: Int = design.door.height
+  for i, piece in design.pieces {
+    invariant every j in 0..i { decks[j].place == places[j] }
+
+    decks.push(Deck { piece, place: places[i], top, rise: rises[i] })
+    top -= rises[i]
+  }
+
+  Layout { decks, foot, climb: height }
+}
+
+pub spec fn is_layout_of(ramp: Layout, design: Plan) -> Bool {
+  ramp.decks.size == design.pieces.size
+    and every i, deck in ramp.decks { deck.piece == design.pieces[i] }
+}
+
+pub fn has_run(pieces: [Piece]) -> Bool { pieces.any(piece => piece.kind is :run) }
+
+pub fn Place.far_end(self) -> Point { @area.middle_of_side(@heading) }
+
+// The first piece leaves the doorway as each of the others leaves the piece above it.
+pub fn doorway(design: Plan) -> Place { Place { area: design.door.threshold(), heading: :south } }
+
+fn place_all(design: Plan) -> List<Place> {
+  claim result.size == design.pieces.size
+
+  var places = List<Place>()
+  for piece in design.pieces {
+    places.push(place_after(places.last() else doorway(design), piece))
+  }
+
+  places
+}
+
+fn place_after(above: Place, piece: Piece) -> Place {
+  heading = above.heading.turned_clockwise(piece.turn.quarters_clockwise)
+  slack = above.area.breadth(heading) - piece.width
+  indent = match piece.turn.alignment {
+    :left_edge => 0
+    :middle => slack / 2
+    :right_edge => slack
+  }
+
+  Place {
+    area: above.area.beyond(heading, indent + piece.shift, piece.width, piece.length),
+    heading,
+  }
+}
+
+// Returns the most that a piece can rise within the limits.
+pub fn capacity(piece: Piece, limits: Limits) -> Size {
+  claim if piece.kind is :run {
+    every rise: Size {
+      (rise <= result)
+        == (rise <= limits.max_rise and rise * limits.steepest.units <= piece.length * 100)
+    }
+  } else {
+    result == 0
+  }
+
+  if piece.kind is :landing { return 0 }
+  min(piece.length * 100 / limits.steepest.units, limits.max_rise)
+}
+
+// The height is negative if the ground at the foot is above the door, and then so are the rises.
+fn rises_for(height: Int, pieces: [Piece], limits: Limits) -> List<Int> {
+  claim result.size == pieces.size
+  claim if has_run(pieces) { result.sum() == height }
+  claim every i, piece in pieces { piece.kind is :run or result[i] == 0 }
+  claim if height.abs() <= pieces.sum(piece => capacity(piece, limits)) {
+    every i, piece in pieces { result[i].abs() <= capacity(piece, limits) }
+  }
+
+  if not has_run(pieces) { return List.filled(pieces.size, 0) }
+
+  slots = pieces.map(piece => Slot {
+    length: if piece.kind is :run { piece.length } else { 0 },
+    capacity: capacity(piece, limits),
+  })
+
+  rises = climb.share(height.abs(), slots)
+  if height < 0 { rises.map(rise => -rise) } else { rises }
+}
