@@ -20,6 +20,14 @@ pub fn Heading.turned_clockwise(self, quarters: u8) -> Heading {
 
 pub data Rect { west: Int, north: Int, east: Int, south: Int }
 
+pub fn Rect.has(self, point: Point) -> Bool {
+  @west <= point.x <= @east and @north <= point.y <= @south
+}
+
+pub fn Rect.encloses(self, inner: Rect) -> Bool {
+  @west <= inner.west and inner.east <= @east and @north <= inner.north and inner.south <= @south
+}
+
 // Returns the size from left to right, for someone who faces that way.
 pub fn Rect.breadth(self, heading: Heading) -> Int {
   if heading is :north | :south { @east - @west } else { @south - @north }

@@ -1,0 +1,80 @@
+// The space that the door sweeps, and the turning room that it leaves.
+import ./geometry { Point, Rect }
+import ./plan { Door }
+
+// The leaf sweeps a quarter of a circle about its hinge, in front of the doorway.
+pub spec fn is_swept(door: Door, x: Int, y: Int) -> Bool {
+  from_hinge = match door.swing {
+    :out_west_hinge => x - door.x
+    :out_east_hinge => door.x + door.width - x
+    :inward => return false
+  }
+
+  from_hinge > 0 and y > 0 and from_hinge * from_hinge + y * y < door.width * door.width
+}
+
+pub spec fn is_clear_of(door: Door, area: Rect) -> Bool {
+  every x in area.west..=area.east {
+    every y in area.north..=area.south { not is_swept(door, x, y) }
+  }
+}
+
+// Returns whether the door passes over any of the area. Touching its edge doesn't count.
+pub fn sweeps(door: Door, area: Rect) -> Bool {
+  claim result or is_clear_of(door, area)
+
+  (near, far) = match door.swing {
+    :out_west_hinge => (area.west - door.x, area.east - door.x)
+    :out_east_hinge => (door.x + door.width - area.east, door.x + door.width - area.west)
+    :inward => return false
+  }
+
+  nearest = Point { x: max(near, 0), y: max(area.north, 0) }
+  far > 0
+    and area.south > 0
+    and nearest.squared_distance(Point { x: 0, y: 0 }) < door.width * door.width
+}
+
+pub spec fn is_turning_room(square: Rect, landing: Rect, door: Door) -> Bool {
+  landing.west <= square.west < square.east <= landing.east
+    and landing.north <= square.north < square.south <= landing.south
+    and square.east - square.west == square.south - square.north
+    and is_clear_of(door, square)
+}
+
+// Returns the largest square on the landing that the door doesn't sweep.
+pub fn largest_room(landing: Rect, door: Door) -> Rect? {
+  // **The door's sweep is never turning room.**
+  claim if result is some(square) { is_turning_room(square, landing, door) }
+
+  var best: Rect? = none
+  var low = 1, high = min(landing.breadth(:north), landing.breadth(:east))
+  while low <= high {
+    invariant if best is some(square) { is_turning_room(square, landing, door) }
+
+    side = (low + high) / 2
+    if room_of_size(side, landing, door) is some(square) {
+      (best, low) = (square, side + 1)
+    } else {
+      high = side - 1
+    }
+  }
+
+  best
+}
+
+// The sweep is convex, so a square that it touches in all four corners can't avoid it anywhere.
+fn room_of_size(side: Int, landing: Rect, door: Door) -> Rect? {
+  proved require 0 < side <= min(landing.east - landing.west, landing.south - landing.north)
+
+  claim if result is some(square) { is_turning_room(square, landing, door) }
+
+  for north in [landing.south - side, landing.north] {
+    for west in [landing.west, landing.east - side] {
+      square = Rect { west, north, east: west + side, south: north + side }
+      if not sweeps(door, square) { return square }
+    }
+  }
+
+  none
+}
