@@ -33,6 +33,21 @@ pub fn Rect.breadth(self, heading: Heading) -> Int {
   if heading is :north | :south { @east - @west } else { @south - @north }
 }
 
+// Returns how much of their breadth two rectangles share, for someone who faces that way.
+pub fn Rect.common_breadth(self, other: Rect, heading: Heading) -> Int {
+  max(@intersection(other).breadth(heading), 0)
+}
+
+// If the two only touch, this is a line or a point. If they're apart, its sides are out of order.
+pub fn Rect.intersection(self, other: Rect) -> Rect {
+  Rect {
+    west: max(@west, other.west),
+    north: max(@north, other.north),
+    east: min(@east, other.east),
+    south: min(@south, other.south),
+  }
+}
+
 // Returns the middle of the side that faces that way.
 pub fn Rect.middle_of_side(self, side: Heading) -> Point {
   x = (@west + @east).floor_div(2)

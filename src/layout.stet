@@ -30,7 +30,7 @@ pub fn lay_out(design: Plan) -> Layout {
     deck.top == if i == 0 { design.door.height } else { result.decks[i - 1].bottom() }
   }
 
-  claim if has_run(design.pieces) and result.decks.last() is some(last) {
+  claim if (has_run(design.pieces) or result.climb == 0) and result.decks.last() is some(last) {
     last.bottom() == ground.height_at(design.spots, result.foot)
   }
 
@@ -111,7 +111,7 @@ pub fn capacity(piece: Piece, limits: Limits) -> Size {
 // The height is negative if the ground at the foot is above the door, and then so are the rises.
 fn rises_for(height: Int, pieces: [Piece], limits: Limits) -> List<Int> {
   claim result.size == pieces.size
-  claim if has_run(pieces) { result.sum() == height }
+  claim result.sum() == if has_run(pieces) { height } else { 0 }
   claim every i, piece in pieces { piece.kind is :run or result[i] == 0 }
   claim if height.abs() <= pieces.sum(piece => capacity(piece, limits)) {
     every i, piece in pieces { result[i].abs() <= capacity(piece, limits) }

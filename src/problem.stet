@@ -1,0 +1,16 @@
+// What can be wrong with a run or a landing. A number is what was measured, in millimetres.
+
+pub type Problem =
+  | too_narrow
+  | too_steep
+  | too_long
+  | rises_too_far
+  | short_landing(Int)
+  | tight_turn(room: Int)
+  | door_sweeps_run
+  | no_landing_above
+  | no_landing_below
+  | misses_door
+  | turns_off_slope
+  | narrow_joint(width: Int, needed: Int)
+  | ends_off_ground

@@ -1,0 +1,78 @@
+import ./plan { Piece, Spot }
+import ./samples { landing, run, switchback }
+
+// Returns each problem with the position of its piece.
+fn problems(design: Plan) -> List<(Int, Problem)> {
+  var all = List<(Int, Problem)>()
+  for i, found in Review.of(design).problems { all.append(found.map(each => (Int(i), each))) }
+  all
+}
+
+fn under(limits: Limits) -> List<(Int, Problem)> { problems(Plan { ..switchback(), limits }) }
+
+fn with_pieces(take pieces: List<Piece>) -> List<(Int, Problem)> { problems(Plan { pieces }) }
+
+test "a ramp that's exactly at every limit passes" {
+  limits = Limits { max_rise: 300, max_run: 3600, max_dig: 0 }
+  expect Review.of(Plan { ..switchback(), limits }).passes()
+}
+
+test "a limit that's missed by the least amount fails" {
+  expect under(Limits { steepest: 12.01 }) == [(1, :too_steep), (3, :too_steep)]
+  expect under(Limits { max_run: 3599 }) == [(1, :too_long)]
+  expect under(Limits { max_rise: 299 }) == [(1, :rises_too_far)]
+  expect under(Limits { min_width: 1201 }) == [(1, :too_narrow), (3, :too_narrow), (4, :too_narrow)]
+  expect under(Limits { turning_room: 1501 }) == [(0, :tight_turn(1500)), (2, :tight_turn(1500))]
+  expect under(Limits { min_landing: 1501 })
+    == [(0, :short_landing(1500)), (2, :short_landing(1500)), (4, :short_landing(1500))]
+}
+
+test "no ramp at all doesn't pass" { expect not Review.of(Plan {}).passes() }
+
+test "a landing alone passes only on ground that's level with the door" {
+  expect with_pieces([landing(2400)]) == [(0, :ends_off_ground)]
+  spots = [Spot { x: 0, y: 0, height: 450 }]
+  expect Review.of(Plan { spots, pieces: [landing(2400)] }).passes()
+}
+
+test "the door's sweep makes a landing too tight" {
+  var design = switchback()
+  design.pieces[0].length = 1500
+  expect problems(design) == [(0, :tight_turn(731))]
+  design.door.swing = :inward
+  expect problems(design) == []
+}
+
+test "a run needs a landing at each end" {
+  expect with_pieces([run(5400)])
+    == [(0, :no_landing_above), (0, :no_landing_below), (0, :door_sweeps_run)]
+  expect with_pieces([landing(2400), run(3000, :left), run(3000), landing()])
+    == [(1, :no_landing_below), (2, :no_landing_above)]
+}
+
+test "the top landing has to span the door" {
+  var design = switchback()
+  design.pieces[0].shift = 300
+  expect problems(design) == []
+  design.pieces[0].shift = 301
+  expect problems(design) == [(0, :misses_door)]
+}
+
+test "a run can't overhang its landing, or be left by its side" {
+  top = landing(2400)
+  expect with_pieces([top, Piece { ..run(5400, :left), shift: 1 }, landing()])
+    == [(1, :narrow_joint(1199, 1200))]
+  expect with_pieces([top, run(5400, :left), Piece { ..landing(), turn: :right }])
+    == [(2, :turns_off_slope)]
+}
+
+test "a step sideways across a landing is a turn" {
+  expect not under(Limits { turning_room: 1501 }).has((4, :tight_turn(1200)))
+
+  middle = Piece { ..landing(1300, 2400), shift: 600 }
+  var design = Plan { pieces: [landing(2400), run(2700, :left), middle, run(2700), landing()] }
+  design.limits.min_landing = 1300
+  expect problems(design) == [(2, :tight_turn(1300))]
+  design.pieces[3].shift = -600
+  expect problems(design) == []
+}
