@@ -28,6 +28,11 @@ pub fn Rect.encloses(self, inner: Rect) -> Bool {
   @west <= inner.west and inner.east <= @east and @north <= inner.north and inner.south <= @south
 }
 
+// Rectangles that only touch don't overlap.
+pub fn Rect.overlaps(self, other: Rect) -> Bool {
+  @west < other.east and other.west < @east and @north < other.south and other.north < @south
+}
+
 // Returns the size from left to right, for someone who faces that way.
 pub fn Rect.breadth(self, heading: Heading) -> Int {
   if heading is :north | :south { @east - @west } else { @south - @north }
@@ -45,6 +50,15 @@ pub fn Rect.intersection(self, other: Rect) -> Rect {
     north: max(@north, other.north),
     east: min(@east, other.east),
     south: min(@south, other.south),
+  }
+}
+
+pub fn Rect.side(self, side: Heading) -> Line {
+  match side {
+    :north => Line { start: Point { x: @west, y: @north }, heading: :east, length: @east - @west }
+    :south => Line { start: Point { x: @west, y: @south }, heading: :east, length: @east - @west }
+    :west => Line { start: Point { x: @west, y: @north }, heading: :south, length: @south - @north }
+    :east => Line { start: Point { x: @east, y: @north }, heading: :south, length: @south - @north }
   }
 }
 
@@ -80,4 +94,25 @@ pub fn Rect.beyond(self, side: Heading, indent: Int, width: Int, length: Int) ->
     }
     :west => Rect { north: @south - end, south: @south - indent, west: @west - length, east: @west }
   }
+}
+
+pub data Line { start: Point, heading: Heading, length: Int }
+
+pub fn Line.point_at(self, distance: Int) -> Point {
+  Point { x: @start.x + @heading.dx * distance, y: @start.y + @heading.dy * distance }
+}
+
+// Returns the fewest evenly spaced points, from one end to the other, that leave no wider gap.
+pub fn Line.stations(self, max_gap: Int) -> List<Point> {
+  divide(@length, max_gap).map(distance => @point_at(distance))
+}
+
+fn divide(length: Int, max_gap: Int) -> List<Int> {
+  require length > 0 and max_gap > 0
+
+  claim result.size >= 2 and result[0] == 0 and result[result.size - 1] == length
+  claim every i in 1..result.size { 0 <= result[i] - result[i - 1] <= max_gap }
+
+  gaps = length.ceil_div(max_gap)
+  List.filled_by(gaps + 1, i => length * i / gaps)
 }

@@ -13,6 +13,13 @@ pub data Deck { piece: Piece, place: Place, top: Int, rise: Int }
 
 pub fn Deck.bottom(self) -> Int { @top - @rise }
 
+// Returns the height of the surface at a point on it, to the nearest millimetre.
+pub fn Deck.height_at(self, point: Point) -> Int {
+  end = @place.far_end()
+  from_end = (end.x - point.x) * @place.heading.dx + (end.y - point.y) * @place.heading.dy
+  @bottom() + (2 * @rise * from_end + @piece.length).floor_div(2 * @piece.length)
+}
+
 // `climb` is how much higher the door is than the ground at the ramp's `foot`.
 pub data Layout { decks: List<Deck>, foot: Point, climb: Int }
 

@@ -18,6 +18,8 @@ pub type Height = Int where -max_height <= it <= max_height
 
 pub data Yard { width: Length = 12_000, depth: Length = 7000 }
 
+pub fn Yard.area(self) -> Rect { Rect { west: 0, north: 0, east: @width, south: @depth } }
+
 // The hinge's side is as seen on the plan. A sliding door counts as `inward`.
 pub table Swing  | title: Str {
   out_west_hinge | "outward, left hinge"
@@ -39,6 +41,13 @@ pub fn Door.threshold(self) -> Rect { Rect { west: @x, north: 0, east: @x + @wid
 pub data Spot { x: Distance, y: Distance, height: Height }
 
 pub fn Spot.point(self) -> Point { Point { x: @x, y: @y } }
+
+// Anything that the ramp has to go around. `x` and `y` are its north-west corner.
+pub data Obstacle { x: Distance, y: Distance, width: Length, depth: Length }
+
+pub fn Obstacle.area(self) -> Rect {
+  Rect { west: @x, north: @y, east: @x + @width, south: @y + @depth }
+}
 
 // The defaults are typical figures, and aren't taken from any one code.
 pub data Limits {
@@ -84,6 +93,7 @@ pub data Plan {
   door: Door = Door {},
   limits: Limits = Limits {},
   spots: List<Spot> = [],
+  obstacles: List<Obstacle> = [],
   // These are in order from the door down to the ground.
   pieces: List<Piece> = [],
 }

@@ -14,3 +14,8 @@ pub type Problem =
   | turns_off_slope
   | narrow_joint(width: Int, needed: Int)
   | ends_off_ground
+  | outside_yard
+  | hits_obstacle(index: Size)
+  | hits_piece(index: Size)
+  | buried(depth: Int)
+  | exit_blocked

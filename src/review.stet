@@ -1,4 +1,5 @@
 // Judges a ramp against the limits that were entered.
+import ./clashes
 import ./ground
 import ./layout { Deck, Layout }
 import ./plan { Limits, Plan }
@@ -50,6 +51,7 @@ spec fn meets_limits(design: Plan, decks: [Deck], i: Int) -> Bool {
   0 <= i < decks.size
     and decks[i].piece.width >= design.limits.min_width
     and is_joined(design, decks, i)
+    and clashes.fits_site(design, decks, i)
     and match decks[i].piece.kind {
       :run => is_good_run(design, decks, i)
       :landing => is_good_landing(design, decks, i)
@@ -102,7 +104,7 @@ fn problems_of(design: Plan, decks: [Deck], i: Size) -> List<Problem> {
 
   if decks[i].piece.width < design.limits.min_width { found.push(:too_narrow) }
   if joint_problem(design, decks, i) is some(joint) { found.push(joint) }
-  found
+  found + clashes.clashes_of(design, decks, i)
 }
 
 fn run_problems(design: Plan, decks: [Deck], i: Size) -> List<Problem> {

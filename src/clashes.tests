@@ -1,0 +1,59 @@
+import ./layout
+import ./plan { Obstacle, Yard }
+import ./samples { landing, run, switchback }
+
+fn clashes(design: Plan, i: Size) -> List<Problem> {
+  clashes_of(design, layout.lay_out(design).decks, i)
+}
+
+fn with_post_at(x: u16, y: u16) -> Plan {
+  Plan { ..switchback(), obstacles: [Obstacle { x, y, width: 100, depth: 100 }] }
+}
+
+test "a ramp may touch the yard's edge, but not cross it" {
+  expect clashes(Plan { ..switchback(), yard: Yard { width: 7800, depth: 3700 } }, 2) == []
+  expect clashes(Plan { ..switchback(), yard: Yard { width: 7799 } }, 2) == [:outside_yard]
+  expect clashes(Plan { ..switchback(), yard: Yard { depth: 3699 } }, 2) == [:outside_yard]
+}
+
+test "a ramp may touch an obstacle, but not cover any of it" {
+  expect clashes(with_post_at(4000, 1100), 1) == []
+  expect clashes(with_post_at(4000, 1101), 1) == [:hits_obstacle(0)]
+}
+
+test "a run that folds back can't lie on the one above" {
+  var design = switchback()
+  design.pieces[3].shift = 100
+  expect clashes(design, 3) == []
+  design.pieces[3].shift = 101
+  expect clashes(design, 3) == [:hits_piece(1)]
+}
+
+test "a mound that comes up through a run is found" {
+  spots = [Spot { x: 4500, y: 1800, height: 351 }, Spot { x: 3000, y: 3100, height: 0 }]
+  expect clashes(Plan { ..switchback(), spots }, 1).any(found => found is :buried(_))
+
+  // Low ground all around it leaves the mound's top as the only place that's too high.
+  ring = [(4400, 1800), (4600, 1800), (4500, 1700), (4500, 1900)]
+  var design = Plan {
+    ..switchback(),
+    spots: spots + ring.map(((x, y)) => Spot { x, y, height: 0 }),
+  }
+
+  expect clashes(design, 1) == [:buried(51)]
+  design.limits.max_dig = 51
+  expect clashes(design, 1) == []
+}
+
+test "the way out has to be clear of obstacles, the ramp and the building" {
+  expect clashes(with_post_at(1700, 3000), 4) == []
+  expect clashes(with_post_at(1701, 3000), 4) == [:exit_blocked]
+
+  var design = Plan { pieces: [landing(2400), run(5400, :left), landing(), landing(1000)] }
+  design.pieces[3].turn = :left
+  expect clashes(design, 3) == [:exit_blocked]
+
+  design = switchback()
+  design.pieces[4].shift = 101
+  expect clashes(design, 4).has(:exit_blocked)
+}
