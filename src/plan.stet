@@ -78,6 +78,18 @@ pub table Turn | quarters_clockwise: u8 | alignment: Alignment {
   left         | 3                      | :right_edge
 }
 
+pub fn Turn.next(self) -> Turn { Turn.all[(Int(self) + 1) % Turn.all.size] }
+
+pub fn Turn.mirrored(self) -> Turn {
+  match self {
+    :straight => :straight
+    :right => :left
+    :back_right => :back_left
+    :back_left => :back_right
+    :left => :right
+  }
+}
+
 // A run or a landing. It's placed relative to the piece above it, and so moves with that one.
 pub data Piece {
   kind: Kind,

@@ -14,6 +14,8 @@ pub fn Review.passes(self) -> Bool {
   not @problems.is_empty() and @problems.all(found => found.is_empty())
 }
 
+pub fn Review.problem_count(self) -> Int { @problems.sum(found => found.size) }
+
 pub fn Review.of(design: Plan) -> Review {
   claim result.ramp == layout.lay_out(design)
 

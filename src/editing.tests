@@ -1,0 +1,65 @@
+import ./plan { Door, Obstacle, Spot, Yard }
+import ./samples { landing, run, switchback }
+
+test "an arrow moves a piece's far end, and a run takes the pieces below with it" {
+  (toward, i) = (each(Heading.all), each(0..5))
+  var design = switchback()
+  before = layout.lay_out(design).decks
+  nudge(edit design, :piece(i), toward, 100)
+  after = layout.lay_out(design).decks
+  for j in i..if design.pieces[i].kind is :run { 5 } else { i + 1 } {
+    (from, to) = (before[j].place.far_end(), after[j].place.far_end())
+    expect (to.x - from.x, to.y - from.y) == (toward.dx * 100, toward.dy * 100)
+  }
+}
+
+test "nothing shrinks away or moves into the building" {
+  var design = Plan { pieces: [landing(100)], spots: [Spot { x: 0, y: 50, height: 0 }] }
+  expect nudge(edit design, :piece(0), :north, 100) fails :out_of_range
+  expect nudge(edit design, :spot(0), :north, 100) fails :out_of_range
+  expect widen(edit design, :piece(0), -1500) fails :out_of_range
+}
+
+test "new landings meet the limits, whatever the door" {
+  var design = Plan {
+    door: Door { width: each(700, 1801), height: 200, swing: each(plan.Swing.all) },
+  }
+
+  design.yard.depth = 9000
+  _ = add_landing(edit design, :door)
+  _ = add_run(edit design, :door)
+  expect add_landing(edit design, :door) == :piece(2)
+  expect Review.of(design).passes()
+}
+
+test "only a piece that leaves a landing turns" {
+  var design = switchback()
+  expect turn(edit design, :piece(each(0, 2))) fails :no_landing
+  turn(edit design, :piece(1))
+  expect design.pieces[1].turn is :straight
+
+  expect remove(edit design, :piece(2)) == :piece(1)
+  turn(edit design, :piece(2))
+  expect design.pieces[2].turn is :straight
+}
+
+test "a mirrored ramp ends as far to the other side of the door" {
+  var design = switchback()
+  mirror(edit design, :piece(0))
+  expect layout.lay_out(design).foot == geometry.Point { x: 900, y: 3100 }
+}
+
+test "a fold keeps the slope's length, and goes to the side that has room" {
+  blocked_side = each(0, 4000)
+  var design = Plan {
+    yard: Yard { depth: 9000 },
+    door: Door { x: 3000 },
+    obstacles: [Obstacle { x: blocked_side + 1000, y: 4000, width: 1000, depth: 4000 }],
+    pieces: [landing(2400), run(8001), landing(1500, 1200)],
+  }
+
+  expect fold(edit design, :piece(1)) == :piece(3)
+  expect design.pieces[1].length + design.pieces[3].length == 8001
+  expect design.pieces[3].turn == if blocked_side == 0 { :back_left } else { :back_right }
+  expect Review.of(design).problems[..4].all(found => found.is_empty())
+}
