@@ -10,8 +10,10 @@ pub type Distance = Int where 0 <= it <= max_length
 pub type Shift = Int where -max_length <= it <= max_length
 pub type Spacing = Int where 100 <= it <= max_length
 
+pub type Hundredths = Decimal(2)
+
 // The N of a slope of 1 in N.
-pub type Gradient = Decimal(2) where 1 <= it <= 1000
+pub type Gradient = Hundredths where 1 <= it <= 1000
 
 // Heights can be measured from any level, even the sea's, as long as they all use the same one.
 pub type Height = Int where -max_height <= it <= max_height
