@@ -1,6 +1,93 @@
 // The state of the interface, and what the user can do to it. It knows nothing about the screen.
-import ./plan { Plan }
+import ./document { Document }
+import ./editing { Item }
+import ./form { Form }
+import ./geometry { Heading }
+import ./ground
+import ./plan { Distance, Obstacle, Plan, Spot }
 
-pub type App { pub readonly plan: Plan }
+// An open form. `plan` already has any item that it adds, which is dropped if it's cancelled.
+pub data Draft { form: Form, plan: Plan }
 
-pub fn App.new(take start: Plan) -> App { App { plan: start } }
+pub data App {
+  document: Document,
+  draft: Draft? = none,
+  // Why the last command did nothing.
+  notice: Text = "",
+}
+
+pub type Command =
+  | select_next(Int)
+  | nudge(Heading, step: Int)
+  | widen(Int)
+  | turn
+  | mirror
+  | fold
+  | remove
+  | add_run
+  | add_landing
+  | add_obstacle
+  | add_spot
+  | open(Item)
+  | undo
+  | redo
+
+pub fn App.new(start: Plan) -> App { App { document: Document.new(start) } }
+
+pub fn App.apply(edit self, command: Command) {
+  @notice.clear()
+  @carry_out(command) catch refusal { @notice = refusal.message }
+}
+
+fn App.carry_out(edit self, command: Command) {
+  var design = copy @document.plan, item = @document.selected
+  match command {
+    :select_next(steps) => return @document.select_next(steps)
+    :undo => return if not @document.undo() { @notice = "There's nothing to undo." }
+    :redo => return if not @document.redo() { @notice = "There's nothing to redo." }
+    :open(subject) => return @open(design, subject)
+    :add_obstacle => {
+      design.obstacles.push(new_obstacle(design))
+      return @open(design, :obstacle(design.obstacles.size - 1))
+    }
+    :add_spot => {
+      design.spots.push(new_spot(@document))
+      return @open(design, :spot(design.spots.size - 1))
+    }
+    :nudge(toward, step) => editing.nudge(edit design, item, toward, step)
+    :widen(step) => editing.widen(edit design, item, step)
+    :turn => editing.turn(edit design, item)
+    :mirror => editing.mirror(edit design, item)
+    :fold => item = editing.fold(edit design, item)
+    :remove => item = editing.remove(edit design, item)
+    :add_run => item = editing.add_run(edit design, item)
+    :add_landing => item = editing.add_landing(edit design, item)
+  }
+
+  @document.change_to(design, item)
+}
+
+fn App.open(edit self, design: Plan, item: Item) {
+  @draft = Draft { form: Form.of(design, item), plan: design }
+}
+
+// The form stays open if one of its figures isn't valid.
+pub fn App.submit_form(edit self) {
+  edit draft = @draft else return
+  design = draft.form.submit(draft.plan) else return
+  @document.change_to(design, draft.form.item)
+  @draft = none
+}
+
+fn new_obstacle(design: Plan) -> Obstacle {
+  Obstacle { x: design.yard.width / 2, y: design.yard.depth / 2, width: 1000, depth: 1000 }
+}
+
+// The height that matters most is the one at the ramp's foot, so the form offers that place.
+fn new_spot(current: Document) -> Spot {
+  foot = current.review.ramp.foot
+  match (Distance.of(foot.x), Distance.of(foot.y)) {
+    (some(x), some(y)) => Spot { x, y, height: ground.height_at(current.plan.spots, foot) }
+    else => Spot { x: 0, y: 0, height: 0 }
+  }
+}

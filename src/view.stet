@@ -5,8 +5,8 @@ import ./geometry { Point }
 import ./ground
 
 pub fn show(edit state: App) {
-  door = state.plan.door
-  step = door.height - ground.height_at(state.plan.spots, Point { x: door.x, y: 0 })
+  door = state.document.plan.door
+  step = door.height - ground.height_at(state.document.plan.spots, Point { x: door.x, y: 0 })
   ui.label("The door is {step} mm above the ground.")
   if ui.is_pressed(:char('q'), help: "quit") { ui.quit() }
   ui.key_help()

@@ -1,0 +1,52 @@
+import ./samples { switchback }
+
+test "the verdict follows each move, and undo brings it back" {
+  var state = App.new(switchback())
+  state.apply(:select_next(1))
+  state.apply(:nudge(:west, 10))
+  expect not state.document.review.passes()
+  state.apply(:undo)
+  expect state.document.review.passes() and state.document.selected == :piece(1)
+  state.apply(:redo)
+  expect state.document.plan.pieces[1].length == 3590
+}
+
+test "a refused command says why, and changes nothing" {
+  var state = App.new(switchback())
+  state.apply(:nudge(:north, 5000))
+  expect state.notice == "It can't go any further." and state.document.plan == switchback()
+  state.apply(:undo)
+  expect state.notice == "There's nothing to undo."
+}
+
+test "a new ground height is offered at the foot, and added only when it's submitted" {
+  var state = App.new(switchback())
+  state.apply(:add_spot)
+  expect state.document.plan.spots.is_empty()
+  state.submit_form()
+  expect state.document.plan.spots == [Spot { x: 3000, y: 3100, height: 0 }]
+  expect state.document.selected == :spot(0) and state.draft is none
+}
+
+test "any commands can be undone, and leave something selected" (commands: List<Command>) {
+  var state = App.new(switchback())
+  for command in commands.first_items(30) {
+    state.apply(as_from_a_key(command, state.document.selected))
+    state.submit_form()
+    expect editing.items_of(state.document.plan).has(state.document.selected)
+  }
+
+  while state.document.undo() {}
+  expect state.document.plan == switchback()
+}
+
+// Keys only give small steps, and only open items that exist.
+fn as_from_a_key(command: Command, selected: Item) -> Command {
+  match command {
+    :select_next(steps) => :select_next(steps.sign())
+    :nudge(toward, step) => :nudge(toward, step % 1001)
+    :widen(step) => :widen(step % 1001)
+    :open(_) => :open(selected)
+    else => command
+  }
+}
