@@ -1,13 +1,183 @@
 // What the screen shows, and what each key does.
 import extra/term_ui as ui
-import ./app { App }
-import ./geometry { Point }
-import ./ground
+import extra/tui { Frame, Key, Mods, Run, Style }
+import ./app { App, Command }
+import ./document { Document }
+import ./editing
+import ./form { Form }
+import ./geometry { Heading }
+import ./wording
+
+const list_width = 33
+const message_rows = 2
+const bad = Style { color: :red, bold: true }
+const faint = Style { dim: true }
+
+const letter_commands: List<(Char, Command)> = [
+  ('r', :add_run),
+  ('l', :add_landing),
+  ('f', :fold),
+  ('t', :turn),
+  ('m', :mirror),
+  ('w', :widen(100)),
+  ('n', :widen(-100)),
+  ('x', :remove),
+  ('g', :add_spot),
+  ('o', :add_obstacle),
+  ('d', :open(:door)),
+  ('y', :open(:yard)),
+  ('i', :open(:limits)),
+  ('u', :undo),
+  ('U', :redo),
+]
+
+const arrows: List<(Key, Heading)> = [
+  (:up, :north),
+  (:right, :east),
+  (:down, :south),
+  (:left, :west),
+]
+
+const steps: List<(Mods, Int)> = [(:plain, 100), (:shift, 10), (:ctrl, 1000)]
 
 pub fn show(edit state: App) {
-  door = state.document.plan.door
-  step = door.height - ground.height_at(state.document.plan.spots, Point { x: door.x, y: 0 })
-  ui.label("The door is {step} mm above the ground.")
-  if ui.is_pressed(:char('q'), help: "quit") { ui.quit() }
-  ui.key_help()
+  heading(state.document)
+  ui.row(gap: 1, () => {
+    ui.spacer()
+    ui.canvas(width: :fixed(list_width), (edit frame) => draw_items(edit frame, state.document))
+  })
+
+  messages(state)
+  ui.label(
+    "r run  l landing  f fold  t turn  ←↑↓→ move  Tab next  Enter edit  q quit",
+    style: faint,
+  )
+
+  handle_keys(edit state)
+  if state.draft is not none { form_dialog(edit state) }
+}
+
+fn handle_keys(edit state: App) {
+  for (letter, command) in letter_commands {
+    if ui.is_pressed(:char(letter)) { state.apply(command) }
+  }
+
+  for (arrow, toward) in arrows {
+    for (mods, step) in steps {
+      if ui.is_pressed(arrow, mods: mods) { state.apply(:nudge(toward, step)) }
+    }
+  }
+
+  if ui.is_pressed(:tab) { state.apply(:select_next(1)) }
+  if ui.is_pressed(:tab, mods: :shift) { state.apply(:select_next(-1)) }
+  if ui.is_pressed(:enter) { state.apply(:open(state.document.selected)) }
+  if ui.is_pressed(:char('q')) { ui.quit() }
+}
+
+fn heading(current: Document) {
+  judged = current.review
+  color: tui.Color = if judged.passes() {
+    :green
+  } else if judged.problem_count() > 0 {
+    :red
+  } else {
+    :usual
+  }
+
+  ui.row(gap: 1, () => {
+    ui.label(" {wording.verdict(judged)} ", style: Style { color, reverse: true, bold: true })
+    ui.label(wording.climb(judged.ramp), width: :fill)
+    ui.label(wording.length_needed(current.plan, judged.ramp))
+  })
+}
+
+// The list scrolls to keep the selected item near its middle.
+fn draw_items(edit frame: Frame, current: Document) {
+  items = editing.items_of(current.plan)
+  selected = items.find(current.selected) else panic("the selected item is in the plan")
+  first = max(min(selected - frame.rows / 2, items.size - frame.rows), 0)
+  for row, item in items[first..].first_items(frame.rows) {
+    has_problem = item is :piece(i) and not current.review.problems[i].is_empty()
+    mark = if has_problem { "!" } else { " " }
+    name = wording.name(current.plan, item).pad_end(10)
+    line = "{mark}{name} {wording.figures(current.plan, current.review.ramp, item)}"
+    style = Style {
+      color: if has_problem { :red } else { :usual },
+      reverse: item == current.selected,
+    }
+
+    frame.put(0, row, tui.truncate(line, frame.columns).pad_end(frame.columns), style)
+  }
+}
+
+fn messages(state: App) {
+  ui.column(height: :fixed(message_rows), () => {
+    if not state.notice.is_empty() {
+      return ui.label(state.notice, style: Style { color: :yellow })
+    }
+
+    if state.document.plan.pieces.is_empty() {
+      ui.label("Enter the door (d), yard (y), limits (i), ground heights (g) and obstacles (o).")
+      ui.label("Then draw from the door down: a landing (l), a run (r) and another landing.")
+    }
+
+    for line in problem_lines(state.document).first_items(message_rows) {
+      ui.label(line, style: bad)
+    }
+  })
+}
+
+// The selected piece's problems come first.
+fn problem_lines(current: Document) -> List<Text> {
+  List
+    .filled_by(current.plan.pieces.size, i => i)
+    .sorted_by(i => current.selected != :piece(i))
+    .flat_map(i => wording.problems_of(current.plan, current.review, i))
+}
+
+fn form_dialog(edit state: App) {
+  draft = state.draft else return
+  ui.dialog("form", wording.name(draft.plan, draft.form.item), width: :fixed(60), () => {
+    for i, field in draft.form.fields { field_row(draft.form, i, field) }
+    ui.text(draft.form.complaint, style: bad)
+    ui.label("↑↓ field  Enter keep  Esc cancel", style: faint)
+
+    if edit state.draft is some(open) { handle_form_keys(edit open.form) }
+    if ui.is_pressed(:enter) { state.submit_form() }
+    if ui.is_pressed(:escape) { state.draft = none }
+  })
+}
+
+fn field_row(sheet: Form, i: Size, field: form.Field) {
+  is_current = i == sheet.at
+  (value, unit) = match field.entry {
+    :swing => ("← {field.text} →", "")
+    :gradient => (field.text, "")
+    else => (field.text, " mm")
+  }
+
+  ui.styled_text(
+    runs: [
+      Run { text: (if is_current { "> " } else { "  " }) + field.label.pad_end(26) },
+      Run {
+        text: value,
+        style: Style { reverse: is_current and sheet.is_untouched, bold: is_current },
+      },
+      Run { text: if is_current and not sheet.is_untouched { "_" } else { "" } },
+      Run { text: unit, style: faint },
+    ],
+    wraps: false,
+  )
+}
+
+fn handle_form_keys(edit sheet: Form) {
+  for char in "0123456789-.".chars {
+    if ui.is_pressed(:char(char)) { sheet.type_char(char) }
+  }
+
+  if ui.is_pressed(:backspace) { sheet.erase_char() }
+  if ui.is_pressed(:down) or ui.is_pressed(:tab) { sheet.move(1) }
+  if ui.is_pressed(:up) or ui.is_pressed(:tab, mods: :shift) { sheet.move(-1) }
+  if ui.is_pressed(:right) { sheet.choose(1) }
+  if ui.is_pressed(:left) { sheet.choose(-1) }
 }

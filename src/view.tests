@@ -1,9 +1,72 @@
 // A Session runs the view with no terminal.
-import ./plan { Plan, Spot }
+import ./plan { Plan }
+import ./samples { switchback }
 
-test "the screen shows the door's height above the ground" {
-  var state = App.new(Plan { spots: [Spot { x: 0, y: 0, height: 50 }] })
-  var session = ui.Session.new((80, 24))
-  frame = session.render((edit provider) => with ui.View = edit provider { show(edit state) })
-  expect frame.text().contains("The door is 400 mm above")
+const right = "\x1b[C"
+const left = "\x1b[D"
+const shift_left = "\x1b[1;2D"
+const ctrl_right = "\x1b[1;5C"
+const back_tab = "\x1b[Z"
+
+fn render(edit session: ui.Session, edit state: App) -> Text {
+  session.render((edit provider) => with ui.View = edit provider { show(edit state) }).text()
+}
+
+fn screen_after(design: Plan, keys: Str) -> Text {
+  var state = App.new(design), session = ui.Session.new((80, 24))
+  session.send_keys(keys)
+  render(edit session, edit state)
+}
+
+test "an empty yard says how to start" {
+  screen = screen_after(Plan {}, "")
+  expect screen.contains("NO RAMP YET") and screen.contains("a landing (l)")
+  expect screen.contains("q quit")
+}
+
+test "a ramp is drawn with single keys, and passes once it's long enough" {
+  short = screen_after(Plan {}, "lrttttl")
+  expect short.contains("FAILS: 1 problem") and short.contains("Runs 3000, need 5400")
+  expect short.contains("Run 2 slopes 1:6.66, which is steeper than 1:12.")
+
+  keys = "lrttttl{back_tab}{ctrl_right.repeat(2)}{right.repeat(4)}"
+  expect screen_after(Plan {}, keys).contains("PASSES")
+  expect screen_after(Plan {}, keys + shift_left).contains("slopes 1:11.97")
+}
+
+test "the heading adds up the rises" {
+  expect screen_after(switchback(), "").contains("Climb 450 mm = 300 + 150")
+  expect screen_after(switchback(), "g-60\r").contains("Climb 510 mm = 340 + 170")
+}
+
+test "the selected piece's problems come first" {
+  expect not screen_after(switchback(), "i20\t100\r").contains("Run 4 slopes")
+  expect screen_after(switchback(), "i20\t100\r{back_tab.repeat(4)}").contains("Run 4 slopes")
+}
+
+test "a form takes every key until it's closed" {
+  expect screen_after(Plan {}, "dlr").contains("NO RAMP YET")
+  expect screen_after(Plan {}, "d6000\x7f\r").contains("Climb 600 mm")
+  expect screen_after(Plan {}, "d600\x1b").contains("Climb 450 mm")
+  expect screen_after(Plan {}, "d{back_tab}{left}").contains("inward or sliding")
+  expect screen_after(Plan {}, "y0\r").contains("Enter whole millimetres, 1 to 100000.")
+}
+
+test "a key that can't act says why" {
+  expect screen_after(switchback(), "f").contains("Select a run to fold.")
+}
+
+test "no keys break the screen, whatever its size" (
+  design: Plan,
+  choices: List<u8>,
+  size: (u8, u8),
+) {
+  var state = App.new(design), session = ui.Session.new((size.0 % 130, size.1 % 50))
+  _ = render(edit session, edit state)
+  for choice in choices.first_items(20) {
+    events = session.active_events()
+    session.send_event(events[choice % events.size])
+    _ = render(edit session, edit state)
+    if session.has_quit() { return }
+  }
 }
