@@ -6,12 +6,16 @@ import ./geometry { Heading }
 import ./ground
 import ./plan { Distance, Obstacle, Plan, Spot }
 
+// Each level of zoom doubles the size of the plan's drawing.
+pub type Zoom = Int where 0 <= it <= 6
+
 // An open form. `plan` already has any item that it adds, which is dropped if it's cancelled.
 pub data Draft { form: Form, plan: Plan }
 
 pub data App {
   document: Document,
   draft: Draft? = none,
+  zoom: Zoom = 0,
   // Why the last command did nothing.
   notice: Text = "",
 }
@@ -29,6 +33,7 @@ pub type Command =
   | add_obstacle
   | add_spot
   | open(Item)
+  | zoom(Int)
   | undo
   | redo
 
@@ -43,6 +48,7 @@ fn App.carry_out(edit self, command: Command) {
   var design = copy @document.plan, item = @document.selected
   match command {
     :select_next(steps) => return @document.select_next(steps)
+    :zoom(levels) => return @zoom_by(levels)
     :undo => return if not @document.undo() { @notice = "There's nothing to undo." }
     :redo => return if not @document.redo() { @notice = "There's nothing to redo." }
     :open(subject) => return @open(design, subject)
@@ -65,6 +71,10 @@ fn App.carry_out(edit self, command: Command) {
   }
 
   @document.change_to(design, item)
+}
+
+fn App.zoom_by(edit self, levels: Int) {
+  @zoom = Zoom.of(@zoom + levels) else fail editing.Refusal.out_of_range
 }
 
 fn App.open(edit self, design: Plan, item: Item) {

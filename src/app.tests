@@ -46,6 +46,7 @@ fn as_from_a_key(command: Command, selected: Item) -> Command {
     :select_next(steps) => :select_next(steps.sign())
     :nudge(toward, step) => :nudge(toward, step % 1001)
     :widen(step) => :widen(step % 1001)
+    :zoom(levels) => :zoom(levels.sign())
     :open(_) => :open(selected)
     else => command
   }

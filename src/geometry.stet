@@ -28,6 +28,20 @@ pub fn Rect.encloses(self, inner: Rect) -> Bool {
   @west <= inner.west and inner.east <= @east and @north <= inner.north and inner.south <= @south
 }
 
+pub fn Rect.center(self) -> Point {
+  Point { x: (@west + @east).floor_div(2), y: (@north + @south).floor_div(2) }
+}
+
+// Returns the smallest rectangle that encloses both.
+pub fn Rect.joined_with(self, other: Rect) -> Rect {
+  Rect {
+    west: min(@west, other.west),
+    north: min(@north, other.north),
+    east: max(@east, other.east),
+    south: max(@south, other.south),
+  }
+}
+
 // Rectangles that only touch don't overlap.
 pub fn Rect.overlaps(self, other: Rect) -> Bool {
   @west < other.east and other.west < @east and @north < other.south and other.north < @south
@@ -64,8 +78,7 @@ pub fn Rect.side(self, side: Heading) -> Line {
 
 // Returns the middle of the side that faces that way.
 pub fn Rect.middle_of_side(self, side: Heading) -> Point {
-  x = (@west + @east).floor_div(2)
-  y = (@north + @south).floor_div(2)
+  Point { x, y } = @center()
   match side {
     :north => Point { x, y: @north }
     :east => Point { x: @east, y }

@@ -7,11 +7,14 @@ import screen_io { ScreenIo }
 import terminal
 import extra/term_ui as ui
 import ./app { App }
+import ./example
 import ./plan { Plan }
 import ./view
 
 // Plans a wheelchair ramp beside an entrance.
-data Options is cli.Cli {}
+data Options is cli.Cli {
+  example: Bool,  // start from a finished ramp
+}
 
 // How long the program has to finish after a signal such as SIGTERM.
 const time_to_stop = 5s
@@ -30,8 +33,8 @@ fn run_on_screen(edit app: App) -> ui.Ending {
 }
 
 fn main() -> u8 {
-  _ = cli.read<Options>("ramp") catch e { return cli.report(e) }
-  var app = App.new(Plan {})
+  options = cli.read<Options>("ramp") catch e { return cli.report(e) }
+  var app = App.new(if options.example { example.clinic() } else { Plan {} })
   ending = run_on_screen(edit app) catch e {
     return io.report(1, "ramp: can't use the terminal: {e}")
   }

@@ -6,6 +6,7 @@ import ./document { Document }
 import ./editing
 import ./form { Form }
 import ./geometry { Heading }
+import ./plan_view
 import ./wording
 
 const list_width = 33
@@ -27,6 +28,8 @@ const letter_commands: List<(Char, Command)> = [
   ('d', :open(:door)),
   ('y', :open(:yard)),
   ('i', :open(:limits)),
+  ('+', :zoom(1)),
+  ('-', :zoom(-1)),
   ('u', :undo),
   ('U', :redo),
 ]
@@ -43,7 +46,7 @@ const steps: List<(Mods, Int)> = [(:plain, 100), (:shift, 10), (:ctrl, 1000)]
 pub fn show(edit state: App) {
   heading(state.document)
   ui.row(gap: 1, () => {
-    ui.spacer()
+    ui.canvas((edit frame) => plan_view.draw(edit frame, state.document, state.zoom))
     ui.canvas(width: :fixed(list_width), (edit frame) => draw_items(edit frame, state.document))
   })
 

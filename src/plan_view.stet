@@ -1,0 +1,183 @@
+// Draws the yard from above. Each thing has its own character, so it can be read without color.
+import extra/tui { Color, Frame, Style }
+import ./app { Zoom }
+import ./document { Document }
+import ./geometry { Heading, Point, Rect }
+import ./review
+import ./turning
+
+const faint = Style { dim: true }
+const warning = Style { color: :white, background: :red, bold: true }
+
+// `origin` is the point at the frame's top left corner. A row is as tall as two columns are wide.
+data Scale { origin: Point, column_width: Int }
+
+fn Scale.row_height(self) -> Int { 2 * @column_width }
+
+// These give the nearest line between cells.
+fn Scale.column(self, x: Int) -> Int {
+  (x - @origin.x + @column_width / 2).floor_div(@column_width)
+}
+
+fn Scale.row(self, y: Int) -> Int { (y - @origin.y + @column_width).floor_div(@row_height()) }
+
+// Returns the cells that show an area. However small it is, it gets one.
+fn Scale.cells(self, area: Rect) -> Rect {
+  (west, north) = (@column(area.west), @row(area.north))
+  Rect {
+    west,
+    north,
+    east: max(@column(area.east), west + 1),
+    south: max(@row(area.south), north + 1),
+  }
+}
+
+fn Scale.middle_of_cell(self, column: Int, row: Int) -> Point {
+  Point {
+    x: @origin.x + column * @column_width + @column_width / 2,
+    y: @origin.y + row * @row_height() + @column_width,
+  }
+}
+
+pub fn draw(edit frame: Frame, current: Document, zoom: Zoom) {
+  if frame.columns < 3 or frame.rows < 3 { return }
+
+  scale = scale_for(frame, current, zoom)
+  draw_yard(edit frame, scale, current)
+  frame.put(2, frame.rows - 1, " 1 column = {scale.column_width} mm ", faint)
+  for i in 0..current.plan.obstacles.size { draw_obstacle(edit frame, scale, current, i) }
+  for i in 0..current.plan.pieces.size { draw_deck(edit frame, scale, current, i) }
+  draw_door(edit frame, scale, current)
+  for i in 0..current.plan.spots.size { draw_spot(edit frame, scale, current, i) }
+  for i in 0..current.plan.pieces.size { label_deck(edit frame, scale, current, i) }
+}
+
+// Fits the yard and the ramp inside a margin of one cell, or zooms in on the selected item.
+fn scale_for(frame: Frame, current: Document, zoom: Zoom) -> Scale {
+  var whole = current.plan.yard.area()
+  for deck in current.review.ramp.decks { whole = whole.joined_with(deck.place.area) }
+
+  fitted = max(
+    whole.breadth(:north).ceil_div(frame.columns - 2),
+    whole.breadth(:east).ceil_div(2 * (frame.rows - 2)),
+  )
+  width = fitted.ceil_div(1 << zoom)
+  focus = focus_of(current)
+  x = if zoom == 0 { whole.west - width } else { focus.x - frame.columns * width / 2 }
+  y = if zoom == 0 { whole.north - 2 * width } else { focus.y - frame.rows * width }
+  Scale { origin: Point { x, y }, column_width: width }
+}
+
+fn focus_of(current: Document) -> Point {
+  match current.selected {
+    :piece(i) => current.review.ramp.decks[i].place.area.center()
+    :obstacle(i) => current.plan.obstacles[i].area().center()
+    :spot(i) => current.plan.spots[i].point()
+    :door => current.plan.door.threshold().center()
+    :yard | :limits => current.plan.yard.area().center()
+  }
+}
+
+fn on_screen(frame: Frame, cells: Rect) -> Rect {
+  cells.intersection(Rect { west: 0, north: 0, east: frame.columns, south: frame.rows })
+}
+
+fn fill(edit frame: Frame, cells: Rect, glyph: Str, style: Style) {
+  shown = on_screen(frame, cells)
+  if shown.east <= shown.west { return }
+
+  line = glyph.repeat(shown.east - shown.west)
+  for row in shown.north..shown.south { frame.put(shown.west, row, line, style) }
+}
+
+fn put_centered(edit frame: Frame, cells: Rect, text: Str, style: Style) {
+  column = (cells.west + cells.east - text.char_count()).floor_div(2)
+  frame.put(column, (cells.north + cells.south - 1).floor_div(2), text, style)
+}
+
+fn draw_yard(edit frame: Frame, scale: Scale, current: Document) {
+  yard = scale.cells(current.plan.yard.area())
+  fill(edit frame, yard.beyond(:west, 0, yard.breadth(:west), 1), "│", faint)
+  fill(edit frame, yard.beyond(:east, 0, yard.breadth(:east), 1), "│", faint)
+  fill(edit frame, yard.beyond(:south, 0, yard.breadth(:south), 1), "─", faint)
+  frame.put(yard.west - 1, yard.south, "└", faint)
+  frame.put(yard.east, yard.south, "┘", faint)
+  fill(edit frame, yard.beyond(:north, -1, yard.breadth(:north) + 2, 1), "▄", Style {})
+}
+
+fn draw_obstacle(edit frame: Frame, scale: Scale, current: Document, i: Size) {
+  cells = scale.cells(current.plan.obstacles[i].area())
+  style = Style { color: if current.selected == :obstacle(i) { :yellow } else { :magenta } }
+  fill(edit frame, cells, "#", style)
+}
+
+table downhill_arrow(heading: Heading) -> Str {
+  :north => "^"
+  :east  => ">"
+  :south => "v"
+  :west  => "<"
+}
+
+fn draw_deck(edit frame: Frame, scale: Scale, current: Document, i: Size) {
+  deck = current.review.ramp.decks[i]
+  color = deck_color(current, i)
+  if deck.piece.kind is :landing {
+    return fill(edit frame, scale.cells(deck.place.area), "░", Style { color })
+  }
+
+  downhill = deck.place.heading.turned_clockwise(if deck.rise < 0 { 2 } else { 0 })
+  fill(edit frame, scale.cells(deck.place.area), downhill_arrow(downhill), Style { color })
+}
+
+pub fn deck_color(current: Document, i: Size) -> Color {
+  if current.selected == :piece(i) { return :yellow }
+  if not current.review.problems[i].is_empty() { return :red }
+  if current.plan.pieces[i].kind is :run { :green } else { :cyan }
+}
+
+// A landing where a wheelchair has to turn is marked as having the room, or as tight.
+fn label_deck(edit frame: Frame, scale: Scale, current: Document, i: Size) {
+  decks = current.review.ramp.decks
+  cells = scale.cells(decks[i].place.area)
+  number = if current.selected == :piece(i) { "[{i + 1}]" } else { "{i + 1}" }
+  if current.review.problems[i].any(found => found is :tight_turn(_)) {
+    return put_centered(edit frame, cells, "{number}TIGHT", warning)
+  }
+
+  is_turn = decks[i].piece.kind is :landing and review.needs_turning_room(current.plan, decks, i)
+  style = Style { color: deck_color(current, i), reverse: true, bold: true }
+  put_centered(edit frame, cells, if is_turn { "{number}↻" } else { number }, style)
+}
+
+fn draw_door(edit frame: Frame, scale: Scale, current: Document) {
+  door = current.plan.door
+  style = Style { color: if current.selected is :door { :yellow } else { :usual }, bold: true }
+  reach = scale.cells(Rect { ..door.threshold(), south: door.width })
+  fill(edit frame, reach.beyond(:north, 0, reach.breadth(:north), 1), "D", Style {
+    ..style,
+    reverse: true,
+  })
+
+  shown = on_screen(frame, reach)
+  for row in shown.north..shown.south {
+    for column in shown.west..shown.east {
+      Point { x, y } = scale.middle_of_cell(column, row)
+      if turning.sweeps(door, Rect { west: x, north: y, east: x, south: y }) {
+        frame.put(column, row, if door.swing is :out_west_hinge { "/" } else { "\\" }, style)
+      }
+    }
+  }
+}
+
+fn draw_spot(edit frame: Frame, scale: Scale, current: Document, i: Size) {
+  spot = current.plan.spots[i]
+  (column, row) = (scale.column(spot.x), scale.row(spot.y))
+  is_selected = current.selected == :spot(i)
+  style = Style { color: if is_selected { :yellow } else { :usual }, reverse: is_selected }
+  height = "{spot.height}"
+  if column + height.size < frame.columns {
+    frame.put(column, row, "•{height}", style)
+  } else {
+    frame.put(column - height.size, row, "{height}•", style)
+  }
+}

@@ -1,0 +1,44 @@
+import ./plan { Obstacle, Plan, Spot, Yard }
+import ./samples { switchback }
+
+fn drawing(current: Document, zoom: Zoom = 0) -> Text {
+  var frame = Frame.new((32, 10))
+  draw(edit frame, current, zoom)
+  frame.text()
+}
+
+fn small_yard() -> Plan {
+  Plan {
+    ..switchback(),
+    yard: Yard { width: 9000, depth: 4800 },
+    obstacles: [Obstacle { x: 8100, y: 0, width: 900, depth: 10 }],
+    spots: [Spot { x: 9000, y: 4200, height: 0 }],
+  }
+}
+
+test "the plan shows the door's sweep, the slopes, the turns, a thin wall and a height" {
+  expect drawing(Document.new(small_yard())).lines() == [
+    "▄▄▄▄▄▄DDD▄▄▄▄▄▄▄▄▄▄▄▄▄▄▄▄▄▄▄▄▄▄▄",
+    "│    ░///░                  ###│",
+    "│    [1]↻░                     │",
+    "│    ░░░░░>>>>>2>>>>>>░░░░░    │",
+    "│    ░░░░░>>>>>>>>>>>>░3↻░░    │",
+    "│          ░░5░░<<4<<<░░░░░    │",
+    "│          ░░░░░<<<<<<░░░░░    │",
+    "│                              │",
+    "│                             0•",
+    "└─ 1 column = 300 mm ──────────┘",
+  ]
+}
+
+test "a tight turn is marked" {
+  var design = small_yard()
+  design.pieces[0].length = 2399
+  expect drawing(Document.new(design)).contains("[1]TIGHT")
+}
+
+test "zooming keeps the selected piece in view" {
+  var current = Document.new(small_yard())
+  current.select(:piece(3))
+  expect drawing(current, Zoom(each(0..=6))).contains("[4]")
+}
