@@ -7,6 +7,7 @@ import ./editing
 import ./form { Form }
 import ./geometry { Heading }
 import ./plan_view
+import ./side_view
 import ./wording
 
 const list_width = 33
@@ -50,6 +51,7 @@ pub fn show(edit state: App) {
     ui.canvas(width: :fixed(list_width), (edit frame) => draw_items(edit frame, state.document))
   })
 
+  ui.canvas(height: :percent(30), (edit frame) => side_view.draw(edit frame, state.document))
   messages(state)
   ui.label(
     "r run  l landing  f fold  t turn  ←↑↓→ move  Tab next  Enter edit  q quit",
