@@ -5,6 +5,7 @@ import ./form { Form }
 import ./geometry { Heading }
 import ./ground
 import ./plan { Distance, Obstacle, Plan, Spot }
+import ./schedule
 
 // Each level of zoom doubles the size of the plan's drawing.
 pub type Zoom = Int where 0 <= it <= 6
@@ -12,8 +13,12 @@ pub type Zoom = Int where 0 <= it <= 6
 // An open form. `plan` already has any item that it adds, which is dropped if it's cancelled.
 pub data Draft { form: Form, plan: Plan }
 
+// A schedule is worked out when it's opened, since the plan can't change while it's being read.
+pub type Page = drawing | schedule(Frozen<List<Text>>) | help
+
 pub data App {
   document: Document,
+  page: Page = :drawing,
   draft: Draft? = none,
   zoom: Zoom = 0,
   // Why the last command did nothing.
@@ -34,6 +39,8 @@ pub type Command =
   | add_spot
   | open(Item)
   | zoom(Int)
+  | show_schedule
+  | show_help
   | undo
   | redo
 
@@ -49,6 +56,8 @@ fn App.carry_out(edit self, command: Command) {
   match command {
     :select_next(steps) => return @document.select_next(steps)
     :zoom(levels) => return @zoom_by(levels)
+    :show_schedule => return @show(:schedule(Frozen.of(schedule.lines(design, @document.review))))
+    :show_help => return @show(:help)
     :undo => return if not @document.undo() { @notice = "There's nothing to undo." }
     :redo => return if not @document.redo() { @notice = "There's nothing to redo." }
     :open(subject) => return @open(design, subject)
@@ -72,6 +81,8 @@ fn App.carry_out(edit self, command: Command) {
 
   @document.change_to(design, item)
 }
+
+pub fn App.show(edit self, take page: Page) { @page = page }
 
 fn App.zoom_by(edit self, levels: Int) {
   @zoom = Zoom.of(@zoom + levels) else fail editing.Refusal.out_of_range

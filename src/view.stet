@@ -15,6 +15,9 @@ const message_rows = 2
 const bad = Style { color: :red, bold: true }
 const faint = Style { dim: true }
 
+const help_text: Str = embed "help.txt"
+const help_lines: List<Text> = help_text.lines().map(line => "{line}")
+
 const letter_commands: List<(Char, Command)> = [
   ('r', :add_run),
   ('l', :add_landing),
@@ -31,6 +34,8 @@ const letter_commands: List<(Char, Command)> = [
   ('i', :open(:limits)),
   ('+', :zoom(1)),
   ('-', :zoom(-1)),
+  ('p', :show_schedule),
+  ('?', :show_help),
   ('u', :undo),
   ('U', :redo),
 ]
@@ -45,6 +50,23 @@ const arrows: List<(Key, Heading)> = [
 const steps: List<(Mods, Int)> = [(:plain, 100), (:shift, 10), (:ctrl, 1000)]
 
 pub fn show(edit state: App) {
+  match state.page {
+    :drawing => drawing(edit state)
+    :schedule(lines) => if reader("schedule", lines) { state.show(:drawing) }
+    :help => if reader("help", help_lines) { state.show(:drawing) }
+  }
+
+  if ui.is_pressed(:char('q')) { ui.quit() }
+}
+
+// Shows lines that scroll. Returns true when the user goes back.
+fn reader(name: Str, lines: [Text]) -> Bool {
+  ui.scroll_list(name, lines.size, i => ui.label(lines[i]))
+  ui.label("↑↓ PgUp PgDn scroll  Esc back  q quit", style: faint)
+  ui.is_pressed(:escape) or ui.is_pressed(:char('p')) or ui.is_pressed(:char('?'))
+}
+
+fn drawing(edit state: App) {
   heading(state.document)
   ui.row(gap: 1, () => {
     ui.canvas((edit frame) => plan_view.draw(edit frame, state.document, state.zoom))
@@ -54,7 +76,7 @@ pub fn show(edit state: App) {
   ui.canvas(height: :percent(30), (edit frame) => side_view.draw(edit frame, state.document))
   messages(state)
   ui.label(
-    "r run  l landing  f fold  t turn  ←↑↓→ move  Tab next  Enter edit  q quit",
+    "r run  l landing  ←↑↓→ move  Tab next  Enter edit  p posts  ? keys  q quit",
     style: faint,
   )
 
@@ -76,7 +98,6 @@ fn handle_keys(edit state: App) {
   if ui.is_pressed(:tab) { state.apply(:select_next(1)) }
   if ui.is_pressed(:tab, mods: :shift) { state.apply(:select_next(-1)) }
   if ui.is_pressed(:enter) { state.apply(:open(state.document.selected)) }
-  if ui.is_pressed(:char('q')) { ui.quit() }
 }
 
 fn heading(current: Document) {

@@ -56,6 +56,18 @@ test "a key that can't act says why" {
   expect screen_after(switchback(), "f").contains("Select a run to fold.")
 }
 
+test "p lists the handrails and posts, and scrolls to the last" {
+  expect screen_after(switchback(), "p").contains("HANDRAILS")
+  expect screen_after(switchback(), "p\x1b[F").contains("Landing 5")
+  expect screen_after(switchback(), "pxp").contains("Climb 450 mm = 300 + 150")
+}
+
+test "the help names every letter that does something" {
+  screen = screen_after(Plan {}, "?")
+  for (letter, _) in letter_commands { expect letter == '?' or screen.contains(" {letter} ") }
+  expect screen.contains("TIGHT") and not screen.contains("…")
+}
+
 test "no keys break the screen, whatever its size" (
   design: Plan,
   choices: List<u8>,
