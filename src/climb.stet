@@ -45,7 +45,7 @@ pub fn share(climb: Size, slots: [Slot]) -> List<Int> {
   rises
 }
 
-// Splits `total` in proportion to the weights. What's rounded off one part is carried to the next.
+// Splits `total` in proportion to the weights. Each running total is rounded to the nearest unit.
 fn split(total: Int, weights: [Int]) -> List<Int> {
   proved require total >= 0 and weights.sum() > 0, every weight in weights { weight >= 0 }
 
@@ -56,9 +56,10 @@ fn split(total: Int, weights: [Int]) -> List<Int> {
   }
 
   whole = weights.sum()
-  var parts = List<Int>(), carry = 0
+  var parts = List<Int>(), carry = whole / 2
   for at, weight in weights {
-    invariant 0 <= carry < whole and parts.sum() * whole + carry == total * weights[..at].sum()
+    invariant 0 <= carry < whole
+    invariant parts.sum() * whole + carry == total * weights[..at].sum() + whole / 2
     invariant total > whole or every i in 0..at { parts[i] <= weights[i] }
 
     due = total * weight + carry

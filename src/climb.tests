@@ -7,7 +7,11 @@ test "runs get the same slope, and landings stay level" {
 }
 
 test "no millimetre is lost to rounding" {
-  expect share(100, [run(1000), run(1000), run(1000)]) == [33, 33, 34]
+  expect share(100, [run(1000), run(1000), run(1000)]) == [33, 34, 33]
+}
+
+test "each run gets the nearer millimetre" {
+  expect share(606, [run(4800), run(3000)]) == [373, 233]
 }
 
 test "a long run that would rise too far hands the excess to the others" {
