@@ -16,11 +16,14 @@ pub data Draft { form: Form, plan: Plan }
 // A schedule is worked out when it's opened, since the plan can't change while it's being read.
 pub type Page = drawing | schedule(Frozen<List<Text>>) | help
 
+pub type Saving = off | automatic | failed(reason: Text)
+
 pub data App {
   document: Document,
   page: Page = :drawing,
   draft: Draft? = none,
   zoom: Zoom = 0,
+  saving: Saving = :off,
   // Why the last command did nothing.
   notice: Text = "",
 }

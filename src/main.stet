@@ -1,6 +1,6 @@
-// ramp
+// ramp [FILE] [--example]
 //
-// Plans a wheelchair ramp on the terminal.
+// Plans a wheelchair ramp on the terminal, and saves the plan in FILE as it changes.
 import cli
 import io
 import screen_io { ScreenIo }
@@ -9,21 +9,47 @@ import extra/term_ui as ui
 import ./app { App }
 import ./example
 import ./plan { Plan }
+import ./storage { PlanFile }
 import ./view
 
-// Plans a wheelchair ramp beside an entrance.
-data Options is cli.Cli {
-  example: Bool,  // start from a finished ramp
+// Plans a wheelchair ramp beside an entrance, and keeps the plan in FILE.
+data Options {
+  file: cli.File?,
+  example: Bool,  // start from a finished ramp, unless FILE has a plan
 }
+
+Options is cli.Cli { file as "FILE" }
 
 // How long the program has to finish after a signal such as SIGTERM.
 const time_to_stop = 5s
+const save_interval = 300ms
+
+data State { app: App, file: PlanFile? }
+
+fn save_changes(edit state: State) {
+  if edit state.file is some(file) and not file.holds(state.app.document.plan) {
+    file.save(state.app.document.plan)
+  }
+}
+
+// Work goes on after a failure, and the save is tried again.
+fn autosave(edit state: State) {
+  file = state.file else return
+  if file.holds(state.app.document.plan) {
+    state.app.saving = :automatic
+  } else if ui.every("save", save_interval) {
+    save_changes(edit state) catch e { state.app.saving = :failed("{e}") }
+  }
+}
 
 // Takes over the terminal, runs the view until it ends, and then puts the terminal back.
-fn run_on_screen(edit app: App) -> ui.Ending {
+fn run_on_screen(edit state: State) -> ui.Ending {
+  // With the mouse left to the terminal, the lists can be selected and copied.
+  options = ui.Options { uses_mouse: false }
   (ending, received) = terminal.full_screen(time_to_stop, screen => with ScreenIo = screen.io() {
-    ui.run(edit app, (edit draft, edit provider) => with ui.View = edit provider {
-      view.show(edit draft)
+    ui.run(edit state, options, (edit draft, edit provider) => with ui.View = edit provider {
+      autosave(edit draft)
+      view.show(edit draft.app)
     })
   })
 
@@ -32,14 +58,28 @@ fn run_on_screen(edit app: App) -> ui.Ending {
   ending
 }
 
+fn starting_state(options: Options) -> State {
+  file: PlanFile? = if options.file is some(named) { PlanFile.open(named.path()) } else { none }
+  var start = App.new(file?.saved else if options.example { example.clinic() } else { Plan {} })
+  if file is not none { start.saving = :automatic }
+  State { app: start, file }
+}
+
 fn main() -> u8 {
   options = cli.read<Options>("ramp") catch e { return cli.report(e) }
-  var app = App.new(if options.example { example.clinic() } else { Plan {} })
-  ending = run_on_screen(edit app) catch e {
+  var state = starting_state(options) catch e {
+    return io.report(1, "ramp: can't read the plan: {e}")
+  }
+
+  ending = run_on_screen(edit state) catch e {
     return io.report(1, "ramp: can't use the terminal: {e}")
   }
 
-  // Save the user's work however it ended, but act on what they chose only after a quit.
+  save_changes(edit state) catch e {
+    Console.print(storage.to_json(state.app.document.plan))
+    return io.report(1, "ramp: can't save the plan, so it's printed above: {e}")
+  }
+
   match ending {
     :quit => 0
     :interrupted => 130  // as a shell reports Ctrl-C

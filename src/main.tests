@@ -1,37 +1,110 @@
-// These tests run the real main on a fake terminal. Time is simulated, so waiting takes no time.
-import sockets { FakeSignals }
-import system { FakeEnv, FakeLog, FakeStdin, FakeStdout }
-import unix { FakeTerminal }
-
-with Env = FakeEnv.new(),
-  Log = FakeLog.new(),
-  Signals = FakeSignals.new(),
-  Stdin = FakeStdin { input: [], stays_open: true },
-  Stdout, Console = FakeStdout.new(),
-  Terminal = FakeTerminal.new()
-
-test "q quits, and the terminal is put back" {
-  // If the q were lost, the program would rightly keep running.
-  run_as_written()
-  Stdin.after(2s, "q")
-  expect main() == 0 and Terminal.mode is :normal
-  expect Stdout.out.contains("door")
+// These tests run the real main on a simulated machine, where waiting takes no time.
+import json
+import extra/tui
+import server/scenarios {
+  HostProcess, becomes_true, main_host, read_file, run_command, start_command, write_file,
 }
 
-test "Ctrl-C isn't a success" {
-  run_as_written()
-  Stdin.after(1s, "\x03")
-  expect main() == 130
+fn screen(program: HostProcess) -> Text {
+  var pane = tui.Pane.new(80, 24, 0)
+  _ = pane.push(program.terminal_output().bytes)
+  pane.frame(0).text()
 }
 
-test "the terminal is put back after SIGTERM" {
-  run_as_written()  // If the signal were lost, the program would rightly keep running.
-  Signals.after(1s, :term)
-  _ = main()
-  expect Terminal.mode is :normal and Signals.exit_signal == :term
+// Types the keys, and waits for the screen to show the text.
+fn press(program: HostProcess, keys: Str, expected: Str) {
+  program.type_text(keys)
+  expect becomes_true(2s, () => screen(program).contains(expected))
 }
 
-test "it says so if there's no terminal" {
-  Terminal.attached = false
-  expect main() == 1 and Log.lines.any(line => line.contains("can't use the terminal"))
+fn started(arguments: Str) -> HostProcess {
+  program = start_command(arguments, has_terminal: true)
+  press(program, "", "Climb")
+  program
+}
+
+fn saved() -> Plan? { json.try_decode<Plan>(try read_file("plan.json")) }
+
+test "a plan is there again after a quit, Ctrl-C or SIGTERM" with scenarios {
+  scenarios.run(main, autostart: false, () => {
+    first = started("plan.json")
+    press(first, "d600\rl", "Landing 1")
+    match each(0..3) {
+      0 => first.type_text("q")
+      1 => first.type_text("\x03")
+      else => first.signal(:term)
+    }
+
+    expect first.wait_for_exit(6s) is not none
+    second = started("plan.json --example")
+    press(second, "", "2400×1500 at 600")
+    second.type_text("q")
+    expect second.wait_for_exit(1s) == 0
+  })
+}
+
+test "a change is saved without waiting for the end" with scenarios {
+  scenarios.run(main, autostart: false, () => {
+    program = started("plan.json")
+    press(program, "lr", "Run 2")
+    expect becomes_true(1s, () => saved()?.pieces.size == 2)
+    program.signal(:kill)
+  })
+}
+
+test "without a file it says that nothing is saved, and Ctrl-C isn't a success" with scenarios {
+  scenarios.run(main, autostart: false, () => {
+    program = started("--example")
+    press(program, "", "isn't being saved")
+    program.type_text("\x03")
+    expect program.wait_for_exit(1s) == 130
+  })
+}
+
+test "two copies on one file don't overwrite each other" with scenarios {
+  scenarios.run(main, autostart: false, () => {
+    (first, second) = (started("plan.json"), started("plan.json"))
+    expect becomes_true(1s, () => saved() is not none)
+    press(first, "d600\r", "Climb 600")
+    expect becomes_true(1s, () => saved()?.door.height == 600)
+
+    press(second, "d700\r", "Not saved: another program has changed the file")
+    second.type_text("q")
+    expect second.wait_for_exit(1s) == 1 and second.terminal_output().contains(`"height": 700`)
+    expect saved()?.door.height == 600
+    first.signal(:kill)
+  })
+}
+
+test "a save that fails is shown, and tried again" with scenarios {
+  scenarios.run(main, autostart: false, () => {
+    main_host().edit_disk(disk => disk.free_bytes = 0)
+    program = started("plan.json")
+    press(program, "l", "Not saved")
+    main_host().edit_disk(disk => disk.free_bytes = 1 << 20)
+    expect becomes_true(1s, () => not screen(program).contains("Not saved"))
+    expect saved()?.pieces.size == 1
+    program.signal(:kill)
+  })
+}
+
+test "a file that isn't a plan is left alone" with scenarios {
+  scenarios.run(main, autostart: false, () => {
+    text = each("shopping list", `{"bib":7}`, `{"limits":{"steepest":0}}`)
+    write_file("plan.json", text)
+    outcome = run_command("plan.json")
+    expect outcome.exit_code == 1 and outcome.stderr.contains("can't read the plan")
+    expect read_file("plan.json") == "{text}"
+  })
+}
+
+test "it says so if there's no terminal" with scenarios {
+  scenarios.run(main, autostart: false, () => {
+    outcome = run_command("")
+    expect outcome.exit_code == 1 and outcome.stderr.contains("can't use the terminal")
+  })
+}
+
+test "any plan reads back as it was saved" (design: Plan) {
+  expect json.decode_saved<Plan>(storage.to_json(design)) == design
 }

@@ -1,4 +1,5 @@
 // Everything that the user enters. Lengths and heights are whole millimetres.
+import json { Json }
 import ./geometry { Point, Rect }
 
 // These ranges are far beyond any entrance. They keep the arithmetic from overflowing.
@@ -111,3 +112,5 @@ pub data Plan {
   // These are in order from the door down to the ground.
   pieces: List<Piece> = [],
 }
+
+pub Plan is Json { is_saved = true }

@@ -15,6 +15,13 @@ const message_rows = 2
 const bad = Style { color: :red, bold: true }
 const faint = Style { dim: true }
 
+const first_steps: List<Text> = [
+  "Enter the door (d), yard (y), limits (i), ground heights (g) and obstacles (o).",
+  "Then draw from the door down: a landing (l), a run (r) and another landing.",
+]
+
+const no_file = "This plan isn't being saved. To keep one, start with the name of a file."
+
 const help_text: Str = embed "help.txt"
 const help_lines: List<Text> = help_text.lines().map(line => "{line}")
 
@@ -136,20 +143,20 @@ fn draw_items(edit frame: Frame, current: Document) {
   }
 }
 
+// There's only room for the most pressing messages.
 fn messages(state: App) {
+  var lines = List<Run>()
+  if state.saving is :failed(reason) { lines.push(Run { text: "Not saved: {reason}", style: bad }) }
+  if not state.notice.is_empty() {
+    lines.push(Run { text: state.notice, style: Style { color: :yellow } })
+  }
+
+  if state.document.plan.pieces.is_empty() { lines.append(first_steps.map(text => Run { text })) }
+  lines.append(problem_lines(state.document).map(text => Run { text, style: bad }))
+  if state.saving is :off { lines.push(Run { text: no_file, style: faint }) }
+
   ui.column(height: :fixed(message_rows), () => {
-    if not state.notice.is_empty() {
-      return ui.label(state.notice, style: Style { color: :yellow })
-    }
-
-    if state.document.plan.pieces.is_empty() {
-      ui.label("Enter the door (d), yard (y), limits (i), ground heights (g) and obstacles (o).")
-      ui.label("Then draw from the door down: a landing (l), a run (r) and another landing.")
-    }
-
-    for line in problem_lines(state.document).first_items(message_rows) {
-      ui.label(line, style: bad)
-    }
+    for line in lines.first_items(message_rows) { ui.label(line.text, style: line.style) }
   })
 }
 
