@@ -1,0 +1,101 @@
+#!/usr/bin/env python3
+"""Types into the built program, $PROGRAM, on a pseudo-terminal."""
+import fcntl
+import json
+import os
+import pty
+import select
+import signal
+import struct
+import subprocess
+import termios
+import time
+
+UP, RIGHT, END = "\x1b[A", "\x1b[C", "\x1b[F"
+
+
+class Planner:
+    def __init__(self, *arguments):
+        self.keyboard, self.terminal = pty.openpty()
+        fcntl.ioctl(self.terminal, termios.TIOCSWINSZ, struct.pack("4H", 24, 80, 0, 0))
+        self.mode = termios.tcgetattr(self.terminal)
+        command = [os.environ["PROGRAM"], *arguments]
+        self.process = subprocess.Popen(command, stdin=self.terminal, stdout=self.terminal)
+        self.press("", "Climb")
+
+    def read(self):
+        is_ready = select.select([self.keyboard], [], [], 0.1)[0]
+        return os.read(self.keyboard, 65536) if is_ready else b""
+
+    def press(self, keys, word):
+        """Types the keys, and redraws the screen in full until it shows the word."""
+        os.write(self.keyboard, keys.encode() + (b"\x0c" if keys else b""))
+        output, deadline = b"", time.monotonic() + 50
+        while word.encode() not in output:
+            if time.monotonic() > deadline or self.process.poll() is not None:
+                self.process.kill()
+                raise AssertionError(f"{word!r} wasn't shown: {output[-3000:]!r}")
+            output += self.read()
+
+    def wait(self):
+        """Returns the exit status, having checked that the terminal was put back."""
+        while self.process.poll() is None:
+            self.read()
+        assert termios.tcgetattr(self.terminal) == self.mode
+        return self.process.returncode
+
+    def quit(self):
+        os.write(self.keyboard, b"q")
+        assert self.wait() == 0
+
+
+def draws_the_ramp_in_the_readme():
+    planner = Planner("entrance.json")
+    planner.press("d600\r", "600")
+    planner.press("lr" + "tttt" + "\r8000\r" + "f", "Run")
+    planner.press("l", "PASSES")
+    planner.press("g-80\r", "FAILS")
+    planner.press("\t\t" + RIGHT * 2, "PASSES")
+    planner.press("p", "HANDRAILS")
+    planner.quit()
+    with open("entrance.json") as file:
+        lengths = [piece["length"] for piece in json.load(file)["pieces"]]
+    assert lengths == [2400, 4200, 1500, 4000, 1500], lengths
+
+
+def stops_at_a_signal():
+    planner = Planner("--example")
+    planner.process.terminate()
+    assert planner.wait() == -signal.SIGTERM
+
+
+def copes_with_the_largest_figures():
+    """A hundred pieces of the greatest size, with the closest posts, over 200 extreme heights."""
+    most = 100_000
+    plan = {
+        "yard": {"width": most, "depth": most},
+        "door": {"x": most, "width": most, "height": 10_000_000},
+        "limits": {"steepest": 1000, "post_spacing": 100, "rail_height": most},
+        "spots": [{"x": i * 500, "y": i * 7919 % most, "height": -10_000_000 + i} for i in range(200)],
+        "obstacles": [{"x": i * 500, "y": most, "width": most, "depth": most} for i in range(200)],
+        "pieces": [
+            {"kind": "run" if i % 2 else "landing", "length": most, "width": most, "shift": -most // 2}
+            for i in range(100)
+        ],
+    }
+    with open("large.json", "w") as file:
+        json.dump(plan, file)
+
+    planner = Planner("large.json")
+    started = time.monotonic()
+    planner.press(UP, "99900")
+    print(f"a move took {time.monotonic() - started:.2f} s")
+    planner.press("p", "measured")
+    planner.press(END, "Run")
+    print(f"with the schedule, {time.monotonic() - started:.2f} s")
+    planner.quit()
+
+
+draws_the_ramp_in_the_readme()
+stops_at_a_signal()
+copes_with_the_largest_figures()
