@@ -59,9 +59,10 @@ pub fn Form.move(edit self, steps: Int) {
   @is_untouched = true
 }
 
+// Any character is taken, and judged on submission. Skipping some would turn 1:12 into 112.
 pub fn Form.type_char(edit self, char: Char) {
   edit current = @fields[@at]
-  if current.entry is :swing or char is not '0'..='9' | '-' | '.' { return }
+  if current.entry is :swing { return }
   if @is_untouched { current.text.clear() }
   current.text.push_char(char)
   @is_untouched = false

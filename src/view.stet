@@ -204,9 +204,15 @@ fn field_row(sheet: Form, i: Size, field: form.Field) {
 }
 
 fn handle_form_keys(edit sheet: Form) {
-  for char in "0123456789-.".chars {
-    if ui.is_pressed(:char(char)) { sheet.type_char(char) }
-  }
+  ui.intercept_keys(event => {
+    match event {
+      :key(:char(char), :plain) => sheet.type_char(char)
+      :paste(text) => for char in text.trim().chars { sheet.type_char(char) }
+      else => return false
+    }
+
+    true
+  })
 
   if ui.is_pressed(:backspace) { sheet.erase_char() }
   if ui.is_pressed(:down) or ui.is_pressed(:tab) { sheet.move(1) }

@@ -52,6 +52,14 @@ test "a form takes every key until it's closed" {
   expect screen_after(Plan {}, "y0\r").contains("Enter whole millimetres, 1 to 100000.")
 }
 
+test "a stray character is refused, and not skipped" {
+  expect screen_after(Plan {}, each("i1:12\r", "i12,5\r")).contains("Enter a number with up to 2")
+}
+
+test "a figure can be pasted" {
+  expect screen_after(Plan {}, "d\x1b[200~615\n\x1b[201~\r").contains("Climb 615 mm")
+}
+
 test "a key that can't act says why" {
   expect screen_after(switchback(), "f").contains("Select a run to fold.")
 }
