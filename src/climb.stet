@@ -19,6 +19,7 @@ pub fn share(climb: Size, slots: [Slot]) -> List<Int> {
 
   var kept = List<Int>(), room = List<Int>()
   for i, slot in slots {
+    // This is why the excess always fits in the room that's left.
     invariant kept.sum() + room.sum() == slots[..i].sum(each => each.capacity)
     invariant kept.sum() <= even[..i].sum()
     invariant every j in 0..i {

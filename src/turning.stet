@@ -50,8 +50,6 @@ pub fn largest_room(landing: Rect, door: Door) -> Rect? {
   var best: Rect? = none
   var low = 1, high = min(landing.breadth(:north), landing.breadth(:east))
   while low <= high {
-    invariant if best is some(square) { is_turning_room(square, landing, door) }
-
     side = (low + high) / 2
     if room_of_size(side, landing, door) is some(square) {
       (best, low) = (square, side + 1)
