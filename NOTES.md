@@ -13,3 +13,23 @@
 4. Landings are level, and there's no step anywhere between the door and the ground.
 5. If the climb can be shared so that no run is too steep or rises too far, it is.
 6. No handrail is listed shorter than the edge that it guards, and no two posts are further apart than I allowed.
+
+## Other rules
+- The building is a straight wall along the top of a rectangular yard. Obstacles are rectangles, and the ramp turns only by right angles.
+- With no ground heights, the ground is level at 0. Two heights for one spot are averaged.
+- If the ground at the foot is above the door, the ramp slopes up, its rises are negative, and the same limits apply.
+- Runs share one slope, except that a run at its greatest rise hands the excess to the others. The depth of digging plays no part in the sharing.
+- Rises are whole millimetres, so several runs may need slightly more length than the "need" in the heading.
+- A ramp starts with a landing that spans the door, and has a landing between runs and at the bottom. A yard with no ramp doesn't pass.
+- Turning room is needed at the door, on any landing that the door sweeps, where the ramp changes direction, and where no straight way of the least width crosses a landing.
+- A landing that's left by its side has to be as long as the shortest landing in both directions.
+- The door mustn't sweep over a run.
+- A run meets its landings across its whole width. Two landings meet for at least the least width.
+- A piece may touch the yard's edge, an obstacle or another piece, but not overlap it, even at another height.
+- A piece may lie below the ground by no more than the deepest dig. That's tried at each measured height on it, and at least every 250 mm along its edges.
+- The way out is the far end of the last landing. A square of the least width there has to be clear of obstacles, the ramp and the building, but may be outside the yard.
+- Widths are clear widths. Rails and posts are given no thickness.
+- Runs have a handrail on both sides. Landings have one on every edge but the wall, the joints and the way out. Lengths follow the slope and are rounded up, with nothing added for bends or extensions.
+- Posts stand at the ends of each rail and evenly between them. A post's height is from the ground to the handrail, with nothing added for a footing.
+- Lengths go up to 100 m, heights to 10 km either way, slopes from 1:1 to 1:1000, and the post spacing down to 100 mm. A figure outside those is refused.
+- Nothing is saved unless a file is named. A file that isn't a plan, or that another program has changed, is never overwritten. If the last save fails, the plan is printed and the exit code is 1.
