@@ -45,8 +45,8 @@ pub fn draw(edit frame: Frame, current: Document, zoom: Zoom) {
   scale = scale_for(frame, current, zoom)
   draw_yard(edit frame, scale, current)
   frame.put(2, frame.rows - 1, " 1 column = {scale.column_width} mm ", faint)
-  for i in 0..current.plan.obstacles.size { draw_obstacle(edit frame, scale, current, i) }
   for i in 0..current.plan.pieces.size { draw_deck(edit frame, scale, current, i) }
+  for i in 0..current.plan.obstacles.size { draw_obstacle(edit frame, scale, current, i) }
   draw_door(edit frame, scale, current)
   for i in 0..current.plan.spots.size { draw_spot(edit frame, scale, current, i) }
   for i in 0..current.plan.pieces.size { label_deck(edit frame, scale, current, i) }

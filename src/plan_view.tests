@@ -37,6 +37,11 @@ test "a tight turn is marked" {
   expect drawing(Document.new(design)).contains("[1]TIGHT")
 }
 
+test "an obstacle shows through a run that covers it" {
+  obstacles = [Obstacle { x: 3300, y: 1500, width: 600, depth: 600 }]
+  expect drawing(Document.new(Plan { ..small_yard(), obstacles })).contains(">>##>")
+}
+
 test "zooming keeps the selected piece in view" {
   var current = Document.new(small_yard())
   current.select(:piece(3))
