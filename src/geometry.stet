@@ -57,6 +57,14 @@ pub fn Rect.common_breadth(self, other: Rect, heading: Heading) -> Int {
   max(@intersection(other).breadth(heading), 0)
 }
 
+// Someone who faces that way has a strip of this width that's in line with both rectangles.
+pub spec fn are_in_line(a: Rect, b: Rect, heading: Heading, width: Int) -> Bool {
+  match heading {
+    :north | :south => max(a.west, b.west) + width <= min(a.east, b.east)
+    :east | :west => max(a.north, b.north) + width <= min(a.south, b.south)
+  }
+}
+
 // If the two only touch, this is a line or a point. If they're apart, its sides are out of order.
 pub fn Rect.intersection(self, other: Rect) -> Rect {
   Rect {

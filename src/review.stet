@@ -1,5 +1,6 @@
 // Judges a ramp against the limits that were entered.
 import ./clashes
+import ./geometry
 import ./ground
 import ./layout { Deck, Layout }
 import ./plan { Limits, Plan }
@@ -74,12 +75,29 @@ spec fn is_good_run(design: Plan, decks: [Deck], i: Int) -> Bool {
 spec fn is_good_landing(design: Plan, decks: [Deck], i: Int) -> Bool {
   if not 0 <= i < decks.size { return false }
 
-  area = decks[i].place.area
-  is_turn = i == 0 or (i + 1 < decks.size and decks[i + 1].piece.turn is not :straight)
-  has_room = turning.largest_room(area, design.door) is some(square)
-    and turning.is_turning_room(square, area, design.door)
+  Deck { piece, place, .. } = decks[i]
+  is_left_by_side = i + 1 < decks.size and decks[i + 1].piece.turn is :left | :right
+  has_room = turning.largest_room(place.area, design.door) is some(square)
+    and turning.is_turning_room(square, place.area, design.door)
     and square.east - square.west >= design.limits.turning_room
-  decks[i].piece.length >= design.limits.min_landing and (has_room or not is_turn)
+  piece.length >= design.limits.min_landing
+    and (piece.width >= design.limits.min_landing or not is_left_by_side)
+    and (has_room or is_crossed_without_turning(design, decks, i))
+}
+
+// The door doesn't reach the landing, and the pieces on each side of it are in line. The way
+// between them is as wide as the limit, provided that they are.
+spec fn is_crossed_without_turning(design: Plan, decks: [Deck], i: Int) -> Bool {
+  if not 0 < i < decks.size or not turning.is_clear_of(design.door, decks[i].place.area) {
+    return false
+  }
+
+  if i == decks.size - 1 { return true }
+
+  (above, below) = (decks[i - 1], decks[i + 1])
+  width = min(design.limits.min_width, min(above.piece.width, below.piece.width))
+  below.piece.turn is :straight
+    and geometry.are_in_line(above.place.area, below.place.area, decks[i].place.heading, width)
 }
 
 // The top piece spans the door. The way onto any other is as wide as the limit, provided that the
@@ -150,6 +168,8 @@ fn landing_problems(design: Plan, decks: [Deck], i: Size) -> List<Problem> {
 // direction, and where the way across a landing isn't a straight line.
 pub fn needs_turning_room(design: Plan, decks: [Deck], i: Size) -> Bool {
   require i < decks.size
+
+  claim result or is_crossed_without_turning(design, decks, i)
 
   place = decks[i].place
   if i == 0 or turning.sweeps(design.door, place.area) { return true }

@@ -1,4 +1,4 @@
-import ./plan { Piece, Spot }
+import ./plan { Door, Piece, Spot, Turn }
 import ./samples { landing, run, switchback }
 
 // Returns each problem with the position of its piece.
@@ -74,5 +74,30 @@ test "a step sideways across a landing is a turn" {
   design.limits.min_landing = 1300
   expect problems(design) == [(2, :tight_turn(1300))]
   design.pieces[3].shift = -600
+  expect problems(design) == []
+}
+
+test "a landing further out needs turning room if the door reaches it" {
+  limits = Limits { min_landing: 800 }
+  var design = Plan {
+    door: Door { x: 3000, height: 0 },
+    limits,
+    pieces: [landing(899, 1200), landing(1400, 1200)],
+  }
+
+  expect problems(design).has((1, :tight_turn(1200)))
+  design.pieces[0].length = 900
+  expect problems(design).all(((i, _)) => i == 0)
+}
+
+test "a landing that's left by either side has to be long enough both ways" {
+  var design = Plan {
+    door: Door { x: 6000, height: 100, swing: :inward },
+    limits: Limits { min_landing: 1600 },
+    pieces: [landing(1600, 1599), run(1200, each(Turn.left, Turn.right)), landing(1600)],
+  }
+
+  expect problems(design) == [(0, :short_landing(1599))]
+  design.pieces[0].width = 1600
   expect problems(design) == []
 }
