@@ -2,7 +2,7 @@
 import ./climb { Slot }
 import ./geometry { Heading, Point, Rect }
 import ./ground
-import ./plan { Limits, Piece, Plan }
+import ./plan { Limits, Piece, Plan, Turn }
 
 // Where a piece lies on the plan. `heading` is the way that leads from the door.
 pub data Place { area: Rect, heading: Heading }
@@ -15,9 +15,28 @@ pub fn Deck.bottom(self) -> Int { @top - @rise }
 
 // Returns the height of the surface at a point on it, to the nearest millimetre.
 pub fn Deck.height_at(self, point: Point) -> Int {
+  claim if has_size_of(@place, @piece) { is_surface_height(self, point, result) }
+
   end = @place.far_end()
   from_end = (end.x - point.x) * @place.heading.dx + (end.y - point.y) * @place.heading.dy
   @bottom() + (2 * @rise * from_end + @piece.length).floor_div(2 * @piece.length)
+}
+
+// The surface falls evenly from `top`, and the height is within half a millimetre of it.
+pub spec fn is_surface_height(deck: Deck, point: Point, height: Int) -> Bool {
+  length = deck.piece.length
+  error = (deck.top - height) * length - deck.rise * distance_down(deck.place, point)
+  -length <= 2 * error <= length
+}
+
+// How far a point is past the edge by which the place is entered.
+pub spec fn distance_down(place: Place, point: Point) -> Int {
+  match place.heading {
+    :north => place.area.south - point.y
+    :east => point.x - place.area.west
+    :south => point.y - place.area.north
+    :west => place.area.east - point.x
+  }
 }
 
 // `climb` is how much higher the door is than the ground at the ramp's `foot`.
@@ -25,6 +44,16 @@ pub data Layout { decks: List<Deck>, foot: Point, climb: Int }
 
 pub fn lay_out(design: Plan) -> Layout {
   claim is_layout_of(result, design)
+
+  // **No gaps.** Each piece has the size that was entered, and lies against the one above it.
+  claim every i, deck in result.decks {
+    has_size_of(deck.place, deck.piece)
+      and follows(
+        deck.place,
+        deck.piece.turn,
+        if i == 0 { doorway(design) } else { result.decks[i - 1].place },
+      )
+  }
 
   // **Exact rises.** They add up to the height between the ground at the foot and the door.
   claim result.climb == design.door.height - ground.height_at(design.spots, result.foot)
@@ -67,15 +96,55 @@ pub spec fn is_layout_of(ramp: Layout, design: Plan) -> Bool {
     and every i, deck in ramp.decks { deck.piece == design.pieces[i] }
 }
 
+pub spec fn has_size_of(place: Place, piece: Piece) -> Bool {
+  Rect { west, north, east, south } = place.area
+  match place.heading {
+    :north | :south => east - west == piece.width and south - north == piece.length
+    :east | :west => east - west == piece.length and south - north == piece.width
+  }
+}
+
+// The place leads the way that the turn says, and starts in line with that side of the one above.
+pub spec fn follows(place: Place, turn: Turn, above: Place) -> Bool {
+  (dx, dy) = (above.heading.dx, above.heading.dy)
+  is_turned = match turn {
+    :straight => place.heading == above.heading
+    :right => place.heading.dx == -dy and place.heading.dy == dx
+    :left => place.heading.dx == dy and place.heading.dy == -dx
+    :back_right | :back_left => place.heading.dx == -dx and place.heading.dy == -dy
+  }
+
+  is_turned and match place.heading {
+    :north => place.area.south == above.area.north
+    :east => place.area.west == above.area.east
+    :south => place.area.north == above.area.south
+    :west => place.area.east == above.area.west
+  }
+}
+
 pub fn has_run(pieces: [Piece]) -> Bool { pieces.any(piece => piece.kind is :run) }
 
-pub fn Place.far_end(self) -> Point { @area.middle_of_side(@heading) }
+pub fn Place.far_end(self) -> Point {
+  // It's the middle of the edge by which the place is left, rounded down.
+  claim match @heading {
+    :north => result.y == @area.north and 0 <= @area.west + @area.east - 2 * result.x <= 1
+    :south => result.y == @area.south and 0 <= @area.west + @area.east - 2 * result.x <= 1
+    :west => result.x == @area.west and 0 <= @area.north + @area.south - 2 * result.y <= 1
+    :east => result.x == @area.east and 0 <= @area.north + @area.south - 2 * result.y <= 1
+  }
+
+  @area.middle_of_side(@heading)
+}
 
 // The first piece leaves the doorway as each of the others leaves the piece above it.
 pub fn doorway(design: Plan) -> Place { Place { area: design.door.threshold(), heading: :south } }
 
 fn place_all(design: Plan) -> List<Place> {
   claim result.size == design.pieces.size
+  claim every i, piece in design.pieces {
+    has_size_of(result[i], piece)
+      and follows(result[i], piece.turn, if i == 0 { doorway(design) } else { result[i - 1] })
+  }
 
   var places = List<Place>()
   for piece in design.pieces {
@@ -86,6 +155,8 @@ fn place_all(design: Plan) -> List<Place> {
 }
 
 fn place_after(above: Place, piece: Piece) -> Place {
+  claim has_size_of(result, piece) and follows(result, piece.turn, above)
+
   heading = above.heading.turned_clockwise(piece.turn.quarters_clockwise)
   slack = above.area.breadth(heading) - piece.width
   indent = match piece.turn.alignment {

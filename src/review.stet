@@ -1,6 +1,6 @@
 // Judges a ramp against the limits that were entered.
 import ./clashes
-import ./geometry
+import ./geometry { Point }
 import ./ground
 import ./layout { Deck, Layout }
 import ./plan { Limits, Plan }
@@ -33,6 +33,13 @@ pub fn Review.of(design: Plan) -> Review {
       and last.bottom() == ground.height_at(design.spots, last.place.far_end())
   }
 
+  // Nor is there a step where one piece meets the next.
+  claim if result.passes() {
+    every i in 1..result.ramp.decks.size {
+      is_flush(result.ramp.decks[i - 1], result.ramp.decks[i])
+    }
+  }
+
   ramp = layout.lay_out(design)
   var problems = List<List<Problem>>()
   for i in 0..ramp.decks.size {
@@ -48,6 +55,16 @@ pub fn Review.of(design: Plan) -> Review {
   }
 
   Review { ramp, problems }
+}
+
+// Wherever the two touch, the upper one has finished its descent and the lower one hasn't begun.
+spec fn is_flush(above: Deck, below: Deck) -> Bool {
+  below.top == above.top - above.rise and every point: Point {
+    if above.place.area.has(point) and below.place.area.has(point) {
+      (above.rise == 0 or layout.distance_down(above.place, point) == above.piece.length)
+        and layout.distance_down(below.place, point) == 0
+    }
+  }
 }
 
 spec fn meets_limits(design: Plan, decks: [Deck], i: Int) -> Bool {
@@ -100,16 +117,30 @@ spec fn is_crossed_without_turning(design: Plan, decks: [Deck], i: Int) -> Bool 
     and geometry.are_in_line(above.place.area, below.place.area, decks[i].place.heading, width)
 }
 
-// The top piece spans the door. The way onto any other is as wide as the limit, provided that the
-// pieces on each side of it are.
+// The top piece leads straight out from the whole of the door. A run is entered and left only by
+// its ends, and across its whole width. Two landings meet for the least width.
 spec fn is_joined(design: Plan, decks: [Deck], i: Int) -> Bool {
   if not 0 <= i < decks.size { return false }
 
-  place = decks[i].place
-  if i == 0 { return place.area.encloses(design.door.threshold()) }
+  Deck { piece, place, .. } = decks[i]
+  if i == 0 {
+    return piece.turn is :straight
+      and place.area.west <= design.door.x
+      and design.door.x + design.door.width <= place.area.east
+      and place.area.north <= 0 <= place.area.south
+  }
 
-  opening = decks[i - 1].place.area.common_breadth(place.area, place.heading)
-  opening >= min(design.limits.min_width, min(decks[i - 1].piece.width, decks[i].piece.width))
+  above = decks[i - 1]
+  width = if above.piece.kind is :run {
+    above.piece.width
+  } else if piece.kind is :run {
+    piece.width
+  } else {
+    design.limits.min_width
+  }
+
+  (above.piece.kind is :landing or piece.turn is :straight)
+    and geometry.are_in_line(above.place.area, place.area, place.heading, width)
 }
 
 fn problems_of(design: Plan, decks: [Deck], i: Size) -> List<Problem> {
