@@ -1,8 +1,8 @@
 // Finds where a ramp runs into the yard's edges, an obstacle, the ground or itself.
-import ./geometry { Heading }
+import ./geometry { Heading, Line, Point, Rect }
 import ./ground
 import ./layout { Deck, Place }
-import ./plan { Plan, Spot }
+import ./plan { Obstacle, Plan, Spot }
 import ./problem { Problem }
 
 const ground_sample_gap = 250
@@ -11,10 +11,71 @@ pub spec fn fits_site(design: Plan, decks: [Deck], i: Int) -> Bool {
   if not 0 <= i < decks.size { return false }
 
   area = decks[i].place.area
-  design.yard.area().encloses(area)
-    and (every obstacle in design.obstacles { not area.overlaps(obstacle.area()) })
-    and (every j in 0..i { not area.overlaps(decks[j].place.area) })
-    and depth_in_ground(decks[i], design.spots) <= design.limits.max_dig
+  is_in_yard = area.west >= 0
+    and area.north >= 0
+    and area.east <= design.yard.width
+    and area.south <= design.yard.depth
+  is_in_yard
+    and is_free(area, design.obstacles, decks[..i])
+    and is_within_depth(decks[i], design.spots, design.limits.max_dig)
+    and (i < decks.size - 1 or has_way_out(design, decks, decks[i].place))
+}
+
+// The area lies wholly to one side of each obstacle and each deck.
+spec fn is_free(area: Rect, obstacles: [Obstacle], decks: [Deck]) -> Bool {
+  (every obstacle in obstacles {
+    area.east <= obstacle.x
+      or area.south <= obstacle.y
+      or area.west >= obstacle.x + obstacle.width
+      or area.north >= obstacle.y + obstacle.depth
+  })
+    and every deck in decks {
+      area.east <= deck.place.area.west
+        or area.south <= deck.place.area.north
+        or area.west >= deck.place.area.east
+        or area.north >= deck.place.area.south
+    }
+}
+
+// The deck is no deeper at any measured height on it, or along any of its edges.
+spec fn is_within_depth(deck: Deck, spots: [Spot], depth: Int) -> Bool {
+  area = deck.place.area
+  (every spot in spots {
+    if area.west <= spot.x <= area.east and area.north <= spot.y <= area.south {
+      depth_at(deck, spots, Point { x: spot.x, y: spot.y }) <= depth
+    }
+  }) and every side in Heading.all { is_edge_within_depth(deck, spots, area.side(side), depth) }
+}
+
+// Every 250 mm of the edge has a point that's no deeper. The figure is that of NOTES.md.
+spec fn is_edge_within_depth(deck: Deck, spots: [Spot], edge: Line, depth: Int) -> Bool {
+  every from in 0..=edge.length {
+    any point: Point {
+      geometry.is_along(edge, point, from, from + 249) and depth_at(deck, spots, point) <= depth
+    }
+  }
+}
+
+spec fn depth_at(deck: Deck, spots: [Spot], point: Point) -> Int {
+  ground.height_at(spots, point) - deck.height_at(point)
+}
+
+// A free square of the least width lies against the far end, and outside the building.
+spec fn has_way_out(design: Plan, decks: [Deck], last: Place) -> Bool {
+  side = design.limits.min_width
+  any exit: Rect {
+    exit.east - exit.west == side
+      and exit.south - exit.north == side
+      and layout.follows(Place { area: exit, heading: last.heading }, :straight, last)
+      and geometry.are_in_line(
+        exit,
+        last.area,
+        last.heading,
+        min(side, last.area.breadth(last.heading)),
+      )
+      and exit.north >= 0
+      and is_free(exit, design.obstacles, decks)
+  }
 }
 
 pub fn clashes_of(design: Plan, decks: [Deck], i: Size) -> List<Problem> {
@@ -44,12 +105,31 @@ pub fn clashes_of(design: Plan, decks: [Deck], i: Size) -> List<Problem> {
 
 // The ground's peaks are all at measured spots, so it's tried at those and along the deck's edges.
 fn depth_in_ground(deck: Deck, spots: [Spot]) -> Int {
-  area = deck.place.area
-  points = Heading.all.flat_map(side => area.side(side).stations(ground_sample_gap))
-    + spots.map(spot => spot.point()).filter(point => area.has(point))
+  claim is_within_depth(deck, spots, result)
 
+  area = deck.place.area
   var deepest = 0
-  for point in points {
+  for spot in spots {
+    if area.has(spot.point()) {
+      deepest = max(deepest, ground.height_at(spots, spot.point()) - deck.height_at(spot.point()))
+    }
+  }
+
+  for side in Heading.all {
+    deepest = max(deepest, depth_along(deck, spots, area.side(side)))
+  }
+
+  deepest
+}
+
+fn depth_along(deck: Deck, spots: [Spot], edge: Line) -> Int {
+  claim is_edge_within_depth(deck, spots, edge, result)
+
+  points = edge.stations(ground_sample_gap)
+  var deepest = 0
+  for at, point in points {
+    invariant every tried in points[..at] { depth_at(deck, spots, tried) <= deepest }
+
     deepest = max(deepest, ground.height_at(spots, point) - deck.height_at(point))
   }
 
@@ -58,6 +138,8 @@ fn depth_in_ground(deck: Deck, spots: [Spot]) -> Int {
 
 // The way out is a square of the least width. It may leave the yard, but not through the building.
 fn is_exit_blocked(design: Plan, decks: [Deck], last: Place) -> Bool {
+  claim result or has_way_out(design, decks, last)
+
   side = design.limits.min_width
   exit = last.area.beyond(last.heading, (last.area.breadth(last.heading) - side) / 2, side, side)
   exit.north < 0

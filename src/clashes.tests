@@ -1,5 +1,5 @@
 import ./layout
-import ./plan { Obstacle, Yard }
+import ./plan { Yard }
 import ./samples { landing, run, switchback }
 
 fn clashes(design: Plan, i: Size) -> List<Problem> {
@@ -43,6 +43,28 @@ test "a mound that comes up through a run is found" {
   expect clashes(design, 1) == [:buried(51)]
   design.limits.max_dig = 51
   expect clashes(design, 1) == []
+}
+
+fn spot_at(point: Point, height: i16) -> Spot { Spot { x: point.x, y: point.y, height } }
+
+test "a bank that comes over an edge is found, though the corners are clear" {
+  var design = Plan { pieces: [landing(), landing(1000, 1000)] }
+  area = layout.lay_out(design).decks[1].place.area
+  side = each(Heading.all)
+  edge = area.side(side)
+
+  // It's measured just off the deck, beside a quarter of the edge.
+  from = each(1, 260, 510, 749)
+  for at in from..=from + 250 by 10 {
+    Point { x, y } = edge.point_at(at)
+    design.spots.push(spot_at(Point { x: x + side.dx, y: y + side.dy }, 600))
+  }
+
+  for at in 0..=1000 by 10 {
+    if at < from or at > from + 250 { design.spots.push(spot_at(edge.point_at(at), 450)) }
+  }
+
+  expect clashes(design, 1).any(found => found is :buried(_))
 }
 
 test "the way out has to be clear of obstacles, the ramp and the building" {

@@ -76,12 +76,24 @@ pub fn Rect.intersection(self, other: Rect) -> Rect {
 }
 
 pub fn Rect.side(self, side: Heading) -> Line {
+  claim is_side_of(result, self, side)
+
   match side {
     :north => Line { start: Point { x: @west, y: @north }, heading: :east, length: @east - @west }
     :south => Line { start: Point { x: @west, y: @south }, heading: :east, length: @east - @west }
     :west => Line { start: Point { x: @west, y: @north }, heading: :south, length: @south - @north }
     :east => Line { start: Point { x: @east, y: @north }, heading: :south, length: @south - @north }
   }
+}
+
+// The line is the whole of that side, from its west or north end.
+pub spec fn is_side_of(line: Line, area: Rect, side: Heading) -> Bool {
+  line.start.x == (if side is :east { area.east } else { area.west })
+    and line.start.y == (if side is :south { area.south } else { area.north })
+    and match side {
+      :north | :south => line.heading is :east and line.length == area.east - area.west
+      :east | :west => line.heading is :south and line.length == area.south - area.north
+    }
 }
 
 // Returns the middle of the side that faces that way.
@@ -123,9 +135,37 @@ pub fn Line.point_at(self, distance: Int) -> Point {
   Point { x: @start.x + @heading.dx * distance, y: @start.y + @heading.dy * distance }
 }
 
+// The point is on the line, between these distances from its start.
+pub spec fn is_along(line: Line, point: Point, from: Int, to: Int) -> Bool {
+  (dx, dy) = (point.x - line.start.x, point.y - line.start.y)
+  (along, across) = match line.heading {
+    :north => (-dy, dx)
+    :east => (dx, dy)
+    :south => (dy, dx)
+    :west => (-dx, dy)
+  }
+
+  across == 0 and from <= along <= to and 0 <= along <= line.length
+}
+
 // Returns the fewest evenly spaced points, from one end to the other, that leave no wider gap.
 pub fn Line.stations(self, max_gap: Int) -> List<Point> {
-  divide(@length, max_gap).map(distance => @point_at(distance))
+  claim any point in result { is_along(self, point, 0, 0) }
+  claim every from in 0..=@length {
+    any point in result { is_along(self, point, from, from + max_gap - 1) }
+  }
+
+  distances = divide(@length, max_gap)
+  points = distances.map(distance => @point_at(distance))
+  prove is_along(self, points[0], 0, 0)
+  prove every from in 0..=@length {
+    any point in points { is_along(self, point, from, from + max_gap - 1) }
+  } by {
+    spec i = distances.find_where(distance => distance >= from) else 0
+    prove is_along(self, points[i], from, from + max_gap - 1)
+  }
+
+  points
 }
 
 fn divide(length: Int, max_gap: Int) -> List<Int> {
@@ -133,6 +173,7 @@ fn divide(length: Int, max_gap: Int) -> List<Int> {
 
   claim result.size >= 2 and result[0] == 0 and result[result.size - 1] == length
   claim every i in 1..result.size { 0 <= result[i] - result[i - 1] <= max_gap }
+  claim every distance in result { 0 <= distance <= length }
 
   gaps = length.ceil_div(max_gap)
   List.filled_by(gaps + 1, i => length * i / gaps)
