@@ -148,12 +148,16 @@ pub spec fn is_along(line: Line, point: Point, from: Int, to: Int) -> Bool {
   across == 0 and from <= along <= to and 0 <= along <= line.length
 }
 
+// There's a point at each end, and in every stretch of `gap` whole millimetres.
+pub spec fn are_spread_along(line: Line, points: [Point], gap: Int) -> Bool {
+  (any point in points { is_along(line, point, 0, 0) }) and every from in 0..=line.length {
+    any point in points { is_along(line, point, from, from + gap - 1) }
+  }
+}
+
 // Returns the fewest evenly spaced points, from one end to the other, that leave no wider gap.
 pub fn Line.stations(self, max_gap: Int) -> List<Point> {
-  claim any point in result { is_along(self, point, 0, 0) }
-  claim every from in 0..=@length {
-    any point in result { is_along(self, point, from, from + max_gap - 1) }
-  }
+  claim are_spread_along(self, result, max_gap)
 
   distances = divide(@length, max_gap)
   points = distances.map(distance => @point_at(distance))

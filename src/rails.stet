@@ -76,9 +76,36 @@ fn sloping_length(level: Int, rise: Int) -> Int {
 
 // Rails that meet at the same height share a post.
 pub fn posts_of(design: Plan, decks: [Deck], rails: [Rail]) -> List<Post> {
+  require every rail in rails { rail.deck < decks.size }
+
+  // **No wide gaps.** Each rail has posts at its ends, and no further apart than was entered.
+  claim every rail in rails { is_carried(rail, decks, result, design.limits.post_spacing) }
+
+  // Each post reaches from the ground to the handrail's height above the deck.
+  claim every post in result { is_right_height(post, decks, design) }
+
   var posts = List<Post>(), taken = Set<(Point, Int)>()
-  for rail in rails {
-    for point in rail.line.stations(design.limits.post_spacing) {
+  for at, rail in rails {
+    invariant every post in posts { is_right_height(post, decks, design) }
+    invariant every key in taken {
+      any post in posts { (post.point, post.surface) == key }
+    }
+
+    invariant every done in rails[..at] {
+      is_carried(done, decks, posts, design.limits.post_spacing)
+    }
+
+    spec before = posts
+    points = rail.line.stations(design.limits.post_spacing)
+    for k, point in points {
+      invariant before.is_prefix_of(posts)
+      invariant every post in posts { is_right_height(post, decks, design) }
+      invariant every key in taken {
+        any post in posts { (post.point, post.surface) == key }
+      }
+
+      invariant every done in points[..k] { taken.has((done, decks[rail.deck].height_at(done))) }
+
       surface = decks[rail.deck].height_at(point)
       if taken.has((point, surface)) { continue }
 
@@ -87,7 +114,55 @@ pub fn posts_of(design: Plan, decks: [Deck], rails: [Rail]) -> List<Post> {
       height = surface + design.limits.rail_height - level
       posts.push(Post { deck: rail.deck, point, ground: level, surface, height })
     }
+
+    prove every post in before { posts.has(post) }
+    prove every done in rails[..at] { is_carried(done, decks, posts, design.limits.post_spacing) }
+    proof stations_carry(rail, decks, posts, points, design.limits.post_spacing)
   }
 
   posts
+}
+
+// The stretches are cut off at the rail's end, so the last of them asks for a post there.
+spec fn is_carried(rail: Rail, decks: [Deck], posts: [Post], spacing: Int) -> Bool {
+  has_post(rail, decks, posts, 0, 0) and every from in 0..=rail.line.length {
+    has_post(rail, decks, posts, from, from + spacing - 1)
+  }
+}
+
+// A post of another deck only counts if it's at this one's height.
+spec fn has_post(rail: Rail, decks: [Deck], posts: [Post], from: Int, to: Int) -> Bool {
+  rail.deck < decks.size and any post in posts {
+    geometry.is_along(rail.line, post.point, from, to)
+      and post.surface == decks[rail.deck].height_at(post.point)
+  }
+}
+
+spec fn is_right_height(post: Post, decks: [Deck], design: Plan) -> Bool {
+  post.deck < decks.size
+    and post.ground == ground.height_at(design.spots, post.point)
+    and post.surface == decks[post.deck].height_at(post.point)
+    and post.ground + post.height == post.surface + design.limits.rail_height
+}
+
+proof fn stations_carry(rail: Rail, decks: [Deck], posts: [Post], points: [Point], spacing: Int) {
+  require rail.deck < decks.size and geometry.are_spread_along(rail.line, points, spacing)
+  require every point in points {
+    any post in posts {
+      post.point == point and post.surface == decks[rail.deck].height_at(point)
+    }
+  }
+
+  claim is_carried(rail, decks, posts, spacing)
+
+  prove every from in 0..=rail.line.length {
+    has_post(rail, decks, posts, from, from + spacing - 1)
+  } by {
+    if points.first_where(point => geometry.is_along(rail.line, point, from, from + spacing - 1))
+        is some(point) {
+      prove any post in posts {
+        post.point == point and post.surface == decks[rail.deck].height_at(point)
+      }
+    }
+  }
 }

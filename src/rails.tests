@@ -1,4 +1,4 @@
-import ./plan { Kind, Piece, Spot, Turn }
+import ./plan { Kind, Limits, Piece, Spot, Turn }
 import ./samples { switchback }
 
 fn posts(design: Plan) -> List<Post> {
@@ -24,6 +24,12 @@ test "rails guard every edge but the wall, the joints and the way out" {
 test "posts shorten down a run, and one stands where two rails meet" {
   expect [2700, 3900, 5100, 6300].flat_map(x => heights_at(switchback(), x, 1200))
     == [1350, 1250, 1150, 1050]
+}
+
+test "posts have the spacing and the height that were entered" {
+  design = Plan { ..switchback(), limits: Limits { post_spacing: 900, rail_height: 1000 } }
+  expect [2700, 3600, 4500, 5400, 6300].flat_map(x => heights_at(design, x, 1200))
+    == [1450, 1375, 1300, 1225, 1150]
 }
 
 test "a post in a hollow is longer" {
@@ -73,7 +79,8 @@ test "a landing's edge has a rail exactly where there's a drop" (sketches: List<
 }
 
 test "no rail spans more than the spacing between posts" (sketches: List<Sketch>) {
-  design = sketched(sketches)
+  var design = sketched(sketches)
+  design.limits.post_spacing = each(399, 1500)
   all = posts(design)
   for rail in rails_of(layout.lay_out(design).decks) {
     start = rail.line.start
