@@ -46,13 +46,9 @@ pub fn lay_out(design: Plan) -> Layout {
   claim is_layout_of(result, design)
 
   // **No gaps.** Each piece has the size that was entered, and lies against the one above it.
-  claim every i, deck in result.decks {
-    has_size_of(deck.place, deck.piece)
-      and follows(
-        deck.place,
-        deck.piece.turn,
-        if i == 0 { doorway(design) } else { result.decks[i - 1].place },
-      )
+  claim is_chain(result.decks)
+  claim if result.decks.first() is some(first) {
+    follows(first.place, first.piece.turn, doorway(design))
   }
 
   // **Exact rises.** They add up to the height between the ground at the foot and the door.
@@ -94,6 +90,14 @@ pub fn lay_out(design: Plan) -> Layout {
 pub spec fn is_layout_of(ramp: Layout, design: Plan) -> Bool {
   ramp.decks.size == design.pieces.size
     and every i, deck in ramp.decks { deck.piece == design.pieces[i] }
+}
+
+// Each deck has its piece's size, and lies against the one above it.
+pub spec fn is_chain(decks: [Deck]) -> Bool {
+  every i, deck in decks {
+    has_size_of(deck.place, deck.piece)
+      and (i == 0 or follows(deck.place, deck.piece.turn, decks[i - 1].place))
+  }
 }
 
 pub spec fn has_size_of(place: Place, piece: Piece) -> Bool {

@@ -1,7 +1,7 @@
 // Works out the handrails along a ramp's open edges, and the posts that carry them.
 import ./geometry { Heading, Line, Point, Rect }
 import ./ground
-import ./layout { Deck }
+import ./layout { Deck, Place }
 import ./plan { Plan }
 
 // A straight handrail on one side of a deck. `line` is where it lies on the plan, and `length` is
@@ -12,20 +12,77 @@ pub data Rail { deck: Size, side: Heading, line: Line, length: Int }
 pub data Post { deck: Size, point: Point, ground: Int, surface: Int, height: Int }
 
 pub fn rails_of(decks: [Deck]) -> List<Rail> {
-  var rails = List<Rail>()
-  for i, deck in decks {
-    for side in Heading.all {
-      for line in open_edges(decks, i, side) {
-        rails.push(Rail { deck: i, side, line, length: sloping_length(line.length, deck.rise) })
-      }
+  // **No short rails.** Each is as long as its edge is, measured along the slope.
+  claim every rail in result { is_long_enough(rail, decks) }
+
+  // **No open drops.** Wherever someone could fall from a deck, there's a rail.
+  claim if layout.is_chain(decks) {
+    every i in 0..decks.size {
+      every side in Heading.all { is_guarded(decks, i, side, result) }
     }
+  }
+
+  var rails = List<Rail>()
+  for i in 0..decks.size {
+    for side in Heading.all { rails.append(rails_on(decks, i, side)) }
   }
 
   rails
 }
 
+spec fn is_long_enough(rail: Rail, decks: [Deck]) -> Bool {
+  if rail.deck >= decks.size { return false }
+
+  (level, rise) = (rail.line.length, decks[rail.deck].rise)
+  rail.length >= 0 and rail.length * rail.length >= level * level + rise * rise
+}
+
+spec fn is_guarded(decks: [Deck], i: Int, side: Heading, rails: [Rail]) -> Bool {
+  every point: Point {
+    if is_drop(decks, i, side, point) {
+      any rail in rails {
+        rail.deck == i and geometry.is_along(rail.line, point, 0, rail.line.length)
+      }
+    }
+  }
+}
+
+// The point is on that side of the deck, and isn't at the wall, a joint or the way out.
+spec fn is_drop(decks: [Deck], i: Int, side: Heading, point: Point) -> Bool {
+  if not 0 <= i < decks.size { return false }
+
+  Place { area, heading } = decks[i].place
+  edge = area.side(side)
+  if not geometry.is_along(edge, point, 0, edge.length) { return false }
+  if decks[i].piece.kind is :run { return side.dx * heading.dx + side.dy * heading.dy == 0 }
+
+  is_wall = side is :north and point.y == 0
+  is_exit = side == heading and i == decks.size - 1
+  is_joint = (i > 0 and decks[i - 1].place.area.has(point))
+    or (i + 1 < decks.size and decks[i + 1].place.area.has(point))
+  not (is_wall or is_exit or is_joint)
+}
+
+fn rails_on(decks: [Deck], i: Size, side: Heading) -> List<Rail> {
+  require i < decks.size
+
+  claim every rail in result { is_long_enough(rail, decks) }
+  claim if layout.is_chain(decks) { is_guarded(decks, i, side, result) }
+
+  open_edges(decks, i, side)
+    .map(line => Rail { deck: i, side, line, length: sloping_length(line.length, decks[i].rise) })
+}
+
 // Returns the parts of a deck's side that someone could fall from.
 fn open_edges(decks: [Deck], i: Size, side: Heading) -> List<Line> {
+  require i < decks.size
+
+  claim if layout.is_chain(decks) {
+    every point: Point {
+      if is_drop(decks, i, side, point) { is_on_any(result, point) }
+    }
+  }
+
   deck = decks[i]
   edge = deck.place.area.side(side)
   is_start = side == deck.place.heading.turned_clockwise(2)
@@ -48,6 +105,10 @@ fn open_edges(decks: [Deck], i: Size, side: Heading) -> List<Line> {
   }
 
   parts
+}
+
+spec fn is_on_any(lines: [Line], point: Point) -> Bool {
+  any line in lines { geometry.is_along(line, point, 0, line.length) }
 }
 
 // Returns what's left of an edge on each side of a neighbour that touches it.
