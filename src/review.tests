@@ -1,4 +1,6 @@
-import ./plan { Door, Piece, Spot, Turn }
+import random
+import ./model
+import ./plan { Door, Kind, Obstacle, Piece, Spot, Swing, Turn, Yard }
 import ./samples { landing, run, switchback }
 
 // Returns each problem with the position of its piece.
@@ -100,4 +102,83 @@ test "a landing that's left by either side has to be long enough both ways" {
   expect problems(design) == [(0, :short_landing(1599))]
   design.pieces[0].width = 1600
   expect problems(design) == []
+}
+
+fn tiny_ramp() -> Plan {
+  Plan {
+    yard: Yard { width: 24, depth: 16 },
+    door: Door { x: 11, width: 3, height: 2 },
+    limits: Limits {
+      steepest: 2.5,
+      max_rise: 2,
+      max_run: 7,
+      min_width: 2,
+      min_landing: 2,
+      turning_room: 3,
+      max_dig: 0,
+    },
+    spots: [Spot { x: 12, y: 14, height: 0 }, Spot { x: 5, y: 5, height: 0 }],
+    obstacles: [Obstacle { x: 17, y: 8, width: 2, depth: 2 }],
+    pieces: [landing(6, 4), Piece { kind: :run, length: 5, width: 2 }, landing(3, 3)],
+  }
+}
+
+fn nearby(edit rng: random.Rng, value: Int, low: Int, high: Int) -> Int {
+  (value + rng.below(5) - 2).clamp(low, high)
+}
+
+fn change_piece(edit rng: random.Rng, edit piece: Piece) {
+  match rng.below(4) {
+    0 => piece.length = nearby(edit rng, piece.length, 1, 9)
+    1 => piece.width = nearby(edit rng, piece.width, 1, 8)
+    2 => piece.shift = nearby(edit rng, piece.shift, -4, 4)
+    else => (piece.turn, piece.shift) = (Turn.all[rng.below(5)], 0)
+  }
+}
+
+fn change_limit(edit rng: random.Rng, edit limits: Limits) {
+  match rng.below(7) {
+    0 => limits.steepest = plan.Hundredths.units(100 + 25 * rng.below(12))
+    1 => limits.max_rise = 1 + rng.below(3)
+    2 => limits.max_run = 3 + rng.below(6)
+    3 => limits.min_width = 1 + rng.below(3)
+    4 => limits.min_landing = 1 + rng.below(4)
+    5 => limits.turning_room = 2 + rng.below(3)
+    else => limits.max_dig = rng.below(2)
+  }
+}
+
+fn change(edit rng: random.Rng, edit design: Plan) {
+  at = rng.below(design.pieces.size)
+  (x, y) = (rng.below(24), rng.below(16))
+  piece = Piece { kind: Kind.all[rng.below(2)], length: 1 + rng.below(5), width: 2 + rng.below(4) }
+  match rng.below(20) {
+    0 => design.door.x = nearby(edit rng, design.door.x, 0, 20)
+    1 => design.door = Door {
+      ..design.door,
+      width: 1 + rng.below(5),
+      swing: Swing.all[rng.below(3)],
+    }
+    2 => design.door.height = nearby(edit rng, design.door.height, -3, 5)
+    3 => design.spots[rng.below(2)] = Spot { x, y, height: rng.below(4) - 1 }
+    4 => design.obstacles[0] = Obstacle { x, y, width: 1 + rng.below(3), depth: 1 + rng.below(3) }
+    5 | 6 => change_limit(edit rng, edit design.limits)
+    7 | 8 => design.pieces.insert(at + rng.below(2), piece)
+    9 => if design.pieces.size > 1 { _ = design.pieces.remove(at) }
+    else => change_piece(edit rng, edit design.pieces[at])
+  }
+}
+
+// Random plans hardly ever pass, so this wanders among those that do, and tries their neighbours.
+test "a ramp passes exactly when the plain model says so" (seed: u64) {
+  var rng = random.new(seed), good = tiny_ramp(), passed = 0
+  for _ in 0..300 {
+    var design = copy good
+    for _ in 0..=rng.below(2) { change(edit rng, edit design) }
+    is_good = model.passes(design)
+    expect (design, Review.of(design).passes()) == (design, is_good)
+    if is_good { (good, passed) = (design, passed + 1) }
+  }
+
+  expect 0 < passed < 300
 }

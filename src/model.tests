@@ -1,0 +1,153 @@
+// A slow, plain verdict, written from NOTES.md. The claims in review.stet say that a bad ramp never
+// passes, and this also shows that a good one does. It counts square millimetres, so its plans are
+// tiny. It only shares the pieces' places and heights, and the ground's, with the real code.
+import ./geometry { Heading, Point, Rect }
+import ./ground
+import ./layout { Deck }
+import ./plan { Door, Plan }
+
+pub fn passes(design: Plan) -> Bool {
+  decks = layout.lay_out(design).decks
+  if decks.is_empty() or not can_climb(design, decks) { return false }
+
+  var taken = design.obstacles.flat_map(
+    each => cells(each.x, each.y, each.x + each.width, each.y + each.depth)
+  )
+
+  for i, deck in decks {
+    own = cells_of(deck.place.area)
+    is_in_yard =
+      own.all(cell => 0 <= cell.x < design.yard.width and 0 <= cell.y < design.yard.depth)
+    if not is_in_yard or own.any(cell => taken.has(cell)) { return false }
+
+    taken.append(own)
+    is_good = if deck.piece.kind is :run {
+      is_good_run(design, decks, i)
+    } else {
+      is_good_landing(design, decks, i)
+    }
+
+    if not is_good or deck.piece.width < design.limits.min_width { return false }
+    if not is_joined(design, decks, i) or is_buried(design, deck) { return false }
+  }
+
+  way_out(design, decks[decks.size - 1]).all(cell => cell.y >= 0 and not taken.has(cell))
+}
+
+// A cell is named by its north-west corner.
+fn cells(west: Int, north: Int, east: Int, south: Int) -> List<Point> {
+  var all = List<Point>()
+  for x in west..east {
+    for y in north..south { all.push(Point { x, y }) }
+  }
+
+  all
+}
+
+fn cells_of(area: Rect) -> List<Point> { cells(area.west, area.north, area.east, area.south) }
+
+fn covers(deck: Deck, cell: Point) -> Bool { cells_of(deck.place.area).has(cell) }
+
+fn moved(cell: Point, heading: Heading, steps: Int) -> Point {
+  Point { x: cell.x + heading.dx * steps, y: cell.y + heading.dy * steps }
+}
+
+// Hands out the climb a millimetre at a time, to any run that can take another.
+fn can_climb(design: Plan, decks: [Deck]) -> Bool {
+  foot = decks[decks.size - 1].place.far_end()
+  var left = (design.door.height - ground.height_at(design.spots, foot)).abs()
+  for run in design.pieces.filter(piece => piece.kind is :run) {
+    for rise in 1..=design.limits.max_rise {
+      if rise * design.limits.steepest.units <= run.length * 100 { left -= 1 }
+    }
+  }
+
+  left <= 0
+}
+
+fn is_swept(door: Door, cell: Point) -> Bool {
+  from_hinge = match door.swing {
+    :out_west_hinge => cell.x - door.x
+    :out_east_hinge => door.x + door.width - 1 - cell.x
+    :inward => return false
+  }
+
+  from_hinge >= 0 and cell.y >= 0 and from_hinge.pow(2) + cell.y.pow(2) < door.width * door.width
+}
+
+fn is_good_run(design: Plan, decks: [Deck], i: Size) -> Bool {
+  [i - 1, i + 1].all(j => decks.get(j) is some(next) and next.piece.kind is :landing)
+    and decks[i].piece.length <= design.limits.max_run
+    and not cells_of(decks[i].place.area).any(cell => is_swept(design.door, cell))
+}
+
+fn is_good_landing(design: Plan, decks: [Deck], i: Size) -> Bool {
+  Deck { piece, place, .. } = decks[i]
+  own = cells_of(place.area)
+  if piece.length < design.limits.min_landing { return false }
+
+  var must_turn = i == 0 or own.any(cell => is_swept(design.door, cell))
+  if decks.get(i + 1) is some(below) {
+    is_corner = below.place.heading.dx.abs() != place.heading.dx.abs()
+    if is_corner and piece.width < design.limits.min_landing { return false }
+
+    lanes =
+      entrance(decks, i).count(cell => covers(below, moved(cell, place.heading, piece.length)))
+    if below.place.heading != place.heading or lanes < design.limits.min_width { must_turn = true }
+  }
+
+  side = design.limits.turning_room
+  not must_turn or own.any(corner => {
+    square = cells(corner.x, corner.y, corner.x + side, corner.y + side)
+    square.all(cell => own.has(cell) and not is_swept(design.door, cell))
+  })
+}
+
+// Returns the cells of a deck that are reached in one step from the deck above.
+fn entrance(decks: [Deck], i: Size) -> List<Point> {
+  above = decks.get(i - 1) else return []
+  place = decks[i].place
+  cells_of(place.area).filter(cell => covers(above, moved(cell, place.heading, -1)))
+}
+
+fn is_joined(design: Plan, decks: [Deck], i: Size) -> Bool {
+  deck = decks[i]
+  if i == 0 {
+    doorstep = cells(design.door.x, 0, design.door.x + design.door.width, 1)
+    return deck.place.heading is :south and doorstep.all(cell => covers(deck, cell))
+  }
+
+  (above, opening) = (decks[i - 1], entrance(decks, i).size)
+  if above.piece.kind is :run {
+    return above.place.heading == deck.place.heading and opening == above.piece.width
+  }
+
+  opening >= if deck.piece.kind is :run { deck.piece.width } else { design.limits.min_width }
+}
+
+// An edge that's shorter than 250 mm is only tried at its ends.
+fn is_buried(design: Plan, deck: Deck) -> Bool {
+  Rect { west, north, east, south } = deck.place.area
+  corners = [(west, north), (east, north), (west, south), (east, south)]
+  (
+    corners.map(((x, y)) => Point { x, y })
+      + design.spots.map(spot => Point { x: spot.x, y: spot.y })
+  )
+    .filter(point => west <= point.x <= east and north <= point.y <= south)
+    .any(
+      point => ground.height_at(design.spots, point) > deck.height_at(point) + design.limits.max_dig
+    )
+}
+
+// The square is in the middle of the far end, or half a millimetre to the left of it.
+fn way_out(design: Plan, last: Deck) -> List<Point> {
+  Deck { piece, place, .. } = last
+  side = design.limits.min_width
+  right = place.heading.turned_clockwise(1)
+  far_row = cells_of(place.area)
+    .filter(cell => not covers(last, moved(cell, place.heading, 1)))
+    .sorted_by(cell => cell.x * right.dx + cell.y * right.dy)
+  far_row[(piece.width - side) / 2..][..side].flat_map(
+    cell => List.filled_by(side, step => moved(cell, place.heading, step + 1))
+  )
+}
