@@ -31,6 +31,12 @@ test "the plan shows the door's sweep, the slopes, the turns, a thin wall and a 
   ]
 }
 
+test "a run's arrows point downhill, even when that's toward the door" {
+  var design = small_yard()
+  design.door.height = -450
+  expect drawing(Document.new(design)).contains("<<2<<")
+}
+
 test "a tight turn is marked" {
   var design = small_yard()
   design.pieces[0].length = 2399

@@ -1,5 +1,5 @@
-import ./plan { Spot }
-import ./samples { switchback }
+import ./plan { Door, Limits, Spot }
+import ./samples { landing, run, switchback }
 
 // Returns the schedule's lines, without the spaces that line up its columns.
 fn squeezed(design: Plan) -> List<Text> {
@@ -19,4 +19,57 @@ test "it says how far the foot is from a measured height" {
   text = squeezed(Plan { ..switchback(), spots })
   expect text.has("The foot is at 3000,3100, 500 from the nearest measured height.")
   expect text.has("Run 2 slopes 1:11.5, which is steeper than 1:12.")
+}
+
+// The ground is level at -100, and no limit that the lists use has its default.
+test "every figure in the lists comes from what was entered" {
+  design = Plan {
+    door: Door { height: 200, swing: :inward },
+    limits: Limits { rail_height: 1000, post_spacing: 2000 },
+    spots: [Spot { x: 1950, y: 7000, height: -100 }],
+    pieces: [landing(), run(4000), landing(1500, 1200)],
+  }
+
+  expect squeezed(design) == [
+    "PASSES. All figures are in millimetres.",
+    "The door is at 200, and the ground at the foot is at -100.",
+    "The foot is at 1950,7000, where the ground was measured.",
+    "Climb 300 mm",
+    "",
+    "PIECES Length Width Top Bottom Rise Slope",
+    "Landing 1 1500 1500 200 200 0 level",
+    "Run 2 4000 1200 200 -100 300 1:13.33",
+    "Landing 3 1500 1200 -100 -100 0 level",
+    "",
+    "HANDRAILS Plan side From left From wall Length",
+    "Landing 1 right 2700 0 1500",
+    "Landing 1 bottom 1200 1500 150",
+    "Landing 1 bottom 2550 1500 150",
+    "Landing 1 left 1200 0 1500",
+    "Run 2 right 2550 1500 4012",
+    "Run 2 left 1350 1500 4012",
+    "Landing 3 right 2550 5500 1500",
+    "Landing 3 left 1350 5500 1500",
+    "Total 14324",
+    "",
+    "POSTS Number From left From wall Ground To deck To rail",
+    "Landing 1 1 2700 0 -100 300 1300",
+    "Landing 1 2 2700 1500 -100 300 1300",
+    "Landing 1 3 1200 1500 -100 300 1300",
+    "Landing 1 4 1350 1500 -100 300 1300",
+    "Landing 1 5 2550 1500 -100 300 1300",
+    "Landing 1 6 1200 0 -100 300 1300",
+    "Run 2 7 2550 3500 -100 150 1150",
+    "Run 2 8 2550 5500 -100 0 1000",
+    "Run 2 9 1350 3500 -100 150 1150",
+    "Run 2 10 1350 5500 -100 0 1000",
+    "Landing 3 11 2550 7000 -100 0 1000",
+    "Landing 3 12 1350 7000 -100 0 1000",
+  ]
+}
+
+test "a ramp that slopes up from the door has negative rises, and the same rails" {
+  text = squeezed(Plan { ..switchback(), spots: [Spot { x: 0, y: 0, height: 900 }] })
+  expect text.has("Climb -450 mm = -300 + -150") and text.has("Run 2 3600 1200 450 750 -300 1:12")
+  expect text.has("Run 2 top 2700 1200 3613") and text.has("Total 24540")
 }

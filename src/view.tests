@@ -34,6 +34,24 @@ test "a ramp is drawn with single keys, and passes once it's long enough" {
   expect screen_after(Plan {}, keys + shift_left).contains("slopes 1:11.97")
 }
 
+fn verdict_color(design: Plan) -> tui.Color {
+  var state = App.new(design), session = ui.Session.new((80, 24))
+  frame = session.render((edit provider) => with ui.View = edit provider { show(edit state) })
+  frame.runs()[0][0].style.color
+}
+
+test "the verdict is green only for a ramp that passes" {
+  var design = switchback()
+  expect verdict_color(design) is :green and verdict_color(Plan {}) is :usual
+  design.limits.max_run = 3599
+  expect verdict_color(design) is :red
+}
+
+test "a piece with a problem is marked in the list" {
+  screen = screen_after(switchback(), "i\t\t3599\r")
+  expect screen.contains("!Run 2") and screen.count("!") == 1
+}
+
 test "the heading adds up the rises" {
   expect screen_after(switchback(), "").contains("Climb 450 mm = 300 + 150")
   expect screen_after(switchback(), "g-60\r").contains("Climb 510 mm = 340 + 170")

@@ -46,6 +46,8 @@ fn one_in(hundredths: Int) -> Text {
 }
 
 pub fn verdict(judged: Review) -> Text {
+  claim (result == "PASSES") == judged.passes()
+
   if judged.passes() { return "PASSES" }
   if judged.ramp.decks.is_empty() { return "NO RAMP YET" }
   "FAILS: {judged.problem_count().with_noun("problem", "problems")}"
