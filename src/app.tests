@@ -28,6 +28,26 @@ test "a new ground height is offered at the foot, and added only when it's submi
   expect state.document.selected == :spot(0) and state.draft is none
 }
 
+test "a new ground height starts at the estimate, so keeping it leaves the climb alone" {
+  var state = App.new(Plan { ..switchback(), spots: [Spot { x: 0, y: 0, height: -70 }] })
+  state.apply(:add_spot)
+  state.submit_form()
+  expect state.document.plan.spots.size == 2 and state.document.review.ramp.climb == 520
+}
+
+test "a change after an undo can't be lost to a redo" {
+  var state = App.new(switchback())
+  for command in [Command.widen(100), :undo, :widen(200), :redo] { state.apply(command) }
+  expect state.notice == "There's nothing to redo." and state.document.plan.pieces[0].width == 1700
+}
+
+test "a form that changed nothing isn't a step to undo" {
+  var state = App.new(switchback())
+  state.apply(:open(:door))
+  state.submit_form()
+  expect not state.document.undo()
+}
+
 test "any commands can be undone, and leave something selected" (commands: List<Command>) {
   var state = App.new(switchback())
   for command in commands.first_items(30) {

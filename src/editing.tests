@@ -63,3 +63,51 @@ test "a fold keeps the slope's length, and goes to the side that has room" {
   expect design.pieces[3].turn == if blocked_side == 0 { :back_left } else { :back_right }
   expect Review.of(design).problems[..4].all(found => found.is_empty())
 }
+
+test "a mirror swaps the sides of every piece" (turns: List<plan.Turn>, shift: i8) {
+  var design = Plan { pieces: turns.map(turn => Piece { ..landing(), turn, shift }) }
+  before = layout.lay_out(design).decks
+  mirror(edit design, :piece(0))
+  for i, deck in layout.lay_out(design).decks {
+    // The middle of the door is at 1950.
+    area = before[i].place.area
+    expect deck.place.area
+      == geometry.Rect { ..area, west: 3900 - area.east, east: 3900 - area.west }
+  }
+}
+
+test "new pieces take their sizes from the limits that were entered" {
+  var design = Plan { limits: Limits { max_run: 2000, min_width: 1300, turning_room: 1700 } }
+  _ = add_landing(edit design, :door)
+  _ = add_run(edit design, :door)
+  expect design.pieces.map(piece => (piece.length, piece.width)) == [(2600, 1700), (2000, 1300)]
+}
+
+fn site() -> Plan {
+  Plan {
+    spots: [Spot { x: 100, y: 200, height: 1 }, Spot { x: 300, y: 400, height: 2 }],
+    obstacles: [
+      Obstacle { x: 500, y: 600, width: 1, depth: 2 },
+      Obstacle { x: 700, y: 800, width: 3, depth: 4 },
+    ],
+  }
+}
+
+test "an arrow moves only the selected part of the site, and the door stays in the wall" {
+  toward = each(Heading.all)
+  (dx, dy) = (toward.dx * 10, toward.dy * 10)
+  var design = site(), expected = site()
+  for item in [Item.spot(1), Item.obstacle(1), Item.door] { nudge(edit design, item, toward, 10) }
+  expected.spots[1] = Spot { x: 300 + dx, y: 400 + dy, height: 2 }
+  expected.obstacles[1] = Obstacle { x: 700 + dx, y: 800 + dy, width: 3, depth: 4 }
+  expected.door.x = 1500 + dx
+  expect design == expected
+}
+
+test "only the selected height or obstacle is removed" {
+  var design = site()
+  i = each(0, 1)
+  expect remove(edit design, :spot(i)) == :spot(0)
+  expect remove(edit design, :obstacle(i)) == :obstacle(0)
+  expect design == Plan { spots: [site().spots[1 - i]], obstacles: [site().obstacles[1 - i]] }
+}

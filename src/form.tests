@@ -56,3 +56,54 @@ test "whatever is typed is either refused or kept" (design: Plan, values: List<I
   var sheet = filled(design, item, texts.map(text => text[..]))
   if sheet.submit(design) is some(changed) { expect Form.of(changed, item).fields == sheet.fields }
 }
+
+// The tests above show that a figure goes back to where it came from.
+test "each figure is shown under its own label" {
+  design = Plan {
+    yard: Yard { width: 1, depth: 2 },
+    door: Door { x: 3, width: 4, height: 5, swing: :out_east_hinge },
+    limits: Limits {
+      steepest: 6,
+      max_rise: 7,
+      max_run: 8,
+      min_width: 9,
+      min_landing: 10,
+      turning_room: 11,
+      max_dig: 12,
+      rail_height: 13,
+      post_spacing: 140,
+    },
+    spots: [Spot { x: 15, y: 16, height: 17 }],
+    obstacles: [Obstacle { x: 18, y: 19, width: 20, depth: 21 }],
+    pieces: [plan.Piece { kind: :run, length: 22, width: 23, shift: 24 }],
+  }
+
+  fields = editing.items_of(design).flat_map(item => fields_of(design, item))
+  expect fields.map(each => "{each.label}: {each.text}") == [
+    "Length: 22",
+    "Clear width: 23",
+    "Shift right, going down: 24",
+    "Threshold height: 5",
+    "From the yard's left: 3",
+    "Width: 4",
+    "Opens: outward, right hinge",
+    "Along the wall: 1",
+    "Out from the wall: 2",
+    "Steepest slope, 1 in: 6",
+    "Greatest rise of a run: 7",
+    "Longest run: 8",
+    "Least clear width: 9",
+    "Shortest landing: 10",
+    "Turning square: 11",
+    "Deepest dig into ground: 12",
+    "Handrail height: 13",
+    "Widest post spacing: 140",
+    "From the yard's left: 18",
+    "From the wall: 19",
+    "Width: 20",
+    "Depth: 21",
+    "Ground height: 17",
+    "From the yard's left: 15",
+    "From the wall: 16",
+  ]
+}

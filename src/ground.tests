@@ -1,3 +1,5 @@
+import arrays
+
 const slope = [Spot { x: 0, y: 0, height: 100 }, Spot { x: 3000, y: 0, height: -200 }]
 
 test "ground that nobody measured is level" { expect height_at([], Point { x: 5, y: 9 }) == 0 }
@@ -21,4 +23,21 @@ test "the estimate stays between the measured heights" (spots: List<Spot>, x: i1
   height = height_at(spots, Point { x, y })
   expect spots.is_empty() or spots.any(spot => spot.height <= height)
   expect spots.is_empty() or spots.any(spot => spot.height >= height)
+}
+
+// The weights are multiplied through by all three squared distances, so nothing here is rounded.
+test "the estimate is the weighted average, to the nearest millimetre" (
+  spots: [Spot; 3],
+  x: plan.Distance,
+  y: plan.Distance,
+) {
+  [a, b, c] = arrays.map(spots, spot => i128(Int(spot.x - x).pow(2) + Int(spot.y - y).pow(2)))
+  if a == 0 or b == 0 or c == 0 { return }
+
+  whole = b * c + a * c + a * b
+  exact = b * c * spots[0].height + a * c * spots[1].height + a * b * spots[2].height
+  error = (whole * height_at(spots, Point { x, y }) - exact).abs()
+
+  // Floats may round either way within a millionth of a millimetre of a tie.
+  expect error <= whole / 2 + whole / 1_000_000
 }
