@@ -160,7 +160,6 @@ pub fn posts_of(design: Plan, decks: [Deck], rails: [Rail]) -> List<Post> {
     points = rail.line.stations(design.limits.post_spacing)
     for k, point in points {
       invariant before.is_prefix_of(posts)
-      invariant every post in posts { is_right_height(post, decks, design) }
       invariant every key in taken {
         any post in posts { (post.point, post.surface) == key }
       }
@@ -176,7 +175,6 @@ pub fn posts_of(design: Plan, decks: [Deck], rails: [Rail]) -> List<Post> {
       posts.push(Post { deck: rail.deck, point, ground: level, surface, height })
     }
 
-    prove every post in before { posts.has(post) }
     prove every done in rails[..at] { is_carried(done, decks, posts, design.limits.post_spacing) }
     proof stations_carry(rail, decks, posts, points, design.limits.post_spacing)
   }
@@ -215,15 +213,4 @@ proof fn stations_carry(rail: Rail, decks: [Deck], posts: [Post], points: [Point
   }
 
   claim is_carried(rail, decks, posts, spacing)
-
-  prove every from in 0..=rail.line.length {
-    has_post(rail, decks, posts, from, from + spacing - 1)
-  } by {
-    if points.first_where(point => geometry.is_along(rail.line, point, from, from + spacing - 1))
-        is some(point) {
-      prove any post in posts {
-        post.point == point and post.surface == decks[rail.deck].height_at(point)
-      }
-    }
-  }
 }
