@@ -27,7 +27,7 @@
 - A run meets its landings across its whole width. Two landings meet for at least the least width.
 - A piece may touch the yard's edge, an obstacle or another piece, but not overlap it, even at another height.
 - A piece may lie below the ground by no more than the deepest dig. That's tried at each measured height on it, and at least every 250 mm along its edges.
-- The way out is the far end of the last landing. A square of the least width there has to be clear of obstacles, the ramp and the building, but may be outside the yard.
+- The way out is the far end of the last landing. A square of the least width there has to be clear of obstacles, the ramp and the building, but may be outside the yard. That square is in the middle. If it isn't in line with the way onto the landing, and the nearest square that is in line isn't clear, the landing needs turning room.
 - Widths are clear widths. Rails and posts are given no thickness.
 - Runs have a handrail on both sides. Landings have one on every edge but the wall, the joints and the way out. Lengths follow the slope and are rounded up, with nothing added for bends or extensions.
 - Posts stand at the ends of each rail and evenly between them. A post's height is from the ground to the handrail, with nothing added for a footing.

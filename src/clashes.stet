@@ -60,22 +60,32 @@ spec fn depth_at(deck: Deck, spots: [Spot], point: Point) -> Int {
   ground.height_at(spots, point) - deck.height_at(point)
 }
 
-// A free square of the least width lies against the far end, and outside the building.
 spec fn has_way_out(design: Plan, decks: [Deck], last: Place) -> Bool {
+  exit = way_out(last, design.limits.min_width)
+  is_at_far_end(exit, last, design.limits.min_width) and is_open(exit, design, decks)
+}
+
+// There's a square at the far end that's in line with the piece above, provided that the landing
+// is. It's either open, or the way out itself, which `fits_site` requires to be open.
+pub spec fn has_straight_way_out(design: Plan, decks: [Deck], above: Rect, last: Place) -> Bool {
   side = design.limits.min_width
-  any exit: Rect {
-    exit.east - exit.west == side
-      and exit.south - exit.north == side
-      and layout.follows(Place { area: exit, heading: last.heading }, :straight, last)
-      and geometry.are_in_line(
-        exit,
-        last.area,
-        last.heading,
-        min(side, last.area.breadth(last.heading)),
-      )
-      and exit.north >= 0
-      and is_free(exit, design.obstacles, decks)
+  not geometry.are_in_line(above, last.area, last.heading, side) or any exit: Rect {
+    is_at_far_end(exit, last, side)
+      and geometry.are_in_line(exit, above, last.heading, side)
+      and (exit == way_out(last, side) or is_open(exit, design, decks))
   }
+}
+
+spec fn is_at_far_end(square: Rect, last: Place, side: Int) -> Bool {
+  shared = min(side, last.area.breadth(last.heading))
+  square.east - square.west == side
+    and square.south - square.north == side
+    and layout.follows(Place { area: square, heading: last.heading }, :straight, last)
+    and geometry.are_in_line(square, last.area, last.heading, shared)
+}
+
+spec fn is_open(square: Rect, design: Plan, decks: [Deck]) -> Bool {
+  square.north >= 0 and is_free(square, design.obstacles, decks)
 }
 
 pub fn clashes_of(design: Plan, decks: [Deck], i: Size) -> List<Problem> {
@@ -96,7 +106,8 @@ pub fn clashes_of(design: Plan, decks: [Deck], i: Size) -> List<Problem> {
 
   depth = depth_in_ground(decks[i], design.spots)
   if depth > design.limits.max_dig { found.push(:buried(depth)) }
-  if i == decks.size - 1 and is_exit_blocked(design, decks, decks[i].place) {
+  if i == decks.size - 1
+      and is_blocked(way_out(decks[i].place, design.limits.min_width), design, decks) {
     found.push(:exit_blocked)
   }
 
@@ -136,13 +147,26 @@ fn depth_along(deck: Deck, spots: [Spot], edge: Line) -> Int {
   deepest
 }
 
-// The way out is a square of the least width. It may leave the yard, but not through the building.
-fn is_exit_blocked(design: Plan, decks: [Deck], last: Place) -> Bool {
-  claim result or has_way_out(design, decks, last)
+// The way out is a square in the middle of the far end.
+fn way_out(last: Place, side: Int) -> Rect {
+  last.area.beyond(last.heading, (last.area.breadth(last.heading) - side) / 2, side, side)
+}
 
-  side = design.limits.min_width
-  exit = last.area.beyond(last.heading, (last.area.breadth(last.heading) - side) / 2, side, side)
+// A way out may leave the yard, but not through the building.
+fn is_blocked(exit: Rect, design: Plan, decks: [Deck]) -> Bool {
+  claim result or is_open(exit, design, decks)
+
   exit.north < 0
     or design.obstacles.any(obstacle => exit.overlaps(obstacle.area()))
     or decks.any(deck => exit.overlaps(deck.place.area))
+}
+
+// Returns whether someone who comes straight across the last landing is stopped, and has to move
+// sideways to reach the way out.
+pub fn is_exit_to_one_side(design: Plan, decks: [Deck], above: Rect, last: Place) -> Bool {
+  claim result or has_straight_way_out(design, decks, above, last)
+
+  exit = way_out(last, design.limits.min_width)
+  ahead = exit.lined_up_with(above, last.heading)
+  ahead != exit and is_blocked(ahead, design, decks)
 }

@@ -65,6 +65,17 @@ pub spec fn are_in_line(a: Rect, b: Rect, heading: Heading, width: Int) -> Bool 
   }
 }
 
+// Returns this one, moved sideways by the least that puts it in line with a broader one.
+pub fn Rect.lined_up_with(self, other: Rect, heading: Heading) -> Rect {
+  if heading is :north | :south {
+    dx = max(other.west - @west, 0) + min(other.east - @east, 0)
+    Rect { ..self, west: @west + dx, east: @east + dx }
+  } else {
+    dy = max(other.north - @north, 0) + min(other.south - @south, 0)
+    Rect { ..self, north: @north + dy, south: @south + dy }
+  }
+}
+
 // If the two only touch, this is a line or a point. If they're apart, its sides are out of order.
 pub fn Rect.intersection(self, other: Rect) -> Rect {
   Rect {

@@ -31,7 +31,7 @@ pub fn passes(design: Plan) -> Bool {
     if not is_joined(design, decks, i) or is_buried(design, deck) { return false }
   }
 
-  way_out(design, decks[decks.size - 1]).all(cell => cell.y >= 0 and not taken.has(cell))
+  has_way_out(design, decks, taken)
 }
 
 // A cell is named by its north-west corner.
@@ -96,8 +96,12 @@ fn is_good_landing(design: Plan, decks: [Deck], i: Size) -> Bool {
     if below.place.heading != place.heading or lanes < design.limits.min_width { must_turn = true }
   }
 
-  side = design.limits.turning_room
-  not must_turn or own.any(corner => {
+  not must_turn or has_turning_room(design, decks[i])
+}
+
+fn has_turning_room(design: Plan, landing: Deck) -> Bool {
+  (own, side) = (cells_of(landing.place.area), design.limits.turning_room)
+  own.any(corner => {
     square = cells(corner.x, corner.y, corner.x + side, corner.y + side)
     square.all(cell => own.has(cell) and not is_swept(design.door, cell))
   })
@@ -139,15 +143,38 @@ fn is_buried(design: Plan, deck: Deck) -> Bool {
     )
 }
 
-// The square is in the middle of the far end, or half a millimetre to the left of it.
-fn way_out(design: Plan, last: Deck) -> List<Point> {
+// Returns each square of the least width at the far end, from left to right.
+fn exits(design: Plan, last: Deck) -> List<List<Point>> {
   Deck { piece, place, .. } = last
   side = design.limits.min_width
   right = place.heading.turned_clockwise(1)
   far_row = cells_of(place.area)
     .filter(cell => not covers(last, moved(cell, place.heading, 1)))
     .sorted_by(cell => cell.x * right.dx + cell.y * right.dy)
-  far_row[(piece.width - side) / 2..][..side].flat_map(
-    cell => List.filled_by(side, step => moved(cell, place.heading, step + 1))
+  List.filled_by(
+    piece.width - side + 1,
+    first => far_row[first..first + side].flat_map(
+      cell => List.filled_by(side, step => moved(cell, place.heading, step + 1))
+    ),
   )
+}
+
+// The square in the middle has to be open. Unless the landing has room to turn, so has the nearest
+// one that's straight ahead of the way in.
+fn has_way_out(design: Plan, decks: [Deck], taken: [Point]) -> Bool {
+  i = decks.size - 1
+  Deck { piece, place, .. } = decks[i]
+  squares = exits(design, decks[i])
+  is_open = squares.map(square => square.all(cell => cell.y >= 0 and not taken.has(cell)))
+  middle = (squares.size - 1) / 2
+  if not is_open[middle] { return false }
+  if has_turning_room(design, decks[i]) { return true }
+
+  ahead = entrance(decks, i).map(cell => moved(cell, place.heading, piece.length))
+  List
+        .filled_by(squares.size, k => k)
+        .filter(k => squares[k].count(cell => ahead.has(cell)) == design.limits.min_width)
+        .min_by(k => (k - middle).abs())
+      is some(nearest)
+    and is_open[nearest]
 }

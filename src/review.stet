@@ -109,7 +109,9 @@ spec fn is_crossed_without_turning(design: Plan, decks: [Deck], i: Int) -> Bool 
     return false
   }
 
-  if i == decks.size - 1 { return true }
+  if i == decks.size - 1 {
+    return clashes.has_straight_way_out(design, decks, decks[i - 1].place.area, decks[i].place)
+  }
 
   (above, below) = (decks[i - 1], decks[i + 1])
   width = min(design.limits.min_width, min(above.piece.width, below.piece.width))
@@ -206,7 +208,8 @@ pub fn needs_turning_room(design: Plan, decks: [Deck], i: Size) -> Bool {
   if i == 0 or turning.sweeps(design.door, place.area) { return true }
 
   above = decks[i - 1]
-  below = decks.get(i + 1) else return false
+  below =
+    decks.get(i + 1) else return clashes.is_exit_to_one_side(design, decks, above.place.area, place)
   below.piece.turn is not :straight
     or above.place.area.common_breadth(below.place.area, place.heading)
       < min(design.limits.min_width, min(above.piece.width, below.piece.width))

@@ -182,3 +182,26 @@ test "a ramp passes exactly when the plain model says so" (seed: u64) {
 
   expect 0 < passed < 300
 }
+
+test "the last landing needs turning room if the way out is to one side of an obstacle" {
+  (side, turn) = (each(1, -1), each(Turn.straight, Turn.left))
+  var design = Plan {
+    door: Door { x: 4000, height: 100, swing: :inward },
+    limits: Limits { min_landing: 1200 },
+    pieces: [landing(3700), run(1200, turn), Piece { ..landing(1200, 3600), shift: 1200 * side }],
+  }
+
+  // With nothing in front of the run, the landing is crossed in a straight line.
+  expect problems(design) == []
+
+  decks = layout.lay_out(design).decks
+  ahead = Point {
+    x: decks[1].place.far_end().x + 1500 * decks[1].place.heading.dx,
+    y: decks[1].place.far_end().y + 1500 * decks[1].place.heading.dy,
+  }
+
+  design.obstacles.push(Obstacle { x: ahead.x, y: ahead.y, width: 10, depth: 10 })
+  expect problems(design) == [(2, :tight_turn(1200))]
+  design.pieces[2].length = 1500
+  expect problems(design) == []
+}
