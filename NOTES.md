@@ -5,6 +5,7 @@
 - **How far does the door open?** It's taken as one leaf that opens through a right angle. A door that folds back to the wall sweeps more than is allowed for.
 - **What's the ground between the measured heights?** It's an estimate, in which nearer heights count for more. For an exact climb, measure a height where the ramp ends.
 - **Does the ground's fall across the foot matter?** The ramp meets the ground at the middle of its last edge. A lip at either corner isn't judged.
+- **Must the way out be in the middle of the last landing?** It's taken to be, since that's where the ramp meets the ground. So a wide landing fails if its middle is blocked, even with a clear way beside that.
 
 ## Rules that must always hold
 1. The rises of my runs add up exactly to the height between the ground at the ramp's foot and the door.
@@ -16,7 +17,7 @@
 
 ## Other rules
 - The building is a straight wall along the top of a rectangular yard. Obstacles are rectangles, and the ramp turns only by right angles.
-- With no ground heights, the ground is level at 0. Two heights for one spot are averaged.
+- With no ground heights, the ground is level at 0. Two heights for one spot are averaged there, and both count toward the estimate elsewhere.
 - If the ground at the foot is above the door, the ramp slopes up, its rises are negative, and the same limits apply.
 - Runs share one slope, except that a run at its greatest rise hands the excess to the others. The depth of digging plays no part in the sharing.
 - Rises are whole millimetres, so several runs may need slightly more length than the "need" in the heading.
@@ -30,6 +31,6 @@
 - The way out is the far end of the last landing. A square of the least width there has to be clear of obstacles, the ramp and the building, but may be outside the yard. That square is in the middle. If it isn't in line with the way onto the landing, and the nearest square that is in line isn't clear, the landing needs turning room.
 - Widths are clear widths. Rails and posts are given no thickness.
 - Runs have a handrail on both sides. Landings have one on every edge but the wall, the joints and the way out. Lengths follow the slope and are rounded up, with nothing added for bends or extensions.
-- Posts stand at the ends of each rail and evenly between them. A post's height is from the ground to the handrail, with nothing added for a footing.
+- Posts stand at the ends of each rail and evenly between them, and their spacing is measured on the level. A post's height is from the ground to the handrail, with nothing added for a footing.
 - Lengths go up to 100 m, heights to 10 km either way, slopes from 1:1 to 1:1000, and the post spacing down to 100 mm. A figure outside those is refused.
 - Nothing is saved unless a file is named. A file that isn't a plan, or that another program has changed, is never overwritten. If the last save fails, the plan is printed and the exit code is 1.
