@@ -205,3 +205,8 @@ test "the last landing needs turning room if the way out is to one side of an ob
   design.pieces[2].length = 1500
   expect problems(design) == []
 }
+
+test "a way out that's blocked isn't also called a tight turn" {
+  obstacles = [Obstacle { x: 2000, y: 3000, width: 100, depth: 100 }]
+  expect problems(Plan { ..switchback(), obstacles }) == [(4, :exit_blocked)]
+}

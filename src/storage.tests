@@ -33,7 +33,7 @@ test "a file that can't be read isn't taken for a new one" {
 
 // Makes one of the changes that a save makes to the disk fail.
 fn save_with_fault(edit file: PlanFile, design: Plan, change: Int) {
-  Fs.failing_changes = [Fs.changes_tried + change]
+  Fs.failing_changes = [change]
   file.save(design) catch io.Error(_) {}
   Fs.failing_changes = []
 }
