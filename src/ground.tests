@@ -1,5 +1,3 @@
-import arrays
-
 const slope = [Spot { x: 0, y: 0, height: 100 }, Spot { x: 3000, y: 0, height: -200 }]
 
 test "ground that nobody measured is level" { expect height_at([], Point { x: 5, y: 9 }) == 0 }
@@ -31,7 +29,8 @@ test "the estimate is the weighted average, to the nearest millimetre" (
   x: plan.Distance,
   y: plan.Distance,
 ) {
-  [a, b, c] = arrays.map(spots, spot => i128(Int(spot.x - x).pow(2) + Int(spot.y - y).pow(2)))
+  squares = spots.map(spot => i128(Int(spot.x - x).pow(2) + Int(spot.y - y).pow(2)))
+  (a, b, c) = (squares[0], squares[1], squares[2])
   if a == 0 or b == 0 or c == 0 { return }
 
   whole = b * c + a * c + a * b
