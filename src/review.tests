@@ -210,3 +210,40 @@ test "a way out that's blocked isn't also called a tight turn" {
   obstacles = [Obstacle { x: 2000, y: 3000, width: 100, depth: 100 }]
   expect problems(Plan { ..switchback(), obstacles }) == [(4, :exit_blocked)]
 }
+
+test "a step sideways is still a turn if its landing is drawn in two halves" {
+  var design = Plan {
+    yard: Yard { depth: 12_000 },
+    door: Door { height: 300 },
+    pieces: [
+      landing(2400),
+      run(1800),
+      Piece { ..landing(1500, 1400), shift: 100 },
+      landing(1500, 1400),
+      Piece { ..run(1800), shift: 100 },
+      landing(),
+    ],
+  }
+
+  expect problems(design) == [(3, :tight_turn(1400))]
+
+  // Room on either half is enough.
+  design.pieces[each(2, 3)].width = 1500
+  expect problems(design) == []
+}
+
+test "so is a way out to one side of an obstacle" {
+  design = Plan {
+    door: Door { x: 4000, height: 100 },
+    limits: Limits { min_landing: 700 },
+    obstacles: [Obstacle { x: 3850, y: 5000, width: 1200, depth: 500 }],
+    pieces: [
+      landing(2400),
+      run(1200),
+      Piece { ..landing(700, 3600), shift: -1200 },
+      landing(700, 3600),
+    ],
+  }
+
+  expect problems(design) == [(3, :tight_turn(700))]
+}
