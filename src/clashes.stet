@@ -61,7 +61,10 @@ spec fn depth_at(deck: Deck, spots: [Spot], point: Point) -> Int {
 }
 
 spec fn has_way_out(design: Plan, decks: [Deck], last: Place) -> Bool {
-  exit = way_out(last, design.limits.min_width)
+  is_way_out(way_out(last, design.limits.min_width), design, decks, last)
+}
+
+pub spec fn is_way_out(exit: Rect, design: Plan, decks: [Deck], last: Place) -> Bool {
   is_at_far_end(exit, last, design.limits.min_width) and is_open(exit, design, decks)
 }
 

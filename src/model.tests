@@ -91,8 +91,8 @@ fn is_good_landing(design: Plan, decks: [Deck], i: Size) -> Bool {
     is_corner = below.place.heading.dx.abs() != place.heading.dx.abs()
     if is_corner and piece.width < design.limits.min_landing { return false }
 
-    lanes =
-      entrance(decks, i).count(cell => covers(below, moved(cell, place.heading, piece.length)))
+    lanes = reached(design, decks, i)
+      .count(cell => covers(below, moved(cell, place.heading, piece.length)))
     if below.place.heading != place.heading or lanes < design.limits.min_width { must_turn = true }
   }
 
@@ -112,6 +112,17 @@ fn entrance(decks: [Deck], i: Size) -> List<Point> {
   above = decks.get(i - 1) else return []
   place = decks[i].place
   cells_of(place.area).filter(cell => covers(above, moved(cell, place.heading, -1)))
+}
+
+// Returns the cells of a deck's entrance that a wheelchair can get to. It keeps to its line across
+// a landing that has no turning room.
+fn reached(design: Plan, decks: [Deck], i: Size) -> List<Point> {
+  above = decks.get(i - 1) else return []
+  if above.piece.kind is :run or has_turning_room(design, above) { return entrance(decks, i) }
+
+  reached(design, decks, i - 1)
+    .map(cell => moved(cell, above.place.heading, above.piece.length))
+    .filter(cell => covers(decks[i], cell))
 }
 
 fn is_joined(design: Plan, decks: [Deck], i: Size) -> Bool {
@@ -170,7 +181,7 @@ fn has_way_out(design: Plan, decks: [Deck], taken: [Point]) -> Bool {
   if not is_open[middle] { return false }
   if has_turning_room(design, decks[i]) { return true }
 
-  ahead = entrance(decks, i).map(cell => moved(cell, place.heading, piece.length))
+  ahead = reached(design, decks, i).map(cell => moved(cell, place.heading, piece.length))
   List
         .filled_by(squares.size, k => k)
         .filter(k => squares[k].count(cell => ahead.has(cell)) == design.limits.min_width)

@@ -1,6 +1,6 @@
 // Judges a ramp against the limits that were entered.
 import ./clashes
-import ./geometry { Point }
+import ./geometry { Point, Rect }
 import ./ground
 import ./layout { Deck, Layout }
 import ./plan { Limits, Plan }
@@ -40,6 +40,9 @@ pub fn Review.of(design: Plan) -> Review {
     }
   }
 
+  // Nobody has to move sideways without room to turn, however the floor is cut into landings.
+  claim if result.passes() { needs_no_sidestep(design, result.ramp.decks) }
+
   ramp = layout.lay_out(design)
   var problems = List<List<Problem>>()
   for i in 0..ramp.decks.size {
@@ -65,6 +68,43 @@ spec fn is_flush(above: Deck, below: Deck) -> Bool {
         and layout.distance_down(below.place, point) == 0
     }
   }
+}
+
+// Pieces with nowhere to turn between them are in line, and so is the way out.
+spec fn needs_no_sidestep(design: Plan, decks: [Deck]) -> Bool {
+  width = design.limits.min_width
+  (every to in 0..decks.size {
+    every from in 0..to {
+      if is_cramped_between(design, decks, from, to) {
+        geometry.are_in_line(
+          decks[from].place.area,
+          decks[to].place.area,
+          decks[to].place.heading,
+          width,
+        )
+      }
+    }
+  })
+    and decks.last() is some(last)
+    and any exit: Rect {
+      clashes.is_way_out(exit, design, decks, last.place) and every from in 0..decks.size {
+        if is_cramped_between(design, decks, from, decks.size) {
+          geometry.are_in_line(exit, decks[from].place.area, last.place.heading, width)
+        }
+      }
+    }
+}
+
+spec fn is_cramped_between(design: Plan, decks: [Deck], from: Int, to: Int) -> Bool {
+  0 <= from < to <= decks.size and every i in from + 1..to {
+    decks[i].piece.kind is :landing and not has_turning_room(design, decks[i].place.area)
+  }
+}
+
+spec fn has_turning_room(design: Plan, area: Rect) -> Bool {
+  turning.largest_room(area, design.door) is some(square)
+    and turning.is_turning_room(square, area, design.door)
+    and square.east - square.west >= design.limits.turning_room
 }
 
 spec fn meets_limits(design: Plan, decks: [Deck], i: Int) -> Bool {
@@ -94,12 +134,9 @@ spec fn is_good_landing(design: Plan, decks: [Deck], i: Int) -> Bool {
 
   Deck { piece, place, .. } = decks[i]
   is_left_by_side = i + 1 < decks.size and decks[i + 1].piece.turn is :left | :right
-  has_room = turning.largest_room(place.area, design.door) is some(square)
-    and turning.is_turning_room(square, place.area, design.door)
-    and square.east - square.west >= design.limits.turning_room
   piece.length >= design.limits.min_landing
     and (piece.width >= design.limits.min_landing or not is_left_by_side)
-    and (has_room or is_crossed_without_turning(design, decks, i))
+    and (has_turning_room(design, place.area) or is_crossed_without_turning(design, decks, i))
 }
 
 // The door doesn't reach the landing, and the pieces on each side of it are in line. The way

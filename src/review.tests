@@ -183,6 +183,24 @@ test "a ramp passes exactly when the plain model says so" (seed: u64) {
   expect 0 < passed < 300
 }
 
+test "a row of landings passes exactly when the plain model says so" (seed: u64) {
+  var rng = random.new(seed)
+  for _ in 0..50 {
+    var design = Plan { ..tiny_ramp(), yard: Yard { width: 24, depth: 30 }, spots: [] }
+    design.pieces.truncate(2)
+    for _ in 0..=rng.below(4) {
+      design.pieces.push(Piece {
+        ..landing(2 + rng.below(2), 2 + rng.below(5)),
+        shift: rng.below(3) - 1,
+      })
+    }
+
+    foot = layout.lay_out(design).foot
+    design.obstacles = [Obstacle { x: 9 + rng.below(7), y: foot.y, width: 1, depth: 1 }]
+    expect (design, Review.of(design).passes()) == (design, model.passes(design))
+  }
+}
+
 test "the last landing needs turning room if the way out is to one side of an obstacle" {
   (side, turn) = (each(1, -1), each(Turn.straight, Turn.left))
   var design = Plan {
