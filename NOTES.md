@@ -22,7 +22,7 @@
 - Runs share one slope, except that a run at its greatest rise hands the excess to the others. The depth of digging plays no part in the sharing.
 - Rises are whole millimetres, so several runs may need slightly more length than the "need" in the heading.
 - A ramp starts with a landing that spans the door, and has a landing between runs and at the bottom. A yard with no ramp doesn't pass.
-- Turning room is needed at the door, on any landing that the door sweeps, where the ramp changes direction, and where no straight way of the least width crosses a landing.
+- Turning room is needed at the door, on any landing that the door sweeps, where the ramp changes direction, and where no straight way of the least width crosses a landing. That way has to go on in the same line across any landings just above that have no turning room. A turning square has to lie on one landing.
 - A landing that's left by its side has to be as long as the shortest landing in both directions.
 - The door mustn't sweep over a run.
 - A run meets its landings across its whole width. Two landings meet for at least the least width.

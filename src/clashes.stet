@@ -68,14 +68,26 @@ pub spec fn is_way_out(exit: Rect, design: Plan, decks: [Deck], last: Place) -> 
   is_at_far_end(exit, last, design.limits.min_width) and is_open(exit, design, decks)
 }
 
-// There's a square at the far end that's in line with the piece above, provided that the landing
-// is. It's either open, or the way out itself, which `fits_site` requires to be open.
-pub spec fn has_straight_way_out(design: Plan, decks: [Deck], above: Rect, last: Place) -> Bool {
+// There's a square at the far end that's in line with the whole way in, provided that there's a
+// straight way across. It's either open, or the way out itself, which `fits_site` requires to be
+// open.
+pub spec fn has_straight_way_out(design: Plan, decks: [Deck], way_in: [Deck], last: Place) -> Bool {
   side = design.limits.min_width
-  not geometry.are_in_line(above, last.area, last.heading, side) or any exit: Rect {
+  not is_straight(way_in, last, side) or any exit: Rect {
     is_at_far_end(exit, last, side)
-      and geometry.are_in_line(exit, above, last.heading, side)
+      and (every above in way_in {
+        geometry.are_in_line(exit, above.place.area, last.heading, side)
+      })
       and (exit == way_out(last, side) or is_open(exit, design, decks))
+  }
+}
+
+pub spec fn is_straight(way_in: [Deck], last: Place, width: Int) -> Bool {
+  last.area.breadth(last.heading) >= width and every above in way_in {
+    geometry.are_in_line(above.place.area, last.area, last.heading, width)
+      and every other in way_in {
+        geometry.are_in_line(above.place.area, other.place.area, last.heading, width)
+      }
   }
 }
 
@@ -166,10 +178,21 @@ fn is_blocked(exit: Rect, design: Plan, decks: [Deck]) -> Bool {
 
 // Returns whether someone who comes straight across the last landing is stopped, and has to move
 // sideways to reach the way out.
-pub fn is_exit_to_one_side(design: Plan, decks: [Deck], above: Rect, last: Place) -> Bool {
-  claim result or has_straight_way_out(design, decks, above, last)
+pub fn is_exit_to_one_side(design: Plan, decks: [Deck], way_in: [Deck], last: Place) -> Bool {
+  claim result or has_straight_way_out(design, decks, way_in, last)
 
-  exit = way_out(last, design.limits.min_width)
-  ahead = exit.lined_up_with(above, last.heading)
+  side = design.limits.min_width
+  exit = way_out(last, side)
+  var ahead = exit
+  for at, above in way_in {
+    invariant if is_straight(way_in, last, side) {
+      is_at_far_end(ahead, last, side) and every done in way_in[..at] {
+        geometry.are_in_line(ahead, done.place.area, last.heading, side)
+      }
+    }
+
+    ahead = ahead.lined_up_with(above.place.area, last.heading)
+  }
+
   ahead != exit and is_blocked(ahead, design, decks)
 }

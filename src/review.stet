@@ -1,6 +1,6 @@
 // Judges a ramp against the limits that were entered.
 import ./clashes
-import ./geometry { Point, Rect }
+import ./geometry { Heading, Point, Rect }
 import ./ground
 import ./layout { Deck, Layout }
 import ./plan { Limits, Plan }
@@ -57,7 +57,12 @@ pub fn Review.of(design: Plan) -> Review {
     last.push(:ends_off_ground)
   }
 
-  Review { ramp, problems }
+  judged = Review { ramp, problems }
+  prove if judged.passes() { needs_no_sidestep(design, judged.ramp.decks) } by {
+    good_decks_need_no_sidestep(design, judged.ramp.decks)
+  }
+
+  judged
 }
 
 // Wherever the two touch, the upper one has finished its descent and the lower one hasn't begun.
@@ -96,13 +101,16 @@ spec fn needs_no_sidestep(design: Plan, decks: [Deck]) -> Bool {
 }
 
 spec fn is_cramped_between(design: Plan, decks: [Deck], from: Int, to: Int) -> Bool {
-  0 <= from < to <= decks.size and every i in from + 1..to {
-    decks[i].piece.kind is :landing and not has_turning_room(design, decks[i].place.area)
-  }
+  0 <= from < to <= decks.size and every i in from + 1..to { is_cramped(design, decks[i]) }
+}
+
+spec fn is_cramped(design: Plan, deck: Deck) -> Bool {
+  deck.piece.kind is :landing and not has_turning_room(design, deck.place.area)
 }
 
 spec fn has_turning_room(design: Plan, area: Rect) -> Bool {
-  turning.largest_room(area, design.door) is some(square)
+  turning.largest_room(area, design.door) returns _
+    and turning.largest_room(area, design.door) is some(square)
     and turning.is_turning_room(square, area, design.door)
     and square.east - square.west >= design.limits.turning_room
 }
@@ -139,21 +147,37 @@ spec fn is_good_landing(design: Plan, decks: [Deck], i: Int) -> Bool {
     and (has_turning_room(design, place.area) or is_crossed_without_turning(design, decks, i))
 }
 
-// The door doesn't reach the landing, and the pieces on each side of it are in line. The way
-// between them is as wide as the limit, provided that they are.
+// The door doesn't reach the landing, and what follows it is in line with each piece since the last
+// chance to turn.
 spec fn is_crossed_without_turning(design: Plan, decks: [Deck], i: Int) -> Bool {
   if not 0 < i < decks.size or not turning.is_clear_of(design.door, decks[i].place.area) {
     return false
   }
 
-  if i == decks.size - 1 {
-    return clashes.has_straight_way_out(design, decks, decks[i - 1].place.area, decks[i].place)
+  any start in 0..i {
+    is_start_of_line(design, decks, start, i)
+      and if i == decks.size - 1 {
+        clashes.has_straight_way_out(design, decks, decks[start..i], decks[i].place)
+      } else {
+        decks[i + 1].piece.turn is :straight and every j in start..i {
+          is_ahead_of(decks[j], decks[i + 1], decks[i].place.heading, design.limits)
+        }
+      }
   }
+}
 
-  (above, below) = (decks[i - 1], decks[i + 1])
-  width = min(design.limits.min_width, min(above.piece.width, below.piece.width))
-  below.piece.turn is :straight
-    and geometry.are_in_line(above.place.area, below.place.area, decks[i].place.heading, width)
+// The way between the two is as wide as the limit, provided that they are.
+spec fn is_ahead_of(above: Deck, below: Deck, heading: Heading, limits: Limits) -> Bool {
+  width = min(limits.min_width, min(above.piece.width, below.piece.width))
+  geometry.are_in_line(above.place.area, below.place.area, heading, width)
+}
+
+spec fn is_start_of_line(design: Plan, decks: [Deck], start: Int, i: Int) -> Bool {
+  0 <= start < i < decks.size
+    and is_cramped_between(design, decks, start, i)
+    and (start == 0
+      or not is_cramped(design, decks[start])
+      or decks[start + 1].piece.turn is not :straight)
 }
 
 // The top piece leads straight out from the whole of the door. A run is entered and left only by
@@ -227,7 +251,7 @@ fn landing_problems(design: Plan, decks: [Deck], i: Size) -> List<Problem> {
   var found = List<Problem>()
   if length < design.limits.min_landing { found.push(:short_landing(length)) }
   if needs_turning_room(design, decks, i) {
-    room = turning.largest_room(place.area, design.door)?.breadth(:north) else 0
+    room = room_on(design, place.area)
     if room < design.limits.turning_room { found.push(:tight_turn(room)) }
   }
 
@@ -244,12 +268,37 @@ pub fn needs_turning_room(design: Plan, decks: [Deck], i: Size) -> Bool {
   place = decks[i].place
   if i == 0 or turning.sweeps(design.door, place.area) { return true }
 
-  above = decks[i - 1]
-  below =
-    decks.get(i + 1) else return clashes.is_exit_to_one_side(design, decks, above.place.area, place)
+  way_in = decks[start_of_line(design, decks, i)..i]
+  below = decks.get(i + 1) else return clashes.is_exit_to_one_side(design, decks, way_in, place)
   below.piece.turn is not :straight
-    or above.place.area.common_breadth(below.place.area, place.heading)
-      < min(design.limits.min_width, min(above.piece.width, below.piece.width))
+    or way_in.any(
+      above => above.place.area.common_breadth(below.place.area, place.heading)
+        < min(design.limits.min_width, min(above.piece.width, below.piece.width))
+    )
+}
+
+// A wheelchair keeps to its line across a landing that has no room to turn. Returns the deck from
+// which it has had to do that, by the time it reaches this one.
+fn start_of_line(design: Plan, decks: [Deck], i: Size) -> Size {
+  require 0 < i < decks.size
+
+  claim is_start_of_line(design, decks, result, i)
+
+  var start = i - 1
+  while start > 0
+      and decks[start].piece.kind is :landing
+      and decks[start + 1].piece.turn is :straight
+      and room_on(design, decks[start].place.area) < design.limits.turning_room {
+    invariant is_cramped_between(design, decks, start, i)
+
+    start -= 1
+  }
+
+  start
+}
+
+fn room_on(design: Plan, landing: Rect) -> Int {
+  turning.largest_room(landing, design.door)?.breadth(:north) else 0
 }
 
 fn joint_problem(design: Plan, decks: [Deck], i: Size) -> Problem? {
@@ -277,5 +326,89 @@ fn joint_width(above: Deck, below: Deck, limits: Limits) -> Int {
     (:run, _) => above.piece.width
     (_, :run) => below.piece.width
     else => limits.min_width
+  }
+}
+
+// Cramped landings are left straight on, so each is judged against all of those above it.
+proof fn stay_in_line(design: Plan, decks: [Deck], from: Int, to: Int) {
+  require 0 <= from < to < decks.size and layout.is_chain(decks)
+  require every i in 0..decks.size { meets_limits(design, decks, i) }
+  require is_cramped_between(design, decks, from, to)
+
+  claim geometry.are_in_line(
+    decks[from].place.area,
+    decks[to].place.area,
+    decks[to].place.heading,
+    design.limits.min_width,
+  )
+  claim decks[to].place.heading == decks[from + 1].place.heading
+
+  prove meets_limits(design, decks, from) and meets_limits(design, decks, to)
+
+  if from + 1 < to {
+    stay_in_line(design, decks, from, to - 1)
+    prove every j in from + 1..to { decks[j + 1].piece.turn is :straight }
+    prove is_crossed_without_turning(design, decks, to - 1)
+  }
+}
+
+proof fn good_decks_need_no_sidestep(design: Plan, decks: [Deck]) {
+  require decks.size > 0 and layout.is_chain(decks)
+  require every i in 0..decks.size { meets_limits(design, decks, i) }
+
+  claim needs_no_sidestep(design, decks)
+
+  prove every to in 1..decks.size {
+    every from in 0..to {
+      if is_cramped_between(design, decks, from, to) {
+        geometry.are_in_line(
+          decks[from].place.area,
+          decks[to].place.area,
+          decks[to].place.heading,
+          design.limits.min_width,
+        ) and decks[to].place.heading == decks[from + 1].place.heading
+      }
+    }
+  } by {
+    if is_cramped_between(design, decks, from, to) { stay_in_line(design, decks, from, to) }
+  }
+
+  spec last = decks.size - 1
+  prove meets_limits(design, decks, last)
+  if is_cramped(design, decks[last]) {
+    prove is_crossed_without_turning(design, decks, last)
+    prove every start in 0..last {
+      if is_start_of_line(design, decks, start, last) {
+        clashes.is_straight(decks[start..last], decks[last].place, design.limits.min_width)
+          and every from in 0..last {
+            if is_cramped_between(design, decks, from, decks.size) { start <= from }
+          }
+      }
+    } by {
+      if is_start_of_line(design, decks, start, last) {
+        line_is_straight(design, decks, start, last)
+      }
+    }
+  }
+}
+
+proof fn line_is_straight(design: Plan, decks: [Deck], start: Int, i: Int) {
+  require layout.is_chain(decks) and is_start_of_line(design, decks, start, i)
+  require every j in 0..decks.size { meets_limits(design, decks, j) }
+
+  claim clashes.is_straight(decks[start..i], decks[i].place, design.limits.min_width)
+
+  prove every to in start + 1..=i {
+    every from in start..to {
+      geometry.are_in_line(
+        decks[from].place.area,
+        decks[to].place.area,
+        decks[i].place.heading,
+        design.limits.min_width,
+      )
+    }
+  } by {
+    stay_in_line(design, decks, from, to)
+    stay_in_line(design, decks, from, i)
   }
 }
