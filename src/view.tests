@@ -108,3 +108,13 @@ test "no keys break the screen, whatever its size" (
     if session.has_quit() { return }
   }
 }
+
+test "a ground height that's entered again corrects the first" {
+  screen = screen_after(switchback(), "g20\rg-20\r")
+  expect screen.contains("Climb 470 mm") and screen.contains("FAILS")
+}
+
+test "entering a ground height twice doesn't change the climb" {
+  once = "g0\t1000\rg-120\t5000\r"
+  expect screen_after(switchback(), once + each("", "g0\t1000\r")).contains("Climb 510 mm")
+}
