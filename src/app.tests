@@ -71,3 +71,37 @@ fn as_from_a_key(command: Command, selected: Item) -> Command {
     else => command
   }
 }
+
+type Station = Int where 0 <= it <= 2
+data Reading { x: Station, y: Station, height: i16, is_new: Bool }
+
+// Each reading is typed as a new height, or else over the one that's selected.
+test "the survey has just the last height that was typed for each place" (readings: List<Reading>) {
+  var state = App.new(Plan {}), expected = List<Spot>()
+  for reading in readings.first_items(20) {
+    if not reading.is_new and state.document.selected is :spot(i) {
+      expected.retain(spot => spot != state.document.plan.spots[i])
+      state.apply(:open(:spot(i)))
+    } else {
+      state.apply(:add_spot)
+    }
+
+    typed = Spot { x: reading.x, y: reading.y, height: reading.height }
+    type_in(edit state, [typed.height, typed.x, typed.y])
+    expected = expected.filter(spot => spot.point() != typed.point()) + [typed]
+
+    spots = state.document.plan.spots
+    expect spots.size == expected.size and expected.all(spot => spots.has(spot))
+    expect state.document.selected is :spot(i) and spots[i] == typed
+  }
+}
+
+fn type_in(edit state: App, figures: [Int]) {
+  edit draft = state.draft else panic("a form is open")
+  for figure in figures {
+    for char in "{figure}".chars { draft.form.type_char(char) }
+    draft.form.move(1)
+  }
+
+  state.submit_form()
+}
