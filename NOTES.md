@@ -17,7 +17,7 @@
 
 ## Other rules
 - The building is a straight wall along the top of a rectangular yard. Obstacles are rectangles, and the ramp turns only by right angles.
-- With no ground heights, the ground is level at 0. Two heights for one spot are averaged there, and both count toward the estimate elsewhere.
+- With no ground heights, the ground is level at 0. A height that's typed for a place replaces any that was there. The arrows can still move one height onto another, and those two are then averaged there, and both count toward the estimate elsewhere.
 - If the ground at the foot is above the door, the ramp slopes up, its rises are negative, and the same limits apply.
 - Runs share one slope, except that a run at its greatest rise hands the excess to the others. The depth of digging plays no part in the sharing.
 - Rises are whole millimetres, so several runs may need slightly more length than the "need" in the heading.

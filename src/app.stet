@@ -24,7 +24,7 @@ pub data App {
   draft: Draft? = none,
   zoom: Zoom = 0,
   saving: Saving = :off,
-  // Why the last command did nothing.
+  // Why the last command did nothing, or what else it did.
   notice: Text = "",
 }
 
@@ -98,8 +98,14 @@ fn App.open(edit self, design: Plan, item: Item) {
 // The form stays open if one of its figures isn't valid.
 pub fn App.submit_form(edit self) {
   edit draft = @draft else return
-  design = draft.form.submit(draft.plan) else return
-  @document.change_to(design, draft.form.item)
+  var design = draft.form.submit(draft.plan) else return
+  var item = draft.form.item
+  if item is :spot(i) { item = :spot(editing.drop_older_heights(edit design, i)) }
+  if design.spots.size < draft.plan.spots.size {
+    @notice = "This replaces the height that was there. Press u to get that back."
+  }
+
+  @document.change_to(design, item)
   @draft = none
 }
 

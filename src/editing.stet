@@ -107,6 +107,15 @@ pub fn remove(edit design: Plan, item: Item) -> Item {
   if was_only { :door } else { before }
 }
 
+// Removes any other height for the same place as this one. Returns this one's new position.
+pub fn drop_older_heights(edit design: Plan, i: Size) -> Size {
+  latest = design.spots[i]
+  before = design.spots[..i].filter(spot => spot.point() != latest.point())
+  after = design.spots[i + 1..].filter(spot => spot.point() != latest.point())
+  design.spots = before + [latest] + after
+  before.size
+}
+
 pub fn add_run(edit design: Plan, selected: Item) -> Item {
   at = insertion_point(design, selected)
   limits = design.limits

@@ -112,6 +112,8 @@ test "no keys break the screen, whatever its size" (
 test "a ground height that's entered again corrects the first" {
   screen = screen_after(switchback(), "g20\rg-20\r")
   expect screen.contains("Climb 470 mm") and screen.contains("FAILS")
+  expect screen.contains("This replaces the height")
+  expect screen_after(switchback(), "g20\rg-20\ru").contains("Climb 430 mm")
 }
 
 test "entering a ground height twice doesn't change the climb" {
