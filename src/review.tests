@@ -265,3 +265,15 @@ test "so is a way out to one side of an obstacle" {
 
   expect problems(design) == [(3, :tight_turn(700))]
 }
+
+test "the door can't swing into a handrail" {
+  var design = Plan {
+    yard: Yard { width: 16_000 },
+    door: Door { x: 4000, width: 1800, height: 300 },
+    pieces: [Piece { ..landing(1799, 3400), shift: -800 }, run(3600, :left), landing()],
+  }
+
+  expect problems(design).map(((i, _)) => i) == [0]
+  design.pieces[0].length = 1800
+  expect problems(design) == []
+}
