@@ -84,7 +84,7 @@ fn is_good_run(design: Plan, decks: [Deck], i: Size) -> Bool {
 fn is_good_landing(design: Plan, decks: [Deck], i: Size) -> Bool {
   Deck { piece, place, .. } = decks[i]
   own = cells_of(place.area)
-  if piece.length < design.limits.min_landing { return false }
+  if piece.length < design.limits.min_landing or stops_door(design.door, decks, i) { return false }
 
   var must_turn = i == 0 or own.any(cell => is_swept(design.door, cell))
   if decks.get(i + 1) is some(below) {
@@ -97,6 +97,18 @@ fn is_good_landing(design: Plan, decks: [Deck], i: Size) -> Bool {
   }
 
   not must_turn or has_turning_room(design, decks[i])
+}
+
+// The door swings off the landing, other than onto a neighbour or the way out.
+fn stops_door(door: Door, decks: [Deck], i: Size) -> Bool {
+  cells_of(decks[i].place.area)
+    .filter(cell => is_swept(door, cell))
+    .any(cell => Heading.all.any(side => {
+      next = moved(cell, side, 1)
+      is_floor = [i - 1, i, i + 1].any(j => decks.get(j) is some(deck) and covers(deck, next))
+      is_exit = i == decks.size - 1 and side == decks[i].place.heading
+      is_swept(door, next) and not is_floor and not is_exit
+    }))
 }
 
 fn has_turning_room(design: Plan, landing: Deck) -> Bool {

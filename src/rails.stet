@@ -2,7 +2,8 @@
 import ./geometry { Heading, Line, Point, Rect }
 import ./ground
 import ./layout { Deck, Place }
-import ./plan { Plan }
+import ./plan { Door, Plan }
+import ./turning
 
 // A straight handrail on one side of a deck. `line` is where it lies on the plan, and `length` is
 // measured along the slope.
@@ -61,6 +62,15 @@ spec fn is_drop(decks: [Deck], i: Int, side: Heading, point: Point) -> Bool {
   is_joint = (i > 0 and decks[i - 1].place.area.has(point))
     or (i + 1 < decks.size and decks[i + 1].place.area.has(point))
   not (is_wall or is_exit or is_joint)
+}
+
+// The door sweeps no point where the deck needs a rail.
+pub spec fn lets_door_open(decks: [Deck], i: Int, door: Door) -> Bool {
+  every side in Heading.all {
+    every point: Point {
+      if is_drop(decks, i, side, point) { not turning.is_swept(door, point.x, point.y) }
+    }
+  }
 }
 
 fn rails_on(decks: [Deck], i: Size, side: Heading) -> List<Rail> {

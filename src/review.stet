@@ -5,6 +5,7 @@ import ./ground
 import ./layout { Deck, Layout }
 import ./plan { Limits, Plan }
 import ./problem { Problem }
+import ./rails
 import ./turning
 
 // `problems` has a list for each deck.
@@ -42,6 +43,11 @@ pub fn Review.of(design: Plan) -> Review {
 
   // Nobody has to move sideways without room to turn, however the floor is cut into landings.
   claim if result.passes() { needs_no_sidestep(design, result.ramp.decks) }
+
+  // The door opens fully, without meeting a handrail.
+  claim if result.passes() {
+    every i in 0..result.ramp.decks.size { rails.lets_door_open(result.ramp.decks, i, design.door) }
+  }
 
   ramp = layout.lay_out(design)
   var problems = List<List<Problem>>()

@@ -201,6 +201,23 @@ test "a row of landings passes exactly when the plain model says so" (seed: u64)
   }
 }
 
+test "landings in a door's swing pass exactly when the plain model says so" (seed: u64) {
+  var rng = random.new(seed)
+  for _ in 0..50 {
+    var design = Plan { ..tiny_ramp(), spots: [], obstacles: [], pieces: [] }
+    design.door = Door { x: 10, width: 2 + rng.below(4), height: 0, swing: Swing.all[rng.below(2)] }
+    design.limits.turning_room = 2
+    for _ in 0..=rng.below(3) {
+      design.pieces.push(Piece {
+        ..landing(2 + rng.below(3), 4 + rng.below(7)),
+        shift: rng.below(5) - 2,
+      })
+    }
+
+    expect (design, Review.of(design).passes()) == (design, model.passes(design))
+  }
+}
+
 test "the last landing needs turning room if the way out is to one side of an obstacle" {
   (side, turn) = (each(1, -1), each(Turn.straight, Turn.left))
   var design = Plan {
