@@ -24,7 +24,7 @@
 - A ramp starts with a landing that spans the door, and has a landing between runs and at the bottom. A yard with no ramp doesn't pass.
 - Turning room is needed at the door, on any landing that the door sweeps, where the ramp changes direction, and where no straight way of the least width crosses a landing. That way has to go on in the same line across any landings just above that have no turning room. A turning square has to lie on one landing.
 - A landing that's left by its side has to be as long as the shortest landing in both directions.
-- The door mustn't sweep over a run.
+- The door mustn't sweep over a run, or into a handrail.
 - A run meets its landings across its whole width. Two landings meet for at least the least width.
 - A piece may touch the yard's edge, an obstacle or another piece, but not overlap it, even at another height.
 - A piece may lie below the ground by no more than the deepest dig. That's tried at each measured height on it, and at least every 250 mm along its edges.

@@ -146,6 +146,17 @@ pub fn Line.point_at(self, distance: Int) -> Point {
   Point { x: @start.x + @heading.dx * distance, y: @start.y + @heading.dy * distance }
 }
 
+// Returns the line as a rectangle of no thickness.
+pub fn Line.area(self) -> Rect {
+  end = @point_at(@length)
+  Rect {
+    west: min(@start.x, end.x),
+    north: min(@start.y, end.y),
+    east: max(@start.x, end.x),
+    south: max(@start.y, end.y),
+  }
+}
+
 // The point is on the line, between these distances from its start.
 pub spec fn is_along(line: Line, point: Point, from: Int, to: Int) -> Bool {
   (dx, dy) = (point.x - line.start.x, point.y - line.start.y)

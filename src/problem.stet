@@ -8,6 +8,7 @@ pub type Problem =
   | short_landing(Int)
   | tight_turn(room: Int)
   | door_sweeps_run
+  | door_hits_rail
   | no_landing_above
   | no_landing_below
   | misses_door

@@ -73,6 +73,30 @@ pub spec fn lets_door_open(decks: [Deck], i: Int, door: Door) -> Bool {
   }
 }
 
+pub fn has_rail_in_swing(decks: [Deck], i: Size, door: Door) -> Bool {
+  require i < decks.size
+
+  claim if layout.is_chain(decks) and not result { lets_door_open(decks, i, door) }
+
+  for side in Heading.all {
+    if is_side_in_swing(decks, i, side, door) { return true }
+  }
+
+  false
+}
+
+fn is_side_in_swing(decks: [Deck], i: Size, side: Heading, door: Door) -> Bool {
+  require i < decks.size
+
+  claim if layout.is_chain(decks) and not result {
+    every point: Point {
+      if is_drop(decks, i, side, point) { not turning.is_swept(door, point.x, point.y) }
+    }
+  }
+
+  open_edges(decks, i, side).any(edge => turning.sweeps_line(door, edge))
+}
+
 fn rails_on(decks: [Deck], i: Size, side: Heading) -> List<Rail> {
   require i < decks.size
 

@@ -150,6 +150,7 @@ spec fn is_good_landing(design: Plan, decks: [Deck], i: Int) -> Bool {
   is_left_by_side = i + 1 < decks.size and decks[i + 1].piece.turn is :left | :right
   piece.length >= design.limits.min_landing
     and (piece.width >= design.limits.min_landing or not is_left_by_side)
+    and (not layout.is_chain(decks) or rails.lets_door_open(decks, i, design.door))
     and (has_turning_room(design, place.area) or is_crossed_without_turning(design, decks, i))
 }
 
@@ -256,6 +257,7 @@ fn landing_problems(design: Plan, decks: [Deck], i: Size) -> List<Problem> {
 
   var found = List<Problem>()
   if length < design.limits.min_landing { found.push(:short_landing(length)) }
+  if rails.has_rail_in_swing(decks, i, design.door) { found.push(:door_hits_rail) }
   if needs_turning_room(design, decks, i) {
     room = room_on(design, place.area)
     if room < design.limits.turning_room { found.push(:tight_turn(room)) }

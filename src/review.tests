@@ -57,7 +57,7 @@ test "the top landing has to span the door" {
   design.pieces[0].shift = 300
   expect problems(design) == []
   design.pieces[0].shift = 301
-  expect problems(design) == [(0, :misses_door)]
+  expect problems(design) == [(0, :door_hits_rail), (0, :misses_door)]
 }
 
 test "a run can't overhang its landing, or be left by its side" {
@@ -290,7 +290,7 @@ test "the door can't swing into a handrail" {
     pieces: [Piece { ..landing(1799, 3400), shift: -800 }, run(3600, :left), landing()],
   }
 
-  expect problems(design).map(((i, _)) => i) == [0]
+  expect problems(design) == [(0, :door_hits_rail)]
   design.pieces[0].length = 1800
   expect problems(design) == []
 }

@@ -1,5 +1,5 @@
 // The space that the door sweeps, and the turning room that it leaves.
-import ./geometry { Point, Rect }
+import ./geometry { Line, Point, Rect }
 import ./plan { Door }
 
 // The leaf sweeps a quarter of a circle about its hinge, in front of the doorway.
@@ -33,6 +33,14 @@ pub fn sweeps(door: Door, area: Rect) -> Bool {
   far > 0
     and area.south > 0
     and nearest.squared_distance(Point { x: 0, y: 0 }) < door.width * door.width
+}
+
+pub fn sweeps_line(door: Door, line: Line) -> Bool {
+  claim result or every point: Point {
+    if geometry.is_along(line, point, 0, line.length) { not is_swept(door, point.x, point.y) }
+  }
+
+  sweeps(door, line.area())
 }
 
 pub spec fn is_turning_room(square: Rect, landing: Rect, door: Door) -> Bool {

@@ -86,6 +86,7 @@ fn complaint(design: Plan, ramp: Layout, i: Size, found: Problem) -> Text {
     :tight_turn(room) =>
       "is a tight turn: its clear square is {room}, and needs {limits.turning_room}"
     :door_sweeps_run => "is in the door's swing"
+    :door_hits_rail => "has a handrail in the door's swing"
     :no_landing_above => "needs a landing above it"
     :no_landing_below => "needs a landing below it"
     :misses_door => "has to lead straight out from the whole width of the door"
