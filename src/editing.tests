@@ -111,3 +111,18 @@ test "only the selected height or obstacle is removed" {
   expect remove(edit design, :obstacle(i)) == :obstacle(0)
   expect design == Plan { spots: [site().spots[1 - i]], obstacles: [site().obstacles[1 - i]] }
 }
+
+test "a folded ramp of an odd width passes on either side of the door" {
+  var design = Plan {
+    yard: Yard { width: 16_000 },
+    door: Door { x: 7550 },
+    limits: Limits { min_width: 1250 },
+    pieces: [landing(2400), Piece { ..run(6000, :left), width: 1250 }],
+  }
+
+  _ = fold(edit design, :piece(1))
+  _ = add_landing(edit design, :door)
+  expect Review.of(design).passes()
+  mirror(edit design, :piece(0))
+  expect Review.of(design).passes()
+}
