@@ -64,15 +64,26 @@ test "a fold keeps the slope's length, and goes to the side that has room" {
   expect Review.of(design).problems[..4].all(found => found.is_empty())
 }
 
-test "a mirror swaps the sides of every piece" (turns: List<plan.Turn>, shift: i8) {
-  var design = Plan { pieces: turns.map(turn => Piece { ..landing(), turn, shift }) }
+type Extent = Int where 1 <= it <= 2000
+data Sketch { turn: plan.Turn, length: Extent, width: Extent, shift: i8 }
+
+test "a mirror swaps the sides of every piece" (sketches: List<Sketch>, door_width: Extent) {
+  var design = Plan {
+    door: Door { width: door_width },
+    pieces: sketches.map(each => Piece {
+      ..landing(each.length, each.width),
+      turn: each.turn,
+      shift: each.shift,
+    }),
+  }
+
   before = layout.lay_out(design).decks
   mirror(edit design, :piece(0))
+  twice_middle = 2 * design.door.x + door_width
   for i, deck in layout.lay_out(design).decks {
-    // The middle of the door is at 1950.
     area = before[i].place.area
     expect deck.place.area
-      == geometry.Rect { ..area, west: 3900 - area.east, east: 3900 - area.west }
+      == geometry.Rect { ..area, west: twice_middle - area.east, east: twice_middle - area.west }
   }
 }
 
