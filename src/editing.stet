@@ -36,6 +36,10 @@ fn piece_index(item: Item) -> Size {
   index
 }
 
+fn width_above(design: Plan, i: Size) -> Length {
+  design.pieces.get(i - 1)?.width else design.door.width
+}
+
 // Moves an item across the plan. It's a piece's far end that moves, so going along a piece
 // stretches it, and going across slides it.
 pub fn nudge(edit design: Plan, item: Item, toward: Heading, step: Int) {
@@ -81,8 +85,12 @@ pub fn turn(edit design: Plan, item: Item) {
 // Swaps left and right, from this piece down.
 pub fn mirror(edit design: Plan, item: Item) {
   for i in piece_index(item)..design.pieces.size {
+    slack = width_above(design, i) - design.pieces[i].width
     edit piece = design.pieces[i]
-    (piece.turn, piece.shift) = (piece.turn.mirrored(), -piece.shift)
+
+    // A centred piece can have a millimetre more on one side, and that has to change sides too.
+    odd = if piece.turn is :straight { slack % 2 } else { 0 }
+    (piece.turn, piece.shift) = (piece.turn.mirrored(), shift(odd - piece.shift))
   }
 }
 
@@ -127,10 +135,14 @@ pub fn add_run(edit design: Plan, selected: Item) -> Item {
 // The new landing is large enough to turn on, even at the door.
 pub fn add_landing(edit design: Plan, selected: Item) -> Item {
   at = insertion_point(design, selected)
-  width_above = design.pieces.get(at - 1)?.width else design.door.width
   sweep = if at == 0 and design.door.swing is not :inward { design.door.width } else { 0 }
   side = landing_side(design.limits)
-  landing = Piece { kind: :landing, length: length(side + sweep), width: max(side, width_above) }
+  landing = Piece {
+    kind: :landing,
+    length: length(side + sweep),
+    width: max(side, width_above(design, at)),
+  }
+
   design.pieces.insert(at, landing)
   :piece(at)
 }
