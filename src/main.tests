@@ -108,3 +108,18 @@ test "it says so if there's no terminal" with scenarios {
 test "any plan reads back as it was saved" (design: Plan) {
   expect json.decode_saved<Plan>(storage.to_json(design)) == design
 }
+
+test "an undo doesn't hide that the file no longer has the plan" with scenarios {
+  scenarios.run(main, autostart: false, () => {
+    program = started("plan.json")
+    press(program, "d600\r", "Climb 600")
+    expect becomes_true(1s, () => saved()?.door.height == 600)
+
+    write_file("plan.json", "shopping list")
+    press(program, "d700\r", "Not saved")
+    press(program, "u", "Climb 600")
+    expect screen(program).contains("Not saved")
+    program.type_text("q")
+    expect program.wait_for_exit(1s) == 1 and program.terminal_output().contains(`"height": 600`)
+  })
+}
