@@ -31,6 +31,9 @@ pub fn PlanFile.holds(self, design: Plan) -> Bool { @attempted is none and @save
 
 // Never overwrites what someone else has saved in the meantime.
 pub fn PlanFile.save(edit self, design: Plan) {
+  // After a failure, no plan is taken for saved.
+  claim every any_plan: Plan { @holds(any_plan) == (succeeds and any_plan == design) }
+
   path = copy @path
   io.update(path, wait: 1s, f: contents => {
     if contents is some(bytes) {
