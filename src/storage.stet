@@ -17,6 +17,8 @@ pub type PlanFile {
   pub readonly saved: Plan?,
   // A save that failed may still have reached the file.
   attempted: Plan? = none,
+  // Since the last save failed, there's no telling what the file holds.
+  is_in_doubt: Bool = false,
 }
 
 pub fn PlanFile.open(path: Path) -> PlanFile {
@@ -27,13 +29,14 @@ pub fn PlanFile.open(path: Path) -> PlanFile {
   PlanFile { path, saved: json.decode_saved<Plan>(bytes) }
 }
 
-pub fn PlanFile.holds(self, design: Plan) -> Bool { @attempted is none and @saved == design }
+pub fn PlanFile.holds(self, design: Plan) -> Bool { not @is_in_doubt and @saved == design }
 
 // Never overwrites what someone else has saved in the meantime.
 pub fn PlanFile.save(edit self, design: Plan) {
   // After a failure, no plan is taken for saved.
-  claim every any_plan: Plan { @holds(any_plan) == (succeeds and any_plan == design) }
+  claim every other: Plan { @holds(other) == (succeeds and other == design) }
 
+  @is_in_doubt = true
   path = copy @path
   io.update(path, wait: 1s, f: contents => {
     if contents is some(bytes) {
@@ -46,7 +49,7 @@ pub fn PlanFile.save(edit self, design: Plan) {
     to_json(design).into_bytes()
   })
 
-  (@saved, @attempted) = (design, none)
+  (@saved, @attempted, @is_in_doubt) = (design, none, false)
 }
 
 pub fn to_json(design: Plan) -> Text { json.pretty(json.encode(design)) + "\n" }
