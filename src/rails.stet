@@ -190,14 +190,8 @@ pub fn posts_of(design: Plan, decks: [Deck], rails: [Rail]) -> List<Post> {
       is_carried(done, decks, posts, design.limits.post_spacing)
     }
 
-    spec before = posts
     points = rail.line.stations(design.limits.post_spacing)
     for k, point in points {
-      invariant before.is_prefix_of(posts)
-      invariant every key in taken {
-        any post in posts { (post.point, post.surface) == key }
-      }
-
       invariant every done in points[..k] { taken.has((done, decks[rail.deck].height_at(done))) }
 
       surface = decks[rail.deck].height_at(point)

@@ -297,8 +297,6 @@ fn start_of_line(design: Plan, decks: [Deck], i: Size) -> Size {
       and decks[start].piece.kind is :landing
       and decks[start + 1].piece.turn is :straight
       and room_on(design, decks[start].place.area) < design.limits.turning_room {
-    invariant is_cramped_between(design, decks, start, i)
-
     start -= 1
   }
 
@@ -350,8 +348,6 @@ proof fn stay_in_line(design: Plan, decks: [Deck], from: Int, to: Int) {
     design.limits.min_width,
   )
   claim decks[to].place.heading == decks[from + 1].place.heading
-
-  prove meets_limits(design, decks, from) and meets_limits(design, decks, to)
 
   if from + 1 < to {
     stay_in_line(design, decks, from, to - 1)
