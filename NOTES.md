@@ -1,17 +1,19 @@
 # Notes
 
 ## Open questions
-- **What shape is turning room?** The spec doesn't say. It's taken as a square, which also holds a circle of the same size, so a landing that has room only for the circle fails.
-- **How far does the door open?** It's taken as one leaf that opens through a right angle. A door that folds back to the wall sweeps more than is allowed for.
-- **What's the ground between the measured heights?** It's an estimate, in which nearer heights count for more. For an exact climb, measure a height where the ramp ends.
-- **Does the ground's fall across the foot matter?** The ramp meets the ground at the middle of its last edge. A lip at either corner isn't judged.
+- **How large a step may there be beside the middle of the foot?** The ramp meets the ground at the middle of its last edge, and a drop anywhere else on that edge isn't judged. A ramp passes with the ground 200 lower under one wheel. The whole edge is also left without a rail, so a last landing 6 m wide passes with an open drop of 900 at its corner. Judging that needs a limit on the lip.
+- **Does the way out have to lead anywhere?** Only one square is looked at, and not the ground in it. A ramp passes if it ends at the yard's edge, above an 800 drop, or in a square with obstacles on its other three sides. If the yard's edge is a fence, that square should have to be inside it.
+- **How far does the door open?** It's taken as one leaf that opens through a right angle, so the floor behind its hinge counts as turning room. A door that folds back to the wall sweeps that too. Double doors count as one leaf of their whole width, and so need a deeper landing than they would.
+- **What's the ground between the measured heights?** It's an estimate, in which nearer heights count for more, and several close together outweigh one that's alone. With an even fall of 1:40 that's measured at the corners of a 12 by 16 m yard, it was 17 out at the foot. For an exact climb, measure a height where the ramp ends.
 - **Must the way out be in the middle of the last landing?** It's taken to be, since that's where the ramp meets the ground. So a wide landing fails if its middle is blocked, even with a clear way beside that.
+- **What shape is turning room?** The spec doesn't say. It's taken as a square, which also holds a circle of the same size, so a landing that has room only for the circle fails.
+- **Should the sharing avoid digging?** It doesn't, so a ramp can fail as buried while its runs have slope to spare.
 
 ## Rules that must always hold
 1. The rises of my runs add up exactly to the height between the ground at the ramp's foot and the door.
 2. My ramp passes only if every run and landing meets the limits that I entered.
 3. Space that the door sweeps never counts as turning room.
-4. Landings are level, and there's no step anywhere between the door and the ground.
+4. Landings are level, and there's no step anywhere between the door and the ground at the middle of the foot.
 5. If the climb can be shared so that no run is too steep or rises too far, it is.
 6. No handrail is listed shorter than the edge that it guards, and no two posts are further apart than I allowed.
 
@@ -19,7 +21,7 @@
 - The building is a straight wall along the top of a rectangular yard. Obstacles are rectangles, and the ramp turns only by right angles.
 - With no ground heights, the ground is level at 0. A height that's typed for a place replaces any that was there. The arrows can still move one height onto another, and those two are then averaged there, and both count toward the estimate elsewhere.
 - If the ground at the foot is above the door, the ramp slopes up, its rises are negative, and the same limits apply.
-- Runs share one slope, except that a run at its greatest rise hands the excess to the others. The depth of digging plays no part in the sharing.
+- Runs share one slope, except that a run at its greatest rise hands the excess to the others. They take it in proportion to the rise that each has to spare, so their slopes may then differ.
 - Rises are whole millimetres, so several runs may need slightly more length than the "need" in the heading.
 - A ramp starts with a landing that spans the door, and has a landing between runs and at the bottom. A yard with no ramp doesn't pass.
 - Turning room is needed at the door, on any landing that the door sweeps, where the ramp changes direction, and where no straight way of the least width crosses a landing. That way has to go on in the same line across any landings just above that have no turning room. A turning square has to lie on one landing.
@@ -27,7 +29,7 @@
 - The door mustn't sweep over a run, or into a handrail.
 - A run meets its landings across its whole width. Two landings meet for at least the least width.
 - A piece may touch the yard's edge, an obstacle or another piece, but not overlap it, even at another height.
-- A piece may lie below the ground by no more than the deepest dig. That's tried at each measured height on it, and at least every 250 mm along its edges.
+- A piece may lie below the ground by no more than the deepest dig. That's tried at each measured height on it, and at least every 250 mm along its edges. Elsewhere under it, the estimated ground may be higher.
 - The way out is the far end of the last landing. A square of the least width there has to be clear of obstacles, the ramp and the building, but may be outside the yard. That square is in the middle. If it isn't in line with the way onto the landing, and the nearest square that is in line isn't clear, the landing needs turning room.
 - Widths are clear widths. Rails and posts are given no thickness.
 - Runs have a handrail on both sides. Landings have one on every edge but the wall, the joints and the way out. Lengths follow the slope and are rounded up, with nothing added for bends or extensions.

@@ -16,7 +16,7 @@ pub fn rails_of(decks: [Deck]) -> List<Rail> {
   // **No short rails.** Each is as long as its edge is, measured along the slope.
   claim every rail in result { is_long_enough(rail, decks) }
 
-  // **No open drops.** Wherever someone could fall from a deck, there's a rail.
+  // **No open drops.** Every edge but the wall, the joints and the whole far end has a rail.
   claim if layout.is_chain(decks) {
     every i in 0..decks.size {
       every side in Heading.all { is_guarded(decks, i, side, result) }
