@@ -3,7 +3,6 @@ import ./document { Document }
 import ./editing { Item }
 import ./form { Form }
 import ./geometry { Heading }
-import ./ground
 import ./plan { Distance, Obstacle, Plan, Spot }
 import ./schedule
 
@@ -117,7 +116,7 @@ fn new_obstacle(design: Plan) -> Obstacle {
 fn new_spot(current: Document) -> Spot {
   foot = current.review.ramp.foot
   match (Distance.of(foot.x), Distance.of(foot.y)) {
-    (some(x), some(y)) => Spot { x, y, height: ground.height_at(current.plan.spots, foot) }
+    (some(x), some(y)) => Spot { x, y, height: current.review.ramp.terrain.height_at(foot) }
     else => Spot { x: 0, y: 0, height: 0 }
   }
 }

@@ -1,13 +1,13 @@
 // Finds where a ramp runs into the yard's edges, an obstacle, the ground or itself.
 import ./geometry { Heading, Line, Point, Rect }
-import ./ground
+import ./ground { Terrain }
 import ./layout { Deck, Place }
 import ./plan { Obstacle, Plan, Spot }
 import ./problem { Problem }
 
 const ground_sample_gap = 250
 
-pub spec fn fits_site(design: Plan, decks: [Deck], i: Int) -> Bool {
+pub spec fn fits_site(design: Plan, terrain: Terrain, decks: [Deck], i: Int) -> Bool {
   if not 0 <= i < decks.size { return false }
 
   area = decks[i].place.area
@@ -17,7 +17,7 @@ pub spec fn fits_site(design: Plan, decks: [Deck], i: Int) -> Bool {
     and area.south <= design.yard.depth
   is_in_yard
     and is_free(area, design.obstacles, decks[..i])
-    and is_within_depth(decks[i], design.spots, design.limits.max_dig)
+    and is_within_depth(decks[i], terrain, design.spots, design.limits.max_dig)
     and (i < decks.size - 1 or has_way_out(design, decks, decks[i].place))
 }
 
@@ -38,26 +38,26 @@ spec fn is_free(area: Rect, obstacles: [Obstacle], decks: [Deck]) -> Bool {
 }
 
 // The deck is no deeper at any measured height on it, or along any of its edges.
-spec fn is_within_depth(deck: Deck, spots: [Spot], depth: Int) -> Bool {
+spec fn is_within_depth(deck: Deck, terrain: Terrain, spots: [Spot], depth: Int) -> Bool {
   area = deck.place.area
   (every spot in spots {
     if area.west <= spot.x <= area.east and area.north <= spot.y <= area.south {
-      depth_at(deck, spots, Point { x: spot.x, y: spot.y }) <= depth
+      depth_at(deck, terrain, Point { x: spot.x, y: spot.y }) <= depth
     }
-  }) and every side in Heading.all { is_edge_within_depth(deck, spots, area.side(side), depth) }
+  }) and every side in Heading.all { is_edge_within_depth(deck, terrain, area.side(side), depth) }
 }
 
 // Every 250 mm of the edge has a point that's no deeper. The figure is that of NOTES.md.
-spec fn is_edge_within_depth(deck: Deck, spots: [Spot], edge: Line, depth: Int) -> Bool {
+spec fn is_edge_within_depth(deck: Deck, terrain: Terrain, edge: Line, depth: Int) -> Bool {
   every from in 0..=edge.length {
     any point: Point {
-      geometry.is_along(edge, point, from, from + 249) and depth_at(deck, spots, point) <= depth
+      geometry.is_along(edge, point, from, from + 249) and depth_at(deck, terrain, point) <= depth
     }
   }
 }
 
-spec fn depth_at(deck: Deck, spots: [Spot], point: Point) -> Int {
-  ground.height_at(spots, point) - deck.height_at(point)
+spec fn depth_at(deck: Deck, terrain: Terrain, point: Point) -> Int {
+  terrain.height_at(point) - deck.height_at(point)
 }
 
 spec fn has_way_out(design: Plan, decks: [Deck], last: Place) -> Bool {
@@ -103,10 +103,10 @@ spec fn is_open(square: Rect, design: Plan, decks: [Deck]) -> Bool {
   square.north >= 0 and is_free(square, design.obstacles, decks)
 }
 
-pub fn clashes_of(design: Plan, decks: [Deck], i: Size) -> List<Problem> {
+pub fn clashes_of(design: Plan, terrain: Terrain, decks: [Deck], i: Size) -> List<Problem> {
   require i < decks.size
 
-  claim if result.is_empty() { fits_site(design, decks, i) }
+  claim if result.is_empty() { fits_site(design, terrain, decks, i) }
 
   area = decks[i].place.area
   var found = List<Problem>()
@@ -119,7 +119,7 @@ pub fn clashes_of(design: Plan, decks: [Deck], i: Size) -> List<Problem> {
     found.push(:hits_piece(index))
   }
 
-  depth = depth_in_ground(decks[i], design.spots)
+  depth = depth_in_ground(decks[i], terrain, design.spots)
   if depth > design.limits.max_dig { found.push(:buried(depth)) }
   if i == decks.size - 1
       and is_blocked(way_out(decks[i].place, design.limits.min_width), design, decks) {
@@ -130,33 +130,33 @@ pub fn clashes_of(design: Plan, decks: [Deck], i: Size) -> List<Problem> {
 }
 
 // The ground's peaks are all at measured spots, so it's tried at those and along the deck's edges.
-fn depth_in_ground(deck: Deck, spots: [Spot]) -> Int {
-  claim is_within_depth(deck, spots, result)
+fn depth_in_ground(deck: Deck, terrain: Terrain, spots: [Spot]) -> Int {
+  claim is_within_depth(deck, terrain, spots, result)
 
   area = deck.place.area
   var deepest = 0
   for spot in spots {
     if area.has(spot.point()) {
-      deepest = max(deepest, ground.height_at(spots, spot.point()) - deck.height_at(spot.point()))
+      deepest = max(deepest, terrain.height_at(spot.point()) - deck.height_at(spot.point()))
     }
   }
 
   for side in Heading.all {
-    deepest = max(deepest, depth_along(deck, spots, area.side(side)))
+    deepest = max(deepest, depth_along(deck, terrain, area.side(side)))
   }
 
   deepest
 }
 
-fn depth_along(deck: Deck, spots: [Spot], edge: Line) -> Int {
-  claim is_edge_within_depth(deck, spots, edge, result)
+fn depth_along(deck: Deck, terrain: Terrain, edge: Line) -> Int {
+  claim is_edge_within_depth(deck, terrain, edge, result)
 
   points = edge.stations(ground_sample_gap)
   var deepest = 0
   for at, point in points {
-    invariant every tried in points[..at] { depth_at(deck, spots, tried) <= deepest }
+    invariant every tried in points[..at] { depth_at(deck, terrain, tried) <= deepest }
 
-    deepest = max(deepest, ground.height_at(spots, point) - deck.height_at(point))
+    deepest = max(deepest, terrain.height_at(point) - deck.height_at(point))
   }
 
   deepest

@@ -3,7 +3,8 @@ import ./plan { Yard }
 import ./samples { landing, run, switchback }
 
 fn clashes(design: Plan, i: Size) -> List<Problem> {
-  clashes_of(design, layout.lay_out(design).decks, i)
+  ramp = layout.lay_out(design)
+  clashes_of(design, ramp.terrain, ramp.decks, i)
 }
 
 fn with_post_at(x: u16, y: u16) -> Plan {

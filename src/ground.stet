@@ -2,9 +2,14 @@
 import ./geometry { Point }
 import ./plan { Spot }
 
+pub type Terrain { spots: List<Spot> }
+
+pub fn Terrain.of(spots: [Spot]) -> Terrain { Terrain { spots: copy spots } }
+
 // Returns the average of the spots' heights, each weighted by the inverse square of its distance,
 // to the nearest millimetre. With no spots, the ground is level at 0.
-pub fn height_at(spots: [Spot], point: Point) -> Int {
+pub fn Terrain.height_at(self, point: Point) -> Int {
+  spots = @spots
   if spots.is_empty() { return 0 }
 
   is_measured = spots.any(spot => spot.point() == point)

@@ -1,3 +1,5 @@
+fn height_at(spots: [Spot], point: Point) -> Int { Terrain.of(spots).height_at(point) }
+
 const slope = [Spot { x: 0, y: 0, height: 100 }, Spot { x: 3000, y: 0, height: -200 }]
 
 test "ground that nobody measured is level" { expect height_at([], Point { x: 5, y: 9 }) == 0 }

@@ -1,7 +1,7 @@
 // Works out where each run and landing lies, and how high it is.
 import ./climb { Slot }
 import ./geometry { Heading, Point, Rect }
-import ./ground
+import ./ground { Terrain }
 import ./plan { Limits, Piece, Plan, Turn }
 
 // Where a piece lies on the plan. `heading` is the way that leads from the door.
@@ -40,10 +40,11 @@ pub spec fn distance_down(place: Place, point: Point) -> Int {
 }
 
 // `climb` is how much higher the door is than the ground at the ramp's `foot`.
-pub data Layout { decks: List<Deck>, foot: Point, climb: Int }
+pub data Layout { terrain: Terrain, decks: List<Deck>, foot: Point, climb: Int }
 
 pub fn lay_out(design: Plan) -> Layout {
   claim is_layout_of(result, design)
+  claim result.terrain == Terrain.of(design.spots)
 
   // **No gaps.** Each piece has the size that was entered, and lies against the one above it.
   claim is_chain(result.decks)
@@ -52,7 +53,7 @@ pub fn lay_out(design: Plan) -> Layout {
   }
 
   // **Exact rises.** They add up to the height between the ground at the foot and the door.
-  claim result.climb == design.door.height - ground.height_at(design.spots, result.foot)
+  claim result.climb == design.door.height - result.terrain.height_at(result.foot)
   claim if has_run(design.pieces) { result.decks.sum(deck => deck.rise) == result.climb }
   claim if result.decks.last() is some(last) { result.foot == last.place.far_end() }
 
@@ -63,7 +64,7 @@ pub fn lay_out(design: Plan) -> Layout {
   }
 
   claim if (has_run(design.pieces) or result.climb == 0) and result.decks.last() is some(last) {
-    last.bottom() == ground.height_at(design.spots, result.foot)
+    last.bottom() == result.terrain.height_at(result.foot)
   }
 
   // **A fair share.** If the runs can take the climb between them, none is given too much.
@@ -71,9 +72,10 @@ pub fn lay_out(design: Plan) -> Layout {
     every deck in result.decks { deck.rise.abs() <= capacity(deck.piece, design.limits) }
   }
 
+  terrain = Terrain.of(design.spots)
   places = place_all(design)
   foot = (places.last() else doorway(design)).far_end()
-  height = design.door.height - ground.height_at(design.spots, foot)
+  height = design.door.height - terrain.height_at(foot)
   rises = rises_for(height, design.pieces, design.limits)
 
   var decks = List<Deck>(), top: Int = design.door.height
@@ -84,7 +86,7 @@ pub fn lay_out(design: Plan) -> Layout {
     top -= rises[i]
   }
 
-  Layout { decks, foot, climb: height }
+  Layout { terrain, decks, foot, climb: height }
 }
 
 pub spec fn is_layout_of(ramp: Layout, design: Plan) -> Bool {

@@ -2,7 +2,7 @@
 // passes, and this also shows that a good one does. It counts square millimetres, so its plans are
 // tiny. It only shares the pieces' places and heights, and the ground's, with the real code.
 import ./geometry { Heading, Point, Rect }
-import ./ground
+import ./ground { Terrain }
 import ./layout { Deck }
 import ./plan { Door, Plan }
 
@@ -55,7 +55,7 @@ fn moved(cell: Point, heading: Heading, steps: Int) -> Point {
 // Hands out the climb a millimetre at a time, to any run that can take another.
 fn can_climb(design: Plan, decks: [Deck]) -> Bool {
   foot = decks[decks.size - 1].place.far_end()
-  var left = (design.door.height - ground.height_at(design.spots, foot)).abs()
+  var left = (design.door.height - Terrain.of(design.spots).height_at(foot)).abs()
   for run in design.pieces.filter(piece => piece.kind is :run) {
     for rise in 1..=design.limits.max_rise {
       if rise * design.limits.steepest.units <= run.length * 100 { left -= 1 }
@@ -154,6 +154,7 @@ fn is_joined(design: Plan, decks: [Deck], i: Size) -> Bool {
 
 // An edge that's shorter than 250 mm is only tried at its ends.
 fn is_buried(design: Plan, deck: Deck) -> Bool {
+  terrain = Terrain.of(design.spots)
   Rect { west, north, east, south } = deck.place.area
   corners = [(west, north), (east, north), (west, south), (east, south)]
   (
@@ -161,9 +162,7 @@ fn is_buried(design: Plan, deck: Deck) -> Bool {
       + design.spots.map(spot => Point { x: spot.x, y: spot.y })
   )
     .filter(point => west <= point.x <= east and north <= point.y <= south)
-    .any(
-      point => ground.height_at(design.spots, point) > deck.height_at(point) + design.limits.max_dig
-    )
+    .any(point => terrain.height_at(point) > deck.height_at(point) + design.limits.max_dig)
 }
 
 // Returns each square of the least width at the far end, from left to right.

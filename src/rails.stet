@@ -1,6 +1,6 @@
 // Works out the handrails along a ramp's open edges, and the posts that carry them.
 import ./geometry { Heading, Line, Point, Rect }
-import ./ground
+import ./ground { Terrain }
 import ./layout { Deck, Place }
 import ./plan { Door, Plan }
 import ./turning
@@ -170,18 +170,18 @@ fn sloping_length(level: Int, rise: Int) -> Int {
 }
 
 // Rails that meet at the same height share a post.
-pub fn posts_of(design: Plan, decks: [Deck], rails: [Rail]) -> List<Post> {
+pub fn posts_of(design: Plan, terrain: Terrain, decks: [Deck], rails: [Rail]) -> List<Post> {
   require every rail in rails { rail.deck < decks.size }
 
   // **No wide gaps.** Each rail has posts at its ends, and no further apart than was entered.
   claim every rail in rails { is_carried(rail, decks, result, design.limits.post_spacing) }
 
   // Each post reaches from the ground to the handrail's height above the deck.
-  claim every post in result { is_right_height(post, decks, design) }
+  claim every post in result { is_right_height(post, decks, design, terrain) }
 
   var posts = List<Post>(), taken = Set<(Point, Int)>()
   for at, rail in rails {
-    invariant every post in posts { is_right_height(post, decks, design) }
+    invariant every post in posts { is_right_height(post, decks, design, terrain) }
     invariant every key in taken {
       any post in posts { (post.point, post.surface) == key }
     }
@@ -198,7 +198,7 @@ pub fn posts_of(design: Plan, decks: [Deck], rails: [Rail]) -> List<Post> {
       if taken.has((point, surface)) { continue }
 
       taken.add((point, surface))
-      level = ground.height_at(design.spots, point)
+      level = terrain.height_at(point)
       height = surface + design.limits.rail_height - level
       posts.push(Post { deck: rail.deck, point, ground: level, surface, height })
     }
@@ -225,9 +225,9 @@ spec fn has_post(rail: Rail, decks: [Deck], posts: [Post], from: Int, to: Int) -
   }
 }
 
-spec fn is_right_height(post: Post, decks: [Deck], design: Plan) -> Bool {
+spec fn is_right_height(post: Post, decks: [Deck], design: Plan, terrain: Terrain) -> Bool {
   post.deck < decks.size
-    and post.ground == ground.height_at(design.spots, post.point)
+    and post.ground == terrain.height_at(post.point)
     and post.surface == decks[post.deck].height_at(post.point)
     and post.ground + post.height == post.surface + design.limits.rail_height
 }

@@ -2,8 +2,8 @@ import ./plan { Kind, Limits, Piece, Spot, Turn }
 import ./samples { switchback }
 
 fn posts(design: Plan) -> List<Post> {
-  decks = layout.lay_out(design).decks
-  posts_of(design, decks, rails_of(decks))
+  ramp = layout.lay_out(design)
+  posts_of(design, ramp.terrain, ramp.decks, rails_of(ramp.decks))
 }
 
 fn heights_at(design: Plan, x: Int, y: Int) -> List<Int> {

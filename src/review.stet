@@ -1,7 +1,7 @@
 // Judges a ramp against the limits that were entered.
 import ./clashes
 import ./geometry { Heading, Point, Rect }
-import ./ground
+import ./ground { Terrain }
 import ./layout { Deck, Layout }
 import ./plan { Limits, Plan }
 import ./problem { Problem }
@@ -23,7 +23,9 @@ pub fn Review.of(design: Plan) -> Review {
 
   // **A pass means that every limit is met.**
   claim if result.passes() {
-    every i in 0..result.ramp.decks.size { meets_limits(design, result.ramp.decks, i) }
+    every i in 0..result.ramp.decks.size {
+      meets_limits(design, result.ramp.terrain, result.ramp.decks, i)
+    }
   }
 
   // Nobody is left at a step, at either end of a ramp that passes.
@@ -31,7 +33,7 @@ pub fn Review.of(design: Plan) -> Review {
     result.ramp.decks.first() is some(first)
       and first.top == design.door.height
       and result.ramp.decks.last() is some(last)
-      and last.bottom() == ground.height_at(design.spots, last.place.far_end())
+      and last.bottom() == result.ramp.terrain.height_at(last.place.far_end())
   }
 
   // Nor is there a step where one piece meets the next.
@@ -53,10 +55,10 @@ pub fn Review.of(design: Plan) -> Review {
   var problems = List<List<Problem>>()
   for i in 0..ramp.decks.size {
     invariant every j in 0..i {
-      not problems[j].is_empty() or meets_limits(design, ramp.decks, j)
+      not problems[j].is_empty() or meets_limits(design, ramp.terrain, ramp.decks, j)
     }
 
-    problems.push(problems_of(design, ramp.decks, i))
+    problems.push(problems_of(design, ramp.terrain, ramp.decks, i))
   }
 
   if edit problems.last() is some(last) and ramp.climb != 0 and not layout.has_run(design.pieces) {
@@ -65,7 +67,7 @@ pub fn Review.of(design: Plan) -> Review {
 
   judged = Review { ramp, problems }
   prove if judged.passes() { needs_no_sidestep(design, judged.ramp.decks) } by {
-    good_decks_need_no_sidestep(design, judged.ramp.decks)
+    good_decks_need_no_sidestep(design, judged.ramp.terrain, judged.ramp.decks)
   }
 
   judged
@@ -121,11 +123,11 @@ spec fn has_turning_room(design: Plan, area: Rect) -> Bool {
     and square.east - square.west >= design.limits.turning_room
 }
 
-spec fn meets_limits(design: Plan, decks: [Deck], i: Int) -> Bool {
+spec fn meets_limits(design: Plan, terrain: Terrain, decks: [Deck], i: Int) -> Bool {
   0 <= i < decks.size
     and decks[i].piece.width >= design.limits.min_width
     and is_joined(design, decks, i)
-    and clashes.fits_site(design, decks, i)
+    and clashes.fits_site(design, terrain, decks, i)
     and match decks[i].piece.kind {
       :run => is_good_run(design, decks, i)
       :landing => is_good_landing(design, decks, i)
@@ -213,10 +215,10 @@ spec fn is_joined(design: Plan, decks: [Deck], i: Int) -> Bool {
     and geometry.are_in_line(above.place.area, place.area, place.heading, width)
 }
 
-fn problems_of(design: Plan, decks: [Deck], i: Size) -> List<Problem> {
+fn problems_of(design: Plan, terrain: Terrain, decks: [Deck], i: Size) -> List<Problem> {
   require i < decks.size
 
-  claim if result.is_empty() { meets_limits(design, decks, i) }
+  claim if result.is_empty() { meets_limits(design, terrain, decks, i) }
 
   var found = match decks[i].piece.kind {
     :run => run_problems(design, decks, i)
@@ -225,7 +227,7 @@ fn problems_of(design: Plan, decks: [Deck], i: Size) -> List<Problem> {
 
   if decks[i].piece.width < design.limits.min_width { found.push(:too_narrow) }
   if joint_problem(design, decks, i) is some(joint) { found.push(joint) }
-  found + clashes.clashes_of(design, decks, i)
+  found + clashes.clashes_of(design, terrain, decks, i)
 }
 
 fn run_problems(design: Plan, decks: [Deck], i: Size) -> List<Problem> {
@@ -336,9 +338,9 @@ fn joint_width(above: Deck, below: Deck, limits: Limits) -> Int {
 }
 
 // Cramped landings are left straight on, so each is judged against all of those above it.
-proof fn stay_in_line(design: Plan, decks: [Deck], from: Int, to: Int) {
+proof fn stay_in_line(design: Plan, terrain: Terrain, decks: [Deck], from: Int, to: Int) {
   require 0 <= from < to < decks.size and layout.is_chain(decks)
-  require every i in 0..decks.size { meets_limits(design, decks, i) }
+  require every i in 0..decks.size { meets_limits(design, terrain, decks, i) }
   require is_cramped_between(design, decks, from, to)
 
   claim geometry.are_in_line(
@@ -350,15 +352,15 @@ proof fn stay_in_line(design: Plan, decks: [Deck], from: Int, to: Int) {
   claim decks[to].place.heading == decks[from + 1].place.heading
 
   if from + 1 < to {
-    stay_in_line(design, decks, from, to - 1)
+    stay_in_line(design, terrain, decks, from, to - 1)
     prove every j in from + 1..to { decks[j + 1].piece.turn is :straight }
     prove is_crossed_without_turning(design, decks, to - 1)
   }
 }
 
-proof fn good_decks_need_no_sidestep(design: Plan, decks: [Deck]) {
+proof fn good_decks_need_no_sidestep(design: Plan, terrain: Terrain, decks: [Deck]) {
   require decks.size > 0 and layout.is_chain(decks)
-  require every i in 0..decks.size { meets_limits(design, decks, i) }
+  require every i in 0..decks.size { meets_limits(design, terrain, decks, i) }
 
   claim needs_no_sidestep(design, decks)
 
@@ -374,11 +376,13 @@ proof fn good_decks_need_no_sidestep(design: Plan, decks: [Deck]) {
       }
     }
   } by {
-    if is_cramped_between(design, decks, from, to) { stay_in_line(design, decks, from, to) }
+    if is_cramped_between(design, decks, from, to) {
+      stay_in_line(design, terrain, decks, from, to)
+    }
   }
 
   spec last = decks.size - 1
-  prove meets_limits(design, decks, last)
+  prove meets_limits(design, terrain, decks, last)
   if is_cramped(design, decks[last]) {
     prove is_crossed_without_turning(design, decks, last)
     prove every start in 0..last {
@@ -390,15 +394,15 @@ proof fn good_decks_need_no_sidestep(design: Plan, decks: [Deck]) {
       }
     } by {
       if is_start_of_line(design, decks, start, last) {
-        line_is_straight(design, decks, start, last)
+        line_is_straight(design, terrain, decks, start, last)
       }
     }
   }
 }
 
-proof fn line_is_straight(design: Plan, decks: [Deck], start: Int, i: Int) {
+proof fn line_is_straight(design: Plan, terrain: Terrain, decks: [Deck], start: Int, i: Int) {
   require layout.is_chain(decks) and is_start_of_line(design, decks, start, i)
-  require every j in 0..decks.size { meets_limits(design, decks, j) }
+  require every j in 0..decks.size { meets_limits(design, terrain, decks, j) }
 
   claim clashes.is_straight(decks[start..i], decks[i].place, design.limits.min_width)
 
@@ -412,7 +416,7 @@ proof fn line_is_straight(design: Plan, decks: [Deck], start: Int, i: Int) {
       )
     }
   } by {
-    stay_in_line(design, decks, from, to)
-    stay_in_line(design, decks, from, i)
+    stay_in_line(design, terrain, decks, from, to)
+    stay_in_line(design, terrain, decks, from, i)
   }
 }

@@ -15,7 +15,7 @@ pub fn lines(design: Plan, judged: Review) -> List<Text> {
     summary(design, judged),
     deck_table(design, judged),
     rail_table(design, handrails),
-    post_table(design, rails.posts_of(design, decks, handrails)),
+    post_table(design, rails.posts_of(design, judged.ramp.terrain, decks, handrails)),
   ]
   sections.join([""])
 }

@@ -3,7 +3,6 @@
 import extra/tui { Frame, Style }
 import ./document { Document }
 import ./geometry { Point }
-import ./ground
 import ./layout { Deck }
 import ./plan_view
 import ./wording
@@ -76,7 +75,7 @@ fn slices_of(current: Document, count: Int) -> List<Slice> {
     slices.push(Slice {
       deck: i,
       surface: deck.top - deck.rise * along / length,
-      ground: ground.height_at(current.plan.spots, point),
+      ground: current.review.ramp.terrain.height_at(point),
     })
   }
 
