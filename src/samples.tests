@@ -1,5 +1,5 @@
 // Plans and pieces that several modules' tests share.
-import ./plan { Length, Piece, Plan, Turn }
+import ./plan { Length, Piece, Plan, Spot, Turn, Yard }
 
 pub fn run(length: Length, turn: Turn = :straight) -> Piece {
   Piece { kind: :run, length, width: 1200, turn }
@@ -19,5 +19,15 @@ pub fn switchback() -> Plan {
       run(1800, :back_right),
       landing(1500, 1200),
     ],
+  }
+}
+
+// Goes straight out from the door, to a far end from 1200,11200 to 2700,11200. Each ground height
+// is given as x, y and the height.
+pub fn straight(heights: [(Int, Int, Int)] = []) -> Plan {
+  Plan {
+    yard: Yard { width: 12_000, depth: 16_000 },
+    spots: heights.map(((x, y, height)) => Spot { x, y, height }),
+    pieces: [landing(2400), run(7300), landing()],
   }
 }

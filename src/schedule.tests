@@ -1,5 +1,5 @@
 import ./plan { Door, Limits, Spot }
-import ./samples { landing, run, switchback }
+import ./samples { landing, run, straight, switchback }
 
 // Returns the schedule's lines, without the spaces that line up its columns.
 fn squeezed(design: Plan) -> List<Text> {
@@ -72,4 +72,13 @@ test "a ramp that slopes up from the door has negative rises, and the same rails
   text = squeezed(Plan { ..switchback(), spots: [Spot { x: 0, y: 0, height: 900 }] })
   expect text.has("Climb -450 mm = -300 + -150") and text.has("Run 2 3600 1200 450 750 -300 1:12")
   expect text.has("Run 2 top 2700 1200 3613") and text.has("Total 24540")
+}
+
+test "an even fall that's measured at the yard's corners gives the climb and the posts" {
+  var design = straight([(0, 0, 0), (12_000, 0, 0), (0, 16_000, -400), (12_000, 16_000, -400)])
+  design.door.height = 300
+  text = squeezed(design)
+  expect text[1] == "The door is at 300, and the ground at the foot is at -280."
+  expect text[0].starts_with("PASSES") and text.has("Climb 580 mm")
+  expect text.any(line => line.ends_with(" 1200 2400 -60 360 1260"))
 }
