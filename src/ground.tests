@@ -42,3 +42,28 @@ test "the estimate is the weighted average, to the nearest millimetre" (
   // Floats may round either way within a millionth of a millimetre of a tie.
   expect error <= whole / 2 + whole / 1_000_000
 }
+
+type Metres = Int where 0 <= it <= 100
+type Share = Int where 0 <= it <= 1000
+
+// The rise is in millimetres to the metre. The point is a mix of three of the places, in
+// thousandths, so it's between them even if they're in one line.
+test "between heights on one even slope, the ground is that slope" (
+  three: [(Metres, Metres); 3],
+  others: List<(Metres, Metres)>,
+  level: i16,
+  rise: (i16, i16),
+  cuts: (Share, Share),
+) {
+  spots = (others + three[..]).map(((x, y)) => Spot {
+    x: 1000 * x,
+    y: 1000 * y,
+    height: Int(level) + Int(rise.0) * x + Int(rise.1) * y,
+  })
+
+  (low, high) = (min(cuts.0, cuts.1), max(cuts.0, cuts.1))
+  x = low * three[0].0 + (high - low) * three[1].0 + (1000 - high) * three[2].0
+  y = low * three[0].1 + (high - low) * three[1].1 + (1000 - high) * three[2].1
+  thousandths = 1000 * Int(level) + Int(rise.0) * x + Int(rise.1) * y
+  expect (1000 * height_at(spots, Point { x, y }) - thousandths).abs() <= 500
+}
