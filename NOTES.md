@@ -4,7 +4,6 @@
 - **How large a step may there be beside the middle of the foot?** The ramp meets the ground at the middle of its last edge, and a drop anywhere else on that edge isn't judged. A ramp passes with the ground 200 lower under one wheel. The whole edge is also left without a rail, so a last landing 6 m wide passes with an open drop of 900 at its corner. Judging that needs a limit on the lip.
 - **Does the way out have to lead anywhere?** Only one square is looked at, and not the ground in it. A ramp passes if it ends at the yard's edge, above an 800 drop, or in a square with obstacles on its other three sides. If the yard's edge is a fence, that square should have to be inside it.
 - **How far does the door open?** It's taken as one leaf that opens through a right angle, so the floor behind its hinge counts as turning room. A door that folds back to the wall sweeps that too. Double doors count as one leaf of their whole width, and so need a deeper landing than they would.
-- **What's the ground between the measured heights?** It's an estimate, in which nearer heights count for more, and several close together outweigh one that's alone. With an even fall of 1:40 that's measured at the corners of a 12 by 16 m yard, it was 17 out at the foot. For an exact climb, measure a height where the ramp ends.
 - **Must the way out be in the middle of the last landing?** It's taken to be, since that's where the ramp meets the ground. So a wide landing fails if its middle is blocked, even with a clear way beside that.
 - **What shape is turning room?** The spec doesn't say. It's taken as a square, which also holds a circle of the same size, so a landing that has room only for the circle fails.
 - **Should the sharing avoid digging?** It doesn't, so a ramp can fail as buried while its runs have slope to spare.
@@ -16,10 +15,13 @@
 4. Landings are level, and there's no step anywhere between the door and the ground at the middle of the foot.
 5. If the climb can be shared so that no run is too steep or rises too far, it is.
 6. No handrail is listed shorter than the edge that it guards, and no two posts are further apart than I allowed.
+7. Between heights measured on one even slope, the ground is that slope, to the nearest millimetre.
 
 ## Other rules
 - The building is a straight wall along the top of a rectangular yard. Obstacles are rectangles, and the ramp turns only by right angles.
-- With no ground heights, the ground is level at 0. A height that's typed for a place replaces any that was there. The arrows can still move one height onto another, and those two are then averaged there, and both count toward the estimate elsewhere.
+- With no ground heights, the ground is level at 0. A height that's typed for a place replaces any that was there. The arrows can still move one height onto another, and several heights at one place count once, as their average.
+- The measured places are joined into triangles, with no place inside the circle through any triangle's corners, and each triangle is a plane. Where that leaves a choice, the place furthest to the right, and then furthest from the wall, counts as outside the circle. So a grid's cells are all cut from bottom left to top right.
+- Outside the triangles, the ground has the height of the nearest point on their outline. If the places are all in one line, it runs evenly from each to the next, and elsewhere has the height of the nearest point on that stretch. Only the final height is rounded, with a half going away from zero.
 - If the ground at the foot is above the door, the ramp slopes up, its rises are negative, and the same limits apply.
 - Runs share one slope, except that a run at its greatest rise hands the excess to the others. They take it in proportion to the rise that each has to spare, so their slopes may then differ.
 - Rises are whole millimetres, so several runs may need slightly more length than the "need" in the heading.

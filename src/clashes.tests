@@ -54,7 +54,8 @@ test "a bank that comes over an edge is found, though the corners are clear" {
   side = each(Heading.all)
   edge = area.side(side)
 
-  // It's measured just off the deck, beside a quarter of the edge.
+  // It's measured just off the deck, beside a quarter of the edge, and falls to the deck's middle.
+  design.spots.push(spot_at(area.center(), 450))
   from = each(1, 260, 510, 749)
   for at in from..=from + 250 by 10 {
     Point { x, y } = edge.point_at(at)

@@ -7,6 +7,8 @@ pub fn Point.squared_distance(self, other: Point) -> Int {
   (@x - other.x) * (@x - other.x) + (@y - other.y) * (@y - other.y)
 }
 
+pub fn Point.area(self) -> Rect { Rect { west: @x, north: @y, east: @x, south: @y } }
+
 // Returns twice the triangle's area, which is negative if the corners go anticlockwise on the plan.
 pub fn twice_area(a: Point, b: Point, c: Point) -> Int {
   (b.x - a.x) * (c.y - a.y) - (b.y - a.y) * (c.x - a.x)

@@ -82,3 +82,17 @@ test "an even fall that's measured at the yard's corners gives the climb and the
   expect text[0].starts_with("PASSES") and text.has("Climb 580 mm")
   expect text.any(line => line.ends_with(" 1200 2400 -60 360 1260"))
 }
+
+test "the ground follows the shorter diagonal, in whatever order it was entered" {
+  var left: List<(Int, Int, Int)> = [
+    (950, 11_200, 10),
+    (2950, 11_200, 30),
+    (1950, 5200, -100),
+    (1950, 15_200, -100),
+  ]
+  var entered = List<(Int, Int, Int)>()
+  while not left.is_empty() { entered.push(left.remove(each(0..left.size))) }
+  text = squeezed(straight(entered))
+  expect text[1] == "The door is at 450, and the ground at the foot is at 20."
+  expect text[0].starts_with("PASSES") and text.has("Climb 430 mm")
+}

@@ -39,7 +39,7 @@ pub fn mesh_of(points: [Point]) -> Mesh {
   Mesh { triangles: corners.triangles(), outline: north + south.reversed() }
 }
 
-pub fn is_outside(points: [Point], edge: Edge, point: Point) -> Bool {
+fn is_outside(points: [Point], edge: Edge, point: Point) -> Bool {
   geometry.twice_area(points[edge.from], points[edge.to], point) < 0
 }
 
