@@ -56,23 +56,121 @@ fn height_beside(from: Mark, to: Mark, point: Point) -> Int? {
 
 // Each corner counts for the area that's between the point and the opposite side.
 fn Facet.height_at(self, point: Point) -> Int? {
+  // **An even slope comes out even.**
+  claim every slope: Slope {
+    if result is some(height) and is_on(slope, @a) and is_on(slope, @b) and is_on(slope, @c) {
+      is_nearest(height, scaled_height(slope, point), slope.scale)
+    }
+  }
+
   for_a = twice_area(point, @b.point, @c.point)
   for_b = twice_area(point, @c.point, @a.point)
   for_c = twice_area(point, @a.point, @b.point)
   if for_a < 0 or for_b < 0 or for_c < 0 { return none }
 
-  mix([(@a, for_a), (@b, for_b), (@c, for_c)])
+  parts = [(@a, for_a), (@b, for_b), (@c, for_c)]
+  height = mix(parts)
+  prove every slope: Slope {
+    if is_on(slope, @a) and is_on(slope, @b) and is_on(slope, @c) {
+      is_nearest(height, scaled_height(slope, point), slope.scale)
+    }
+  } by {
+    spec whole = for_a + for_b + for_c
+    prove are_on(slope, parts) and total_weight(parts) == whole
+    prove weighted_height(slope, parts)
+      == for_a * scaled_height(slope, @a.point)
+        + for_b * scaled_height(slope, @b.point)
+        + for_c * scaled_height(slope, @c.point)
+    prove weighted_height(slope, parts) == whole * scaled_height(slope, point)
+    same_fraction(
+      height,
+      weighted_height(slope, parts),
+      slope.scale * whole,
+      scaled_height(slope, point),
+      slope.scale,
+    )
+  }
+
+  height
 }
 
 // Returns the weighted average of the heights, to the nearest millimetre. A half is rounded away
 // from zero.
 fn mix(parts: [(Mark, Int)]) -> Int {
+  claim total_weight(parts) != 0
+  claim every slope: Slope {
+    if are_on(slope, parts) and total_weight(parts) > 0 {
+      is_nearest(result, weighted_height(slope, parts), slope.scale * total_weight(parts))
+    }
+  }
+
   var numerator: i128 = 0, denominator: i128 = 1
-  for (mark, weight) in parts {
+  for at, (mark, weight) in parts {
+    invariant every slope: Slope {
+      if are_on(slope, parts) {
+        denominator > 0
+          and numerator * slope.scale == denominator * weighted_height(slope, parts[..at])
+      }
+    }
+
     numerator = numerator * mark.count + denominator * mark.total * weight
     denominator *= mark.count
   }
 
   whole = parts.sum(((_, weight)) => weight)
-  Int(numerator.div_round(denominator * whole, :half_up) else panic("some weight is above zero"))
+  height =
+    numerator.div_round(denominator * whole, :half_up) else panic("some weight is above zero")
+  prove every slope: Slope {
+    if are_on(slope, parts) and whole > 0 {
+      is_nearest(height, weighted_height(slope, parts), slope.scale * whole)
+    }
+  } by {
+    same_fraction(
+      height,
+      numerator,
+      denominator * whole,
+      weighted_height(slope, parts),
+      slope.scale * whole,
+    )
+  }
+
+  Int(height)
+}
+
+// Any even slope. Its figures are `scale` times too large, so that they can be fractions.
+data Slope { level: Int, east: Int, south: Int, scale: Int }
+
+spec fn scaled_height(slope: Slope, point: Point) -> Int {
+  slope.level + slope.east * point.x + slope.south * point.y
+}
+
+spec fn is_on(slope: Slope, mark: Mark) -> Bool {
+  slope.scale > 0
+    and mark.count > 0
+    and mark.total * slope.scale == mark.count * scaled_height(slope, mark.point)
+}
+
+spec fn is_nearest(height: Int, numerator: Int, denominator: Int) -> Bool {
+  -denominator <= 2 * (height * denominator - numerator) <= denominator
+}
+
+spec fn are_on(slope: Slope, parts: [(Mark, Int)]) -> Bool {
+  slope.scale > 0 and every part in parts { is_on(slope, part.0) }
+}
+
+spec fn total_weight(parts: [(Mark, Int)]) -> Int { parts.sum(((_, weight)) => weight) }
+
+spec fn weighted_height(slope: Slope, parts: [(Mark, Int)]) -> Int {
+  parts.sum(((mark, weight)) => weight * scaled_height(slope, mark.point))
+}
+
+// What's nearest to a / b is also nearest to c / d, if they're equal.
+proof fn same_fraction(height: Int, a: Int, b: Int, c: Int, d: Int) {
+  require b > 0 and d > 0 and a * d == c * b and is_nearest(height, a, b)
+
+  claim is_nearest(height, c, d)
+
+  mul_monotonic(-b, 2 * (height * b - a), d)
+  mul_monotonic(2 * (height * b - a), b, d)
+  prove -d * b <= 2 * (height * d - c) * b <= d * b
 }
