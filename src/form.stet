@@ -133,6 +133,7 @@ fn fields_of(design: Plan, item: Item) -> List<Field> {
       field("Deepest dig into ground", :distance, design.limits.max_dig),
       field("Handrail height", :length, design.limits.rail_height),
       field("Widest post spacing", :spacing, design.limits.post_spacing),
+      field("Greatest lip at the foot", :distance, design.limits.max_lip),
     ]
     :obstacle(i) => [
       field("From the yard's left", :distance, design.obstacles[i].x),
@@ -172,6 +173,7 @@ fn with_values(take design: Plan, item: Item, values: [Int]) -> Plan {
       max_dig: values[6],
       rail_height: values[7],
       post_spacing: values[8],
+      max_lip: values[9],
     }
     :obstacle(i) => design.obstacles[i] = Obstacle {
       x: values[0],

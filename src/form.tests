@@ -17,7 +17,7 @@ test "a form that's left alone changes nothing" (design: Plan) {
 }
 
 test "each limit that's typed is the one that's kept" {
-  var sheet = filled(Plan {}, :limits, ["16.67", "2", "3", "4", "5", "6", "7", "8", "900"])
+  var sheet = filled(Plan {}, :limits, ["16.67", "2", "3", "4", "5", "6", "7", "8", "900", "10"])
   expect sheet.submit(Plan {})?.limits == Limits {
     steepest: 16.67,
     max_rise: 2,
@@ -28,6 +28,7 @@ test "each limit that's typed is the one that's kept" {
     max_dig: 7,
     rail_height: 8,
     post_spacing: 900,
+    max_lip: 10,
   }
 }
 
@@ -72,6 +73,7 @@ test "each figure is shown under its own label" {
       max_dig: 12,
       rail_height: 13,
       post_spacing: 140,
+      max_lip: 25,
     },
     spots: [Spot { x: 15, y: 16, height: 17 }],
     obstacles: [Obstacle { x: 18, y: 19, width: 20, depth: 21 }],
@@ -98,6 +100,7 @@ test "each figure is shown under its own label" {
     "Deepest dig into ground: 12",
     "Handrail height: 13",
     "Widest post spacing: 140",
+    "Greatest lip at the foot: 25",
     "From the yard's left: 18",
     "From the wall: 19",
     "Width: 20",

@@ -123,3 +123,35 @@ test "an undo doesn't hide that the file no longer has the plan" with scenarios 
     expect program.wait_for_exit(1s) == 1 and program.terminal_output().contains(`"height": 600`)
   })
 }
+
+const plan_without_lip = """
+  \{
+    "yard": \{"width": 12000, "depth": 16000},
+    "limits": \{"steepest": 12, "max_dig": 50, "rail_height": 900, "post_spacing": 1500},
+    "spots": [
+      \{"x": 0, "y": 0, "height": 0},
+      \{"x": 0, "y": 8000, "height": -50},
+      \{"x": 0, "y": 8000, "height": -150}
+    ],
+    "pieces": [
+      \{"kind": "landing", "length": 2400, "width": 1500},
+      \{"kind": "run", "length": 7300, "width": 1200},
+      \{"kind": "landing", "length": 1500, "width": 1500}
+    ]
+  }
+  """
+
+test "a plan that was saved without a greatest lip has one of 20" with scenarios {
+  scenarios.run(main, autostart: false, () => {
+    write_file("plan.json", plan_without_lip)
+    program = started("plan.json")
+    press(program, "", "PASSES  Climb 550 mm")
+    press(program, "p", "the ground at the foot is at -100.")
+    press(program, "\x1b[6~", "1200       2400        -30        480       1380")
+    press(program, "pi", "Greatest lip at the foot  20 mm")
+    press(program, "\x1b[A-1\r", "Enter whole millimetres, 0 to 100000.")
+    press(program, "0\r", "PASSES")
+    expect becomes_true(1s, () => saved()?.limits.max_lip == 0)
+    program.signal(:kill)
+  })
+}

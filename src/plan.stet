@@ -64,6 +64,8 @@ pub data Limits {
   max_dig: Distance = 50,
   rail_height: Length = 900,
   post_spacing: Spacing = 1500,
+  // How far the ground at the far end may be above or below the last landing.
+  max_lip: Distance = 20,
 }
 
 pub type Kind = run | landing
