@@ -1,7 +1,7 @@
 import random
 import ./model
 import ./plan { Door, Kind, Obstacle, Piece, Spot, Swing, Turn, Yard }
-import ./samples { landing, run, switchback }
+import ./samples { landing, run, straight, switchback }
 
 // Returns each problem with the position of its piece.
 fn problems(design: Plan) -> List<(Int, Problem)> {
@@ -293,4 +293,25 @@ test "the door can't swing into a handrail" {
   expect problems(design) == [(0, :door_hits_rail)]
   design.pieces[0].length = 1800
   expect problems(design) == []
+}
+
+fn with_corner_at(height: Int) -> Plan {
+  straight([(1950, 11_200, 0), (2700, 11_200, 0), (1200, 11_200, height)])
+}
+
+test "the ground under each wheel has to be within the greatest lip" {
+  sign = each(1, -1)
+  for height in [20, 21, 200] {
+    expect Review.of(with_corner_at(sign * height)).ramp.climb == 450
+  }
+
+  expect problems(with_corner_at(sign * 20)) == []
+  expect problems(with_corner_at(sign * 21)) != []
+  expect problems(with_corner_at(sign * 200)) != []
+}
+
+test "so does the ground at the corner of a wide landing" {
+  var design = straight([(5450, 11_200, 0), (7000, 11_200, 0), (8450, 11_200, -900)])
+  (design.door.x, design.pieces[2].width) = (5000, 6000)
+  expect problems(design) != []
 }
