@@ -60,6 +60,16 @@ spec fn depth_at(deck: Deck, terrain: Terrain, point: Point) -> Int {
   terrain.height_at(point) - deck.height_at(point)
 }
 
+// The ground is no further above or below the deck, at any millimetre of its far end.
+pub spec fn is_within_lip(last: Deck, terrain: Terrain, lip: Int) -> Bool {
+  edge = last.place.area.side(last.place.heading)
+  every point: Point {
+    if geometry.is_along(edge, point, 0, edge.length) {
+      -lip <= terrain.height_at(point) - last.bottom() <= lip
+    }
+  }
+}
+
 spec fn has_way_out(design: Plan, decks: [Deck], last: Place) -> Bool {
   is_way_out(way_out(last, design.limits.min_width), design, decks, last)
 }

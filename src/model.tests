@@ -31,7 +31,7 @@ pub fn passes(design: Plan) -> Bool {
     if not is_joined(design, decks, i) or is_buried(design, deck) { return false }
   }
 
-  has_way_out(design, decks, taken)
+  not has_lip(design, decks[decks.size - 1]) and has_way_out(design, decks, taken)
 }
 
 // A cell is named by its north-west corner.
@@ -163,6 +163,17 @@ fn is_buried(design: Plan, deck: Deck) -> Bool {
   )
     .filter(point => west <= point.x <= east and north <= point.y <= south)
     .any(point => terrain.height_at(point) > deck.height_at(point) + design.limits.max_dig)
+}
+
+fn points_of(area: Rect) -> List<Point> {
+  cells(area.west, area.north, area.east + 1, area.south + 1)
+}
+
+fn has_lip(design: Plan, last: Deck) -> Bool {
+  (terrain, area) = (Terrain.of(design.spots), last.place.area)
+  points_of(area)
+    .filter(point => not area.has(moved(point, last.place.heading, 1)))
+    .any(point => (terrain.height_at(point) - last.bottom()).abs() > design.limits.max_lip)
 }
 
 // Returns each square of the least width at the far end, from left to right.

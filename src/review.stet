@@ -36,7 +36,13 @@ pub fn Review.of(design: Plan) -> Review {
       and last.bottom() == result.ramp.terrain.height_at(last.place.far_end())
   }
 
-  // Nor is there a step where one piece meets the next.
+  // No wheel meets more than the greatest lip, wherever it leaves the far end.
+  claim if result.passes() {
+    result.ramp.decks.last() is some(last)
+      and clashes.is_within_lip(last, result.ramp.terrain, design.limits.max_lip)
+  }
+
+  // There's no step where one piece meets the next.
   claim if result.passes() {
     every i in 1..result.ramp.decks.size {
       is_flush(result.ramp.decks[i - 1], result.ramp.decks[i])

@@ -315,3 +315,23 @@ test "so does the ground at the corner of a wide landing" {
   (design.door.x, design.pieces[2].width) = (5000, 6000)
   expect problems(design) != []
 }
+
+test "a ramp that ends on rough ground passes exactly when the plain model says so" (seed: u64) {
+  var rng = random.new(seed)
+  for _ in 0..50 {
+    var design = Plan { ..tiny_ramp(), spots: [], obstacles: [] }
+    design.yard = Yard { width: 22 + rng.below(8), depth: 14 + rng.below(8) }
+    design.limits = Limits { ..design.limits, max_dig: 9, max_lip: rng.below(3) }
+    design.pieces[1].turn = [Turn.straight, :left, :right][rng.below(3)]
+    design.pieces[2] = Piece { ..landing(2, 2 + rng.below(5)), shift: rng.below(5) - 2 }
+
+    foot = layout.lay_out(design).foot
+    design.spots.push(Spot { x: foot.x, y: foot.y, height: 0 })
+    for _ in 0..rng.below(5) {
+      (x, y) = (foot.x + rng.below(7) - 3, foot.y + rng.below(7) - 3)
+      design.spots.push(Spot { x: x.abs(), y: y.abs(), height: rng.below(7) - 3 })
+    }
+
+    expect (design, Review.of(design).passes()) == (design, model.passes(design))
+  }
+}
