@@ -1,7 +1,6 @@
 # Notes
 
 ## Open questions
-- **How large a step may there be beside the middle of the foot?** The ramp meets the ground at the middle of its last edge, and a drop anywhere else on that edge isn't judged. A ramp passes with the ground 200 lower under one wheel. The whole edge is also left without a rail, so a last landing 6 m wide passes with an open drop of 900 at its corner. Judging that needs a limit on the lip.
 - **Does the way out have to lead anywhere?** Only one square is looked at, and not the ground in it. A ramp passes if it ends at the yard's edge, above an 800 drop, or in a square with obstacles on its other three sides. If the yard's edge is a fence, that square should have to be inside it.
 - **How far does the door open?** It's taken as one leaf that opens through a right angle, so the floor behind its hinge counts as turning room. A door that folds back to the wall sweeps that too. Double doors count as one leaf of their whole width, and so need a deeper landing than they would.
 - **Must the way out be in the middle of the last landing?** It's taken to be, since that's where the ramp meets the ground. So a wide landing fails if its middle is blocked, even with a clear way beside that.
@@ -32,6 +31,7 @@
 - A run meets its landings across its whole width. Two landings meet for at least the least width.
 - A piece may touch the yard's edge, an obstacle or another piece, but not overlap it, even at another height.
 - A piece may lie below the ground by no more than the deepest dig. That's tried at each measured height on it, and at least every 250 mm along its edges. Elsewhere under it, the estimated ground may be higher.
+- The ground has to be within the greatest lip of the last landing's height, above or below, at every millimetre of its far end. A failure gives the greatest lip found. That limit goes from 0 to 100000, and starts at 20, also in plans that were saved without it. The climb is taken at the middle.
 - The way out is the far end of the last landing. A square of the least width there has to be clear of obstacles, the ramp and the building, but may be outside the yard. That square is in the middle. If it isn't in line with the way onto the landing, and the nearest square that is in line isn't clear, the landing needs turning room.
 - Widths are clear widths. Rails and posts are given no thickness.
 - Runs have a handrail on both sides. Landings have one on every edge but the wall, the joints and the way out. Lengths follow the slope and are rounded up, with nothing added for bends or extensions.

@@ -18,6 +18,7 @@ pub spec fn fits_site(design: Plan, terrain: Terrain, decks: [Deck], i: Int) -> 
   is_in_yard
     and is_free(area, design.obstacles, decks[..i])
     and is_within_depth(decks[i], terrain, design.spots, design.limits.max_dig)
+    and (i < decks.size - 1 or is_within_lip(decks[i], terrain, design.limits.max_lip))
     and (i < decks.size - 1 or has_way_out(design, decks, decks[i].place))
 }
 
@@ -131,8 +132,11 @@ pub fn clashes_of(design: Plan, terrain: Terrain, decks: [Deck], i: Size) -> Lis
 
   depth = depth_in_ground(decks[i], terrain, design.spots)
   if depth > design.limits.max_dig { found.push(:buried(depth)) }
-  if i == decks.size - 1
-      and is_blocked(way_out(decks[i].place, design.limits.min_width), design, decks) {
+  if i < decks.size - 1 { return found }
+
+  lip = greatest_lip(decks[i], terrain)
+  if lip > design.limits.max_lip { found.push(:lip(lip)) }
+  if is_blocked(way_out(decks[i].place, design.limits.min_width), design, decks) {
     found.push(:exit_blocked)
   }
 
@@ -170,6 +174,25 @@ fn depth_along(deck: Deck, terrain: Terrain, edge: Line) -> Int {
   }
 
   deepest
+}
+
+// The far end has no rail, so every millimetre of it is tried.
+fn greatest_lip(last: Deck, terrain: Terrain) -> Int {
+  claim is_within_lip(last, terrain, result)
+
+  edge = last.place.area.side(last.place.heading)
+  var greatest = 0
+  for distance in 0..edge.length + 1 {
+    invariant every point: Point {
+      if geometry.is_along(edge, point, 0, distance - 1) {
+        -greatest <= terrain.height_at(point) - last.bottom() <= greatest
+      }
+    }
+
+    greatest = max(greatest, (terrain.height_at(edge.point_at(distance)) - last.bottom()).abs())
+  }
+
+  greatest
 }
 
 // The way out is a square in the middle of the far end.

@@ -19,4 +19,5 @@ pub type Problem =
   | hits_obstacle(index: Size)
   | hits_piece(index: Size)
   | buried(depth: Int)
+  | lip(height: Int)
   | exit_blocked

@@ -68,6 +68,8 @@ pub fn Review.of(design: Plan) -> Review {
   }
 
   if edit problems.last() is some(last) and ramp.climb != 0 and not layout.has_run(design.pieces) {
+    // Until there's a run to reach the ground, a lip would only say the same.
+    last.retain(found => found is not :lip(_))
     last.push(:ends_off_ground)
   }
 

@@ -306,14 +306,21 @@ test "the ground under each wheel has to be within the greatest lip" {
   }
 
   expect problems(with_corner_at(sign * 20)) == []
-  expect problems(with_corner_at(sign * 21)) != []
-  expect problems(with_corner_at(sign * 200)) != []
+  expect problems(with_corner_at(sign * 21)) == [(2, :lip(21))]
+  expect problems(with_corner_at(-200)) == [(2, :lip(200))]
+  expect problems(with_corner_at(200)).has((2, :lip(200)))
 }
 
 test "so does the ground at the corner of a wide landing" {
   var design = straight([(5450, 11_200, 0), (7000, 11_200, 0), (8450, 11_200, -900)])
   (design.door.x, design.pieces[2].width) = (5000, 6000)
-  expect problems(design) != []
+  expect problems(design) == [(2, :lip(900))]
+}
+
+test "a narrow drain that crosses the far end is found, though it was measured elsewhere" {
+  section = [(1280, 0), (1300, -60), (1320, 0), (2700, 0)]
+  design = straight(section.map(((x, height)) => (x, 9000, height)))
+  expect problems(design) == [(2, :lip(60))]
 }
 
 test "a ramp that ends on rough ground passes exactly when the plain model says so" (seed: u64) {

@@ -97,6 +97,7 @@ fn complaint(design: Plan, ramp: Layout, i: Size, found: Problem) -> Text {
     :hits_obstacle(index) => "runs into {name(design, :obstacle(index))}"
     :hits_piece(index) => "overlaps {name(design, :piece(index))}"
     :buried(depth) => "is {depth} below the ground, and the most is {limits.max_dig}"
+    :lip(height) => "has a lip of {height} at its far end, and the most is {limits.max_lip}"
     :exit_blocked => "has no clear way out at its far end"
   }
 }

@@ -10,6 +10,7 @@ const limits = Limits {
   min_landing: 1504,
   turning_room: 1605,
   max_dig: 6,
+  max_lip: 17,
 }
 
 fn about_run(found: Problem) -> Text {
@@ -27,6 +28,7 @@ test about_run {
   :tight_turn(8)       => "is a tight turn: its clear square is 8, and needs 1605"
   :narrow_joint(9, 10) => "meets the piece above for only 9 of 10"
   :buried(11)          => "is 11 below the ground, and the most is 6"
+  :lip(12)             => "has a lip of 12 at its far end, and the most is 17"
   :hits_obstacle(0)    => "runs into Obstacle 1"
   :hits_piece(0)       => "overlaps Landing 1"
 }
