@@ -342,3 +342,15 @@ test "a ramp that ends on rough ground passes exactly when the plain model says 
     expect (design, Review.of(design).passes()) == (design, model.passes(design))
   }
 }
+
+test "the way out may touch the yard's edge, but not cross it" {
+  expect problems(Plan { ..straight(), yard: Yard { depth: 12_400 } }) == []
+  expect problems(Plan { ..straight(), yard: Yard { depth: each(12_399, 11_200) } }) != []
+}
+
+fn with_way_out_to(height: Int) -> Plan { straight([(1950, 11_200, 0), (1950, 12_400, height)]) }
+
+test "the way out may fall or rise by the lip and the steepest slope, and no more" {
+  expect problems(with_way_out_to(each(-120, 120))) == []
+  expect problems(with_way_out_to(each(-800, -121, 121))) != []
+}
