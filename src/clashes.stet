@@ -2,7 +2,7 @@
 import ./geometry { Heading, Line, Point, Rect }
 import ./ground { Terrain }
 import ./layout { Deck, Place }
-import ./plan { Obstacle, Plan, Spot }
+import ./plan { Limits, Obstacle, Plan, Spot, Yard }
 import ./problem { Problem }
 
 const ground_sample_gap = 250
@@ -11,15 +11,15 @@ pub spec fn fits_site(design: Plan, terrain: Terrain, decks: [Deck], i: Int) -> 
   if not 0 <= i < decks.size { return false }
 
   area = decks[i].place.area
-  is_in_yard = area.west >= 0
-    and area.north >= 0
-    and area.east <= design.yard.width
-    and area.south <= design.yard.depth
-  is_in_yard
+  is_in_yard(area, design.yard)
     and is_free(area, design.obstacles, decks[..i])
     and is_within_depth(decks[i], terrain, design.spots, design.limits.max_dig)
     and (i < decks.size - 1 or is_within_lip(decks[i], terrain, design.limits.max_lip))
-    and (i < decks.size - 1 or has_way_out(design, decks, decks[i].place))
+    and (i < decks.size - 1 or has_way_out(design, terrain, decks, decks[i]))
+}
+
+spec fn is_in_yard(area: Rect, yard: Yard) -> Bool {
+  area.west >= 0 and area.north >= 0 and area.east <= yard.width and area.south <= yard.depth
 }
 
 // The area lies wholly to one side of each obstacle and each deck.
@@ -71,25 +71,95 @@ pub spec fn is_within_lip(last: Deck, terrain: Terrain, lip: Int) -> Bool {
   }
 }
 
-spec fn has_way_out(design: Plan, decks: [Deck], last: Place) -> Bool {
-  is_way_out(way_out(last, design.limits.min_width), design, decks, last)
+// The square is in the yard, clear of obstacles and the ramp, and no steeper than the limits allow.
+spec fn is_clear(square: Rect, design: Plan, terrain: Terrain, decks: [Deck], last: Deck) -> Bool {
+  is_in_yard(square, design.yard)
+    and is_free(square, design.obstacles, decks)
+    and is_gentle(square, design, terrain, last)
 }
 
-pub spec fn is_way_out(exit: Rect, design: Plan, decks: [Deck], last: Place) -> Bool {
-  is_at_far_end(exit, last, design.limits.min_width) and is_open(exit, design, decks)
+// The ground is in reach at each measured height, and in every 250 mm of each edge. Nowhere on an
+// edge is it out by more than a millimetre.
+spec fn is_gentle(square: Rect, design: Plan, terrain: Terrain, last: Deck) -> Bool {
+  (every spot in design.spots {
+    if square.west <= spot.x <= square.east and square.north <= spot.y <= square.south {
+      is_in_reach(Point { x: spot.x, y: spot.y }, 0, design.limits, terrain, last)
+    }
+  })
+    and every side in Heading.all {
+      is_edge_in_reach(square.side(side), 250, 0, design.limits, terrain, last)
+        and is_edge_in_reach(square.side(side), 1, 1, design.limits, terrain, last)
+    }
+}
+
+spec fn is_edge_in_reach(
+  edge: Line,
+  gap: Int,
+  slack: Int,
+  limits: Limits,
+  terrain: Terrain,
+  last: Deck,
+) -> Bool {
+  every from in 0..=edge.length {
+    any point: Point {
+      geometry.is_along(edge, point, from, from + gap - 1)
+        and is_in_reach(point, slack, limits, terrain, last)
+    }
+  }
+}
+
+// The lip and the steepest slope can make up the height between the far end and the ground there.
+spec fn is_in_reach(
+  point: Point,
+  slack: Int,
+  limits: Limits,
+  terrain: Terrain,
+  last: Deck,
+) -> Bool {
+  area = last.place.area
+  distance = match last.place.heading {
+    :north => area.north - point.y
+    :east => point.x - area.east
+    :south => point.y - area.south
+    :west => area.west - point.x
+  }
+
+  rise = terrain.height_at(point) - last.bottom()
+  (max(rise, -rise) - limits.max_lip - slack) * limits.steepest.units <= distance * 100
+}
+
+spec fn has_way_out(design: Plan, terrain: Terrain, decks: [Deck], last: Deck) -> Bool {
+  is_way_out(way_out(last.place, design.limits.min_width), design, terrain, decks, last)
+}
+
+pub spec fn is_way_out(
+  exit: Rect,
+  design: Plan,
+  terrain: Terrain,
+  decks: [Deck],
+  last: Deck,
+) -> Bool {
+  is_at_far_end(exit, last.place, design.limits.min_width)
+    and is_clear(exit, design, terrain, decks, last)
 }
 
 // There's a square at the far end that's in line with the whole way in, provided that there's a
-// straight way across. It's either open, or the way out itself, which `fits_site` requires to be
-// open.
-pub spec fn has_straight_way_out(design: Plan, decks: [Deck], way_in: [Deck], last: Place) -> Bool {
-  side = design.limits.min_width
-  not is_straight(way_in, last, side) or any exit: Rect {
-    is_at_far_end(exit, last, side)
+// straight way across. It's either clear, or the way out itself, which `fits_site` requires to be
+// clear.
+pub spec fn has_straight_way_out(
+  design: Plan,
+  terrain: Terrain,
+  decks: [Deck],
+  way_in: [Deck],
+  last: Deck,
+) -> Bool {
+  (place, side) = (last.place, design.limits.min_width)
+  not is_straight(way_in, place, side) or any exit: Rect {
+    is_at_far_end(exit, place, side)
       and (every above in way_in {
-        geometry.are_in_line(exit, above.place.area, last.heading, side)
+        geometry.are_in_line(exit, above.place.area, place.heading, side)
       })
-      and (exit == way_out(last, side) or is_open(exit, design, decks))
+      and (exit == way_out(place, side) or is_clear(exit, design, terrain, decks, last))
   }
 }
 
@@ -108,10 +178,6 @@ spec fn is_at_far_end(square: Rect, last: Place, side: Int) -> Bool {
     and square.south - square.north == side
     and layout.follows(Place { area: square, heading: last.heading }, :straight, last)
     and geometry.are_in_line(square, last.area, last.heading, shared)
-}
-
-spec fn is_open(square: Rect, design: Plan, decks: [Deck]) -> Bool {
-  square.north >= 0 and is_free(square, design.obstacles, decks)
 }
 
 pub fn clashes_of(design: Plan, terrain: Terrain, decks: [Deck], i: Size) -> List<Problem> {
@@ -202,7 +268,7 @@ fn way_out(last: Place, side: Int) -> Rect {
 
 // A way out may leave the yard, but not through the building.
 fn is_blocked(exit: Rect, design: Plan, decks: [Deck]) -> Bool {
-  claim result or is_open(exit, design, decks)
+  claim result or is_free(exit, design.obstacles, decks)
 
   exit.north < 0
     or design.obstacles.any(obstacle => exit.overlaps(obstacle.area()))
@@ -211,20 +277,26 @@ fn is_blocked(exit: Rect, design: Plan, decks: [Deck]) -> Bool {
 
 // Returns whether someone who comes straight across the last landing is stopped, and has to move
 // sideways to reach the way out.
-pub fn is_exit_to_one_side(design: Plan, decks: [Deck], way_in: [Deck], last: Place) -> Bool {
-  claim result or has_straight_way_out(design, decks, way_in, last)
+pub fn is_exit_to_one_side(
+  design: Plan,
+  terrain: Terrain,
+  decks: [Deck],
+  way_in: [Deck],
+  last: Deck,
+) -> Bool {
+  claim result or has_straight_way_out(design, terrain, decks, way_in, last)
 
-  side = design.limits.min_width
-  exit = way_out(last, side)
+  (place, side) = (last.place, design.limits.min_width)
+  exit = way_out(place, side)
   var ahead = exit
   for at, above in way_in {
-    invariant if is_straight(way_in, last, side) {
-      is_at_far_end(ahead, last, side) and every done in way_in[..at] {
-        geometry.are_in_line(ahead, done.place.area, last.heading, side)
+    invariant if is_straight(way_in, place, side) {
+      is_at_far_end(ahead, place, side) and every done in way_in[..at] {
+        geometry.are_in_line(ahead, done.place.area, place.heading, side)
       }
     }
 
-    ahead = ahead.lined_up_with(above.place.area, last.heading)
+    ahead = ahead.lined_up_with(above.place.area, place.heading)
   }
 
   ahead != exit and is_blocked(ahead, design, decks)

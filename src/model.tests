@@ -16,9 +16,7 @@ pub fn passes(design: Plan) -> Bool {
 
   for i, deck in decks {
     own = cells_of(deck.place.area)
-    is_in_yard =
-      own.all(cell => 0 <= cell.x < design.yard.width and 0 <= cell.y < design.yard.depth)
-    if not is_in_yard or own.any(cell => taken.has(cell)) { return false }
+    if own.any(cell => not is_in_yard(design, cell) or taken.has(cell)) { return false }
 
     taken.append(own)
     is_good = if deck.piece.kind is :run {
@@ -192,13 +190,35 @@ fn exits(design: Plan, last: Deck) -> List<List<Point>> {
   )
 }
 
+// An edge that's shorter than 250 mm is only held to the millimetre at its ends.
+fn is_too_steep(design: Plan, last: Deck, square: [Point]) -> Bool {
+  (terrain, limits) = (Terrain.of(design.spots), design.limits)
+  corners = square.flat_map(cell => cells(cell.x, cell.y, cell.x + 2, cell.y + 2))
+  corners.any(point => {
+    var distance = 0
+    while not last.place.area.has(moved(point, last.place.heading, -distance)) { distance += 1 }
+
+    sharing = corners.count(other => other == point)
+    is_tried = sharing == 1 or design.spots.any(spot => spot.point() == point)
+    allowed = limits.max_lip + distance * 100 / limits.steepest.units + if is_tried { 0 } else { 1 }
+    (is_tried or sharing == 2) and (terrain.height_at(point) - last.bottom()).abs() > allowed
+  })
+}
+
+fn is_in_yard(design: Plan, cell: Point) -> Bool {
+  0 <= cell.x < design.yard.width and 0 <= cell.y < design.yard.depth
+}
+
 // The square in the middle has to be open. Unless the landing has room to turn, so has the nearest
 // one that's straight ahead of the way in.
 fn has_way_out(design: Plan, decks: [Deck], taken: [Point]) -> Bool {
   i = decks.size - 1
   Deck { piece, place, .. } = decks[i]
   squares = exits(design, decks[i])
-  is_open = squares.map(square => square.all(cell => cell.y >= 0 and not taken.has(cell)))
+  is_open = squares.map(
+    square => square.all(cell => is_in_yard(design, cell) and not taken.has(cell))
+      and not is_too_steep(design, decks[i], square)
+  )
   middle = (squares.size - 1) / 2
   if not is_open[middle] { return false }
   if has_turning_room(design, decks[i]) { return true }

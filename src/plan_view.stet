@@ -144,7 +144,8 @@ fn label_deck(edit frame: Frame, scale: Scale, current: Document, i: Size) {
     return put_centered(edit frame, cells, "{number}TIGHT", warning)
   }
 
-  is_turn = decks[i].piece.kind is :landing and review.needs_turning_room(current.plan, decks, i)
+  is_turn = decks[i].piece.kind is :landing
+    and review.needs_turning_room(current.plan, current.review.ramp.terrain, decks, i)
   style = Style { color: deck_color(current, i), reverse: true, bold: true }
   put_centered(edit frame, cells, if is_turn { "{number}↻" } else { number }, style)
 }

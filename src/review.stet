@@ -50,7 +50,9 @@ pub fn Review.of(design: Plan) -> Review {
   }
 
   // Nobody has to move sideways without room to turn, however the floor is cut into landings.
-  claim if result.passes() { needs_no_sidestep(design, result.ramp.decks) }
+  claim if result.passes() {
+    needs_no_sidestep(design, result.ramp.terrain, result.ramp.decks)
+  }
 
   // The door opens fully, without meeting a handrail.
   claim if result.passes() {
@@ -74,7 +76,9 @@ pub fn Review.of(design: Plan) -> Review {
   }
 
   judged = Review { ramp, problems }
-  prove if judged.passes() { needs_no_sidestep(design, judged.ramp.decks) } by {
+  prove if judged.passes() {
+    needs_no_sidestep(design, judged.ramp.terrain, judged.ramp.decks)
+  } by {
     good_decks_need_no_sidestep(design, judged.ramp.terrain, judged.ramp.decks)
   }
 
@@ -91,8 +95,8 @@ spec fn is_flush(above: Deck, below: Deck) -> Bool {
   }
 }
 
-// Pieces with nowhere to turn between them are in line, and so is the way out.
-spec fn needs_no_sidestep(design: Plan, decks: [Deck]) -> Bool {
+// Pieces with nowhere to turn between them are in line, and so is a way out that's clear.
+spec fn needs_no_sidestep(design: Plan, terrain: Terrain, decks: [Deck]) -> Bool {
   width = design.limits.min_width
   (every to in 0..decks.size {
     every from in 0..to {
@@ -108,7 +112,7 @@ spec fn needs_no_sidestep(design: Plan, decks: [Deck]) -> Bool {
   })
     and decks.last() is some(last)
     and any exit: Rect {
-      clashes.is_way_out(exit, design, decks, last.place) and every from in 0..decks.size {
+      clashes.is_way_out(exit, design, terrain, decks, last) and every from in 0..decks.size {
         if is_cramped_between(design, decks, from, decks.size) {
           geometry.are_in_line(exit, decks[from].place.area, last.place.heading, width)
         }
@@ -138,7 +142,7 @@ spec fn meets_limits(design: Plan, terrain: Terrain, decks: [Deck], i: Int) -> B
     and clashes.fits_site(design, terrain, decks, i)
     and match decks[i].piece.kind {
       :run => is_good_run(design, decks, i)
-      :landing => is_good_landing(design, decks, i)
+      :landing => is_good_landing(design, terrain, decks, i)
     }
 }
 
@@ -153,7 +157,7 @@ spec fn is_good_run(design: Plan, decks: [Deck], i: Int) -> Bool {
     and turning.is_clear_of(design.door, decks[i].place.area)
 }
 
-spec fn is_good_landing(design: Plan, decks: [Deck], i: Int) -> Bool {
+spec fn is_good_landing(design: Plan, terrain: Terrain, decks: [Deck], i: Int) -> Bool {
   if not 0 <= i < decks.size { return false }
 
   Deck { piece, place, .. } = decks[i]
@@ -161,12 +165,13 @@ spec fn is_good_landing(design: Plan, decks: [Deck], i: Int) -> Bool {
   piece.length >= design.limits.min_landing
     and (piece.width >= design.limits.min_landing or not is_left_by_side)
     and (not layout.is_chain(decks) or rails.lets_door_open(decks, i, design.door))
-    and (has_turning_room(design, place.area) or is_crossed_without_turning(design, decks, i))
+    and (has_turning_room(design, place.area)
+      or is_crossed_without_turning(design, terrain, decks, i))
 }
 
 // The door doesn't reach the landing, and what follows it is in line with each piece since the last
 // chance to turn.
-spec fn is_crossed_without_turning(design: Plan, decks: [Deck], i: Int) -> Bool {
+spec fn is_crossed_without_turning(design: Plan, terrain: Terrain, decks: [Deck], i: Int) -> Bool {
   if not 0 < i < decks.size or not turning.is_clear_of(design.door, decks[i].place.area) {
     return false
   }
@@ -174,7 +179,7 @@ spec fn is_crossed_without_turning(design: Plan, decks: [Deck], i: Int) -> Bool 
   any start in 0..i {
     is_start_of_line(design, decks, start, i)
       and if i == decks.size - 1 {
-        clashes.has_straight_way_out(design, decks, decks[start..i], decks[i].place)
+        clashes.has_straight_way_out(design, terrain, decks, decks[start..i], decks[i])
       } else {
         decks[i + 1].piece.turn is :straight and every j in start..i {
           is_ahead_of(decks[j], decks[i + 1], decks[i].place.heading, design.limits)
@@ -230,7 +235,7 @@ fn problems_of(design: Plan, terrain: Terrain, decks: [Deck], i: Size) -> List<P
 
   var found = match decks[i].piece.kind {
     :run => run_problems(design, decks, i)
-    :landing => landing_problems(design, decks, i)
+    :landing => landing_problems(design, terrain, decks, i)
   }
 
   if decks[i].piece.width < design.limits.min_width { found.push(:too_narrow) }
@@ -255,10 +260,10 @@ fn run_problems(design: Plan, decks: [Deck], i: Size) -> List<Problem> {
   found
 }
 
-fn landing_problems(design: Plan, decks: [Deck], i: Size) -> List<Problem> {
+fn landing_problems(design: Plan, terrain: Terrain, decks: [Deck], i: Size) -> List<Problem> {
   require i < decks.size
 
-  claim if result.is_empty() { is_good_landing(design, decks, i) }
+  claim if result.is_empty() { is_good_landing(design, terrain, decks, i) }
 
   // A piece that leaves from the side has the landing's width in line with it.
   Deck { piece, place, .. } = decks[i]
@@ -268,7 +273,7 @@ fn landing_problems(design: Plan, decks: [Deck], i: Size) -> List<Problem> {
   var found = List<Problem>()
   if length < design.limits.min_landing { found.push(:short_landing(length)) }
   if rails.has_rail_in_swing(decks, i, design.door) { found.push(:door_hits_rail) }
-  if needs_turning_room(design, decks, i) {
+  if needs_turning_room(design, terrain, decks, i) {
     room = room_on(design, place.area)
     if room < design.limits.turning_room { found.push(:tight_turn(room)) }
   }
@@ -278,16 +283,17 @@ fn landing_problems(design: Plan, decks: [Deck], i: Size) -> List<Problem> {
 
 // A wheelchair turns at the door, wherever it has to dodge the door, where the ramp changes
 // direction, and where the way across a landing isn't a straight line.
-pub fn needs_turning_room(design: Plan, decks: [Deck], i: Size) -> Bool {
+pub fn needs_turning_room(design: Plan, terrain: Terrain, decks: [Deck], i: Size) -> Bool {
   require i < decks.size
 
-  claim result or is_crossed_without_turning(design, decks, i)
+  claim result or is_crossed_without_turning(design, terrain, decks, i)
 
   place = decks[i].place
   if i == 0 or turning.sweeps(design.door, place.area) { return true }
 
   way_in = decks[start_of_line(design, decks, i)..i]
-  below = decks.get(i + 1) else return clashes.is_exit_to_one_side(design, decks, way_in, place)
+  below = decks.get(i + 1)
+    else return clashes.is_exit_to_one_side(design, terrain, decks, way_in, decks[i])
   below.piece.turn is not :straight
     or way_in.any(
       above => above.place.area.common_breadth(below.place.area, place.heading)
@@ -362,7 +368,7 @@ proof fn stay_in_line(design: Plan, terrain: Terrain, decks: [Deck], from: Int, 
   if from + 1 < to {
     stay_in_line(design, terrain, decks, from, to - 1)
     prove every j in from + 1..to { decks[j + 1].piece.turn is :straight }
-    prove is_crossed_without_turning(design, decks, to - 1)
+    prove is_crossed_without_turning(design, terrain, decks, to - 1)
   }
 }
 
@@ -370,7 +376,7 @@ proof fn good_decks_need_no_sidestep(design: Plan, terrain: Terrain, decks: [Dec
   require decks.size > 0 and layout.is_chain(decks)
   require every i in 0..decks.size { meets_limits(design, terrain, decks, i) }
 
-  claim needs_no_sidestep(design, decks)
+  claim needs_no_sidestep(design, terrain, decks)
 
   prove every to in 1..decks.size {
     every from in 0..to {
@@ -392,7 +398,7 @@ proof fn good_decks_need_no_sidestep(design: Plan, terrain: Terrain, decks: [Dec
   spec last = decks.size - 1
   prove meets_limits(design, terrain, decks, last)
   if is_cramped(design, decks[last]) {
-    prove is_crossed_without_turning(design, decks, last)
+    prove is_crossed_without_turning(design, terrain, decks, last)
     prove every start in 0..last {
       if is_start_of_line(design, decks, start, last) {
         clashes.is_straight(decks[start..last], decks[last].place, design.limits.min_width)
