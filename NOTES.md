@@ -1,7 +1,6 @@
 # Notes
 
 ## Open questions
-- **Does the way out have to lead anywhere?** Only one square is looked at, and not the ground in it. A ramp passes if it ends at the yard's edge, above an 800 drop, or in a square with obstacles on its other three sides. If the yard's edge is a fence, that square should have to be inside it.
 - **How far does the door open?** It's taken as one leaf that opens through a right angle, so the floor behind its hinge counts as turning room. A door that folds back to the wall sweeps that too. Double doors count as one leaf of their whole width, and so need a deeper landing than they would.
 - **Must the way out be in the middle of the last landing?** It's taken to be, since that's where the ramp meets the ground. So a wide landing fails if its middle is blocked, even with a clear way beside that.
 - **What shape is turning room?** The spec doesn't say. It's taken as a square, which also holds a circle of the same size, so a landing that has room only for the circle fails.
@@ -15,6 +14,7 @@
 5. If the climb can be shared so that no run is too steep or rises too far, it is.
 6. No handrail is listed shorter than the edge that it guards, and no two posts are further apart than I allowed.
 7. Between heights measured on one even slope, the ground is that slope, to the nearest millimetre.
+8. My ramp passes only if I can roll off its whole far end, within my limits, onto clear ground in my yard.
 
 ## Other rules
 - The building is a straight wall along the top of a rectangular yard. Obstacles are rectangles, and the ramp turns only by right angles.
@@ -32,7 +32,9 @@
 - A piece may touch the yard's edge, an obstacle or another piece, but not overlap it, even at another height.
 - A piece may lie below the ground by no more than the deepest dig. That's tried at each measured height on it, and at least every 250 mm along its edges. Elsewhere under it, the estimated ground may be higher.
 - The ground has to be within the greatest lip of the last landing's height, above or below, at every millimetre of its far end. A failure gives the greatest lip found. That limit goes from 0 to 100000, and starts at 20, also in plans that were saved without it. The climb is taken at the middle.
-- The way out is the far end of the last landing. A square of the least width there has to be clear of obstacles, the ramp and the building, but may be outside the yard. That square is in the middle. If it isn't in line with the way onto the landing, and the nearest square that is in line isn't clear, the landing needs turning room.
+- The way out is the far end of the last landing. A square of the least width there has to be clear of obstacles, the ramp and the building, and inside the yard, whose edge it may touch. That square is in the middle. If it isn't in line with the way onto the landing, and the nearest square that is in line isn't clear, the landing needs turning room.
+- In a clear square, the ground differs from the landing's height by no more than the greatest lip plus what the steepest slope allows over the distance straight out from the far end. That's tried at each measured height in it, and at least every 250 mm along its edges. Between those, no millimetre of an edge may be more than 1 beyond the limit, which allows for rounding.
+- A way out that fails is called blocked, outside the yard or too steep, whichever applies first. A ramp with no run that ends off the ground isn't also told of a lip or a steep way out.
 - Widths are clear widths. Rails and posts are given no thickness.
 - Runs have a handrail on both sides. Landings have one on every edge but the wall, the joints and the way out. Lengths follow the slope and are rounded up, with nothing added for bends or extensions.
 - Posts stand at the ends of each rail and evenly between them, and their spacing is measured on the level. A post's height is from the ground to the handrail, with nothing added for a footing.

@@ -3,7 +3,7 @@ import ./geometry { Heading, Line, Point, Rect }
 import ./ground { Terrain }
 import ./layout { Deck, Place }
 import ./plan { Limits, Obstacle, Plan, Spot, Yard }
-import ./problem { Problem }
+import ./problem { Hindrance, Problem }
 
 const ground_sample_gap = 250
 
@@ -202,8 +202,10 @@ pub fn clashes_of(design: Plan, terrain: Terrain, decks: [Deck], i: Size) -> Lis
 
   lip = greatest_lip(decks[i], terrain)
   if lip > design.limits.max_lip { found.push(:lip(lip)) }
-  if is_blocked(way_out(decks[i].place, design.limits.min_width), design, decks) {
-    found.push(:exit_blocked)
+
+  exit = way_out(decks[i].place, design.limits.min_width)
+  if hindrance_in(exit, design, terrain, decks, decks[i]) is some(why) {
+    found.push(:no_way_out(why))
   }
 
   found
@@ -266,13 +268,52 @@ fn way_out(last: Place, side: Int) -> Rect {
   last.area.beyond(last.heading, (last.area.breadth(last.heading) - side) / 2, side, side)
 }
 
-// A way out may leave the yard, but not through the building.
-fn is_blocked(exit: Rect, design: Plan, decks: [Deck]) -> Bool {
-  claim result or is_free(exit, design.obstacles, decks)
+// Returns the first reason why a square at the far end isn't clear.
+fn hindrance_in(
+  exit: Rect,
+  design: Plan,
+  terrain: Terrain,
+  decks: [Deck],
+  last: Deck,
+) -> Hindrance? {
+  claim if result is none { is_clear(exit, design, terrain, decks, last) }
 
-  exit.north < 0
+  is_blocked = exit.north < 0
     or design.obstacles.any(obstacle => exit.overlaps(obstacle.area()))
     or decks.any(deck => exit.overlaps(deck.place.area))
+  if is_blocked { return :blocked }
+  if not design.yard.area().encloses(exit) { return :outside_yard }
+  if is_too_steep(exit, design, terrain, last) { :too_steep } else { none }
+}
+
+fn is_too_steep(exit: Rect, design: Plan, terrain: Terrain, last: Deck) -> Bool {
+  claim result or is_gentle(exit, design, terrain, last)
+
+  limits = design.limits
+  design.spots.any(
+    spot => exit.has(spot.point()) and excess_at(spot.point(), limits, terrain, last) > 0
+  ) or Heading.all.any(side => is_edge_too_steep(exit.side(side), limits, terrain, last))
+}
+
+// A narrow drain could pass between the samples, so the rest of the edge is tried too. That gets a
+// millimetre more, or rounding would fail an even slope that's just within the limit.
+fn is_edge_too_steep(edge: Line, limits: Limits, terrain: Terrain, last: Deck) -> Bool {
+  claim result or is_edge_in_reach(edge, 250, 0, limits, terrain, last)
+  claim result or is_edge_in_reach(edge, 1, 1, limits, terrain, last)
+
+  edge.stations(ground_sample_gap).any(point => excess_at(point, limits, terrain, last) > 0)
+    or edge.stations(1).any(point => excess_at(point, limits, terrain, last) > 1)
+}
+
+// Returns how much further the ground is from the far end's height than the limits allow there.
+fn excess_at(point: Point, limits: Limits, terrain: Terrain, last: Deck) -> Int {
+  claim if result <= 0 { is_in_reach(point, 0, limits, terrain, last) }
+  claim if result <= 1 { is_in_reach(point, 1, limits, terrain, last) }
+
+  (end, heading) = (last.place.far_end(), last.place.heading)
+  distance = (point.x - end.x) * heading.dx + (point.y - end.y) * heading.dy
+  allowed = limits.max_lip + (distance * 100).floor_div(limits.steepest.units)
+  (terrain.height_at(point) - last.bottom()).abs() - allowed
 }
 
 // Returns whether someone who comes straight across the last landing is stopped, and has to move
@@ -299,5 +340,5 @@ pub fn is_exit_to_one_side(
     ahead = ahead.lined_up_with(above.place.area, place.heading)
   }
 
-  ahead != exit and is_blocked(ahead, design, decks)
+  ahead != exit and hindrance_in(ahead, design, terrain, decks, last) is not none
 }

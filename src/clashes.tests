@@ -71,13 +71,13 @@ test "a bank that comes over an edge is found, though the corners are clear" {
 
 test "the way out has to be clear of obstacles, the ramp and the building" {
   expect clashes(with_post_at(1700, 3000), 4) == []
-  expect clashes(with_post_at(1701, 3000), 4) == [:exit_blocked]
+  expect clashes(with_post_at(1701, 3000), 4) == [:no_way_out(:blocked)]
 
   var design = Plan { pieces: [landing(2400), run(5400, :left), landing(), landing(1000)] }
   design.pieces[3].turn = :left
-  expect clashes(design, 3) == [:exit_blocked]
+  expect clashes(design, 3) == [:no_way_out(:blocked)]
 
   design = switchback()
   design.pieces[4].shift = 101
-  expect clashes(design, 4).has(:exit_blocked)
+  expect clashes(design, 4).has(:no_way_out(:blocked))
 }

@@ -25,7 +25,7 @@ test "new landings meet the limits, whatever the door" {
     door: Door { width: each(700, 1801), height: 200, swing: each(plan.Swing.all) },
   }
 
-  design.yard.depth = 9000
+  design.yard.depth = 10_000
   _ = add_landing(edit design, :door)
   _ = add_run(edit design, :door)
   expect add_landing(edit design, :door) == :piece(2)

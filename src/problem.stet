@@ -20,4 +20,10 @@ pub type Problem =
   | hits_piece(index: Size)
   | buried(depth: Int)
   | lip(height: Int)
-  | exit_blocked
+  | no_way_out(Hindrance)
+
+pub table Hindrance | description: Str {
+  blocked           | "blocked"
+  outside_yard      | "outside the yard"
+  too_steep         | "too steep"
+}

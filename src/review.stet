@@ -60,18 +60,11 @@ pub fn Review.of(design: Plan) -> Review {
   }
 
   ramp = layout.lay_out(design)
-  var problems = List<List<Problem>>()
-  for i in 0..ramp.decks.size {
-    invariant every j in 0..i {
-      not problems[j].is_empty() or meets_limits(design, ramp.terrain, ramp.decks, j)
-    }
-
-    problems.push(problems_of(design, ramp.terrain, ramp.decks, i))
-  }
-
+  var problems =
+    List.filled_by(ramp.decks.size, i => problems_of(design, ramp.terrain, ramp.decks, i))
   if edit problems.last() is some(last) and ramp.climb != 0 and not layout.has_run(design.pieces) {
-    // Until there's a run to reach the ground, a lip would only say the same.
-    last.retain(found => found is not :lip(_))
+    // Until there's a run to reach the ground, a lip or a steep way out would only say the same.
+    last.retain(found => found is not :lip(_) | :no_way_out(:too_steep))
     last.push(:ends_off_ground)
   }
 

@@ -73,6 +73,7 @@ test "a step sideways across a landing is a turn" {
 
   middle = Piece { ..landing(1300, 2400), shift: 600 }
   var design = Plan { pieces: [landing(2400), run(2700, :left), middle, run(2700), landing()] }
+  design.yard.width = 13_000
   design.limits.min_landing = 1300
   expect problems(design) == [(2, :tight_turn(1300))]
   design.pieces[3].shift = -600
@@ -221,6 +222,7 @@ test "landings in a door's swing pass exactly when the plain model says so" (see
 test "the last landing needs turning room if the way out is to one side of an obstacle" {
   (side, turn) = (each(1, -1), each(Turn.straight, Turn.left))
   var design = Plan {
+    yard: Yard { depth: 8000 },
     door: Door { x: 4000, height: 100, swing: :inward },
     limits: Limits { min_landing: 1200 },
     pieces: [landing(3700), run(1200, turn), Piece { ..landing(1200, 3600), shift: 1200 * side }],
@@ -243,7 +245,7 @@ test "the last landing needs turning room if the way out is to one side of an ob
 
 test "a way out that's blocked isn't also called a tight turn" {
   obstacles = [Obstacle { x: 2000, y: 3000, width: 100, depth: 100 }]
-  expect problems(Plan { ..switchback(), obstacles }) == [(4, :exit_blocked)]
+  expect problems(Plan { ..switchback(), obstacles }) == [(4, :no_way_out(:blocked))]
 }
 
 test "a step sideways is still a turn if its landing is drawn in two halves" {
@@ -307,7 +309,7 @@ test "the ground under each wheel has to be within the greatest lip" {
 
   expect problems(with_corner_at(sign * 20)) == []
   expect problems(with_corner_at(sign * 21)) == [(2, :lip(21))]
-  expect problems(with_corner_at(-200)) == [(2, :lip(200))]
+  expect problems(with_corner_at(-200)) == [(2, :lip(200)), (2, :no_way_out(:too_steep))]
   expect problems(with_corner_at(200)).has((2, :lip(200)))
 }
 
@@ -345,12 +347,41 @@ test "a ramp that ends on rough ground passes exactly when the plain model says 
 
 test "the way out may touch the yard's edge, but not cross it" {
   expect problems(Plan { ..straight(), yard: Yard { depth: 12_400 } }) == []
-  expect problems(Plan { ..straight(), yard: Yard { depth: each(12_399, 11_200) } }) != []
+  expect problems(Plan { ..straight(), yard: Yard { depth: each(12_399, 11_200) } })
+    == [(2, :no_way_out(:outside_yard))]
 }
 
 fn with_way_out_to(height: Int) -> Plan { straight([(1950, 11_200, 0), (1950, 12_400, height)]) }
 
 test "the way out may fall or rise by the lip and the steepest slope, and no more" {
   expect problems(with_way_out_to(each(-120, 120))) == []
-  expect problems(with_way_out_to(each(-800, -121, 121))) != []
+  expect problems(with_way_out_to(each(-800, -121, 121))) == [(2, :no_way_out(:too_steep))]
+}
+
+test "a hollow in the middle of the way out is found, though its edges are level" {
+  corners = [(1350, 11_200, 0), (2550, 11_200, 0), (1350, 12_400, 0), (2550, 12_400, 0)]
+  expect problems(straight([(1950, 11_800, -70)][..] + corners[..])) == []
+  expect problems(straight([(1950, 11_800, -71)][..] + corners[..]))
+    == [(2, :no_way_out(:too_steep))]
+}
+
+test "so is a narrow drain that crosses it, and was measured elsewhere" {
+  design = straight([(0, 11_700, 0), (0, 11_800, -150), (0, 11_900, 0)])
+  expect problems(design) == [(2, :no_way_out(:too_steep))]
+}
+
+test "the last landing needs turning room if the ground straight ahead is too steep" {
+  var design =
+    straight([(4350, 10_900, 0), (4350, 12_100, 0), (3150, 10_900, 0), (3150, 12_100, 0)])
+  design.limits.min_landing = 1200
+  design.pieces[2] = Piece { ..landing(1200, 4800), shift: -1800 }
+  expect problems(design) == []
+
+  design.spots.append([
+    Spot { x: 1350, y: 10_900, height: 0 },
+    Spot { x: 1950, y: 12_100, height: -121 },
+  ])
+  expect problems(design) == [(2, :tight_turn(1200))]
+  design.limits.turning_room = 1200
+  expect problems(design) == []
 }

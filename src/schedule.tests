@@ -1,4 +1,4 @@
-import ./plan { Door, Limits, Spot }
+import ./plan { Door, Limits, Spot, Yard }
 import ./samples { landing, run, straight, switchback }
 
 // Returns the schedule's lines, without the spaces that line up its columns.
@@ -24,6 +24,7 @@ test "it says how far the foot is from a measured height" {
 // The ground is level at -100, and no limit that the lists use has its default.
 test "every figure in the lists comes from what was entered" {
   design = Plan {
+    yard: Yard { depth: 8200 },
     door: Door { height: 200, swing: :inward },
     limits: Limits { rail_height: 1000, post_spacing: 2000 },
     spots: [Spot { x: 1950, y: 7000, height: -100 }],

@@ -98,6 +98,6 @@ fn complaint(design: Plan, ramp: Layout, i: Size, found: Problem) -> Text {
     :hits_piece(index) => "overlaps {name(design, :piece(index))}"
     :buried(depth) => "is {depth} below the ground, and the most is {limits.max_dig}"
     :lip(height) => "has a lip of {height} at its far end, and the most is {limits.max_lip}"
-    :exit_blocked => "has no clear way out at its far end"
+    :no_way_out(why) => "has no clear way out at its far end: it's {why.description}"
   }
 }

@@ -20,17 +20,20 @@ fn about_run(found: Problem) -> Text {
 }
 
 test about_run {
-  :too_narrow          => "is 1200 wide, and needs 1203"
-  :too_steep           => "slopes 1:12, which is steeper than 1:12.5"
-  :too_long            => "is 3600 long, and the most is 3002"
-  :rises_too_far       => "rises 300, and the most is 201"
-  :short_landing(7)    => "is 7 long, and needs 1504"
-  :tight_turn(8)       => "is a tight turn: its clear square is 8, and needs 1605"
-  :narrow_joint(9, 10) => "meets the piece above for only 9 of 10"
-  :buried(11)          => "is 11 below the ground, and the most is 6"
-  :lip(12)             => "has a lip of 12 at its far end, and the most is 17"
-  :hits_obstacle(0)    => "runs into Obstacle 1"
-  :hits_piece(0)       => "overlaps Landing 1"
+  :too_narrow                => "is 1200 wide, and needs 1203"
+  :too_steep                 => "slopes 1:12, which is steeper than 1:12.5"
+  :too_long                  => "is 3600 long, and the most is 3002"
+  :rises_too_far             => "rises 300, and the most is 201"
+  :short_landing(7)          => "is 7 long, and needs 1504"
+  :tight_turn(8)             => "is a tight turn: its clear square is 8, and needs 1605"
+  :narrow_joint(9, 10)       => "meets the piece above for only 9 of 10"
+  :buried(11)                => "is 11 below the ground, and the most is 6"
+  :lip(12)                   => "has a lip of 12 at its far end, and the most is 17"
+  :no_way_out(:blocked)      => "has no clear way out at its far end: it's blocked"
+  :no_way_out(:outside_yard) => "has no clear way out at its far end: it's outside the yard"
+  :no_way_out(:too_steep)    => "has no clear way out at its far end: it's too steep"
+  :hits_obstacle(0)          => "runs into Obstacle 1"
+  :hits_piece(0)             => "overlaps Landing 1"
 }
 
 test "the verdict counts every problem of every piece" {
