@@ -13,7 +13,7 @@ pub table Entry | low: Int    | high: Int {
   spacing       | 100         | max_length
   height        | -max_height | max_height
   gradient      | 100         | 100_000
-  swing         | 0           | 2
+  swing         | 0           | 4
 }
 
 fn Entry.text_of(self, value: Int) -> Text {

@@ -39,6 +39,13 @@ test "a door takes a negative height, and its swing is chosen" {
   expect sheet.submit(Plan {})?.door == Door { height: -20, width: 85, swing: :inward }
 }
 
+test "each way of opening can be chosen and kept" {
+  steps = each(0..5)
+  var sheet = filled(Plan {}, :door, ["", "", ""])
+  for _ in 0..steps { sheet.choose(1) }
+  expect sheet.submit(Plan {})?.door.swing == Swing.all[steps]
+}
+
 test "a figure that's out of range or malformed is pointed out" {
   var sheet = filled(Plan {}, :yard, ["5000", each("0", "100001", "1.5", "-", "9".repeat(30))[..]])
   expect sheet.submit(Plan {}) is none and sheet.at == 1

@@ -65,8 +65,8 @@ fn can_climb(design: Plan, decks: [Deck]) -> Bool {
 
 fn is_swept(door: Door, cell: Point) -> Bool {
   from_hinge = match door.swing {
-    :out_west_hinge => cell.x - door.x
-    :out_east_hinge => door.x + door.width - 1 - cell.x
+    :out_west_hinge | :back_west_hinge => cell.x - door.x
+    :out_east_hinge | :back_east_hinge => door.x + door.width - 1 - cell.x
     :inward => return false
   }
 

@@ -23,11 +23,16 @@ pub data Yard { width: Length = 12_000, depth: Length = 7000 }
 
 pub fn Yard.area(self) -> Rect { Rect { west: 0, north: 0, east: @width, south: @depth } }
 
-// The hinge's side is as seen on the plan. A sliding door counts as `inward`.
-pub table Swing  | title: Str {
-  out_west_hinge | "outward, left hinge"
-  out_east_hinge | "outward, right hinge"
-  inward         | "inward or sliding"
+// The hinge's side is as seen on the plan.
+pub type Hinge = west | east | indoors
+
+// A sliding door counts as `inward`.
+pub table Swing   | title: Str                | hinge: Hinge | folds_back: Bool {
+  out_west_hinge  | "outward, left hinge"     | :west        | false
+  out_east_hinge  | "outward, right hinge"    | :east        | false
+  back_west_hinge | "folds back, left hinge"  | :west        | true
+  back_east_hinge | "folds back, right hinge" | :east        | true
+  inward          | "inward or sliding"       | :indoors     | false
 }
 
 // The door is in the north wall. `x` is its west edge, and `height` is that of its threshold.

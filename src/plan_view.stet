@@ -164,7 +164,7 @@ fn draw_door(edit frame: Frame, scale: Scale, current: Document) {
     for column in shown.west..shown.east {
       Point { x, y } = scale.middle_of_cell(column, row)
       if turning.sweeps(door, Rect { west: x, north: y, east: x, south: y }) {
-        frame.put(column, row, if door.swing is :out_west_hinge { "/" } else { "\\" }, style)
+        frame.put(column, row, if door.swing.hinge is :west { "/" } else { "\\" }, style)
       }
     }
   }

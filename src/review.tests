@@ -158,7 +158,7 @@ fn change(edit rng: random.Rng, edit design: Plan) {
     1 => design.door = Door {
       ..design.door,
       width: 1 + rng.below(5),
-      swing: Swing.all[rng.below(3)],
+      swing: Swing.all[rng.below(5)],
     }
     2 => design.door.height = nearby(edit rng, design.door.height, -3, 5)
     3 => design.spots[rng.below(2)] = Spot { x, y, height: rng.below(4) - 1 }
@@ -206,7 +206,7 @@ test "landings in a door's swing pass exactly when the plain model says so" (see
   var rng = random.new(seed)
   for _ in 0..50 {
     var design = Plan { ..tiny_ramp(), spots: [], obstacles: [], pieces: [] }
-    design.door = Door { x: 10, width: 2 + rng.below(4), height: 0, swing: Swing.all[rng.below(2)] }
+    design.door = Door { x: 10, width: 2 + rng.below(4), height: 0, swing: Swing.all[rng.below(4)] }
     design.limits.turning_room = 2
     for _ in 0..=rng.below(3) {
       design.pieces.push(Piece {

@@ -5,8 +5,8 @@ import ./plan { Door }
 // The leaf sweeps a quarter of a circle about its hinge, in front of the doorway.
 pub spec fn is_swept(door: Door, x: Int, y: Int) -> Bool {
   from_hinge = match door.swing {
-    :out_west_hinge => x - door.x
-    :out_east_hinge => door.x + door.width - x
+    :out_west_hinge | :back_west_hinge => x - door.x
+    :out_east_hinge | :back_east_hinge => door.x + door.width - x
     :inward => return false
   }
 
@@ -23,10 +23,10 @@ pub spec fn is_clear_of(door: Door, area: Rect) -> Bool {
 pub fn sweeps(door: Door, area: Rect) -> Bool {
   claim result or is_clear_of(door, area)
 
-  (near, far) = match door.swing {
-    :out_west_hinge => (area.west - door.x, area.east - door.x)
-    :out_east_hinge => (door.x + door.width - area.east, door.x + door.width - area.west)
-    :inward => return false
+  (near, far) = match door.swing.hinge {
+    :west => (area.west - door.x, area.east - door.x)
+    :east => (door.x + door.width - area.east, door.x + door.width - area.west)
+    :indoors => return false
   }
 
   nearest = Point { x: max(near, 0), y: max(area.north, 0) }
