@@ -385,3 +385,21 @@ test "the last landing needs turning room if the ground straight ahead is too st
   design.limits.turning_room = 1200
   expect problems(design) == []
 }
+
+test "the floor behind the hinge of a door that folds back isn't turning room" {
+  var design = Plan { ..straight(), door: Door { x: 4000 } }
+  design.pieces[0] = Piece { ..landing(1500, 2400), shift: 750 }
+  expect problems(design) == []
+
+  design.door.swing = :back_west_hinge
+  expect problems(design) == [(0, :tight_turn(863))]
+  design.pieces[0].length = 2399
+  expect problems(design) == [(0, :tight_turn(1499))]
+  design.pieces[0].length = 2400
+  expect problems(design) == []
+}
+
+test "nor can it fold back through a handrail" {
+  door = Door { swing: each(Swing.back_west_hinge, Swing.back_east_hinge) }
+  expect problems(Plan { ..straight(), door }) == [(0, :door_hits_rail)]
+}
