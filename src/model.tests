@@ -70,7 +70,10 @@ fn is_swept(door: Door, cell: Point) -> Bool {
     :inward => return false
   }
 
-  from_hinge >= 0 and cell.y >= 0 and from_hinge.pow(2) + cell.y.pow(2) < door.width * door.width
+  if from_hinge < 0 and door.swing is :out_west_hinge | :out_east_hinge { return false }
+
+  gap = if from_hinge < 0 { -from_hinge - 1 } else { from_hinge }
+  cell.y >= 0 and gap.pow(2) + cell.y.pow(2) < door.width * door.width
 }
 
 fn is_good_run(design: Plan, decks: [Deck], i: Size) -> Bool {

@@ -2,7 +2,8 @@
 import ./geometry { Line, Point, Rect }
 import ./plan { Door }
 
-// The leaf sweeps a quarter of a circle about its hinge, in front of the doorway.
+// The leaf sweeps a quarter of a circle about its hinge, in front of the doorway. One that folds
+// back sweeps the whole half circle in front of the wall.
 pub spec fn is_swept(door: Door, x: Int, y: Int) -> Bool {
   from_hinge = match door.swing {
     :out_west_hinge | :back_west_hinge => x - door.x
@@ -10,7 +11,9 @@ pub spec fn is_swept(door: Door, x: Int, y: Int) -> Bool {
     :inward => return false
   }
 
-  from_hinge > 0 and y > 0 and from_hinge * from_hinge + y * y < door.width * door.width
+  (from_hinge > 0 or door.swing is :back_west_hinge | :back_east_hinge)
+    and y > 0
+    and from_hinge * from_hinge + y * y < door.width * door.width
 }
 
 pub spec fn is_clear_of(door: Door, area: Rect) -> Bool {
