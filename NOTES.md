@@ -1,7 +1,6 @@
 # Notes
 
 ## Open questions
-- **How far does the door open?** It's taken as one leaf that opens through a right angle, so the floor behind its hinge counts as turning room. A door that folds back to the wall sweeps that too. Double doors count as one leaf of their whole width, and so need a deeper landing than they would.
 - **Must the way out be in the middle of the last landing?** It's taken to be, since that's where the ramp meets the ground. So a wide landing fails if its middle is blocked, even with a clear way beside that.
 - **What shape is turning room?** The spec doesn't say. It's taken as a square, which also holds a circle of the same size, so a landing that has room only for the circle fails.
 - **Should the sharing avoid digging?** It doesn't, so a ramp can fail as buried while its runs have slope to spare.
@@ -9,7 +8,7 @@
 ## Rules that must always hold
 1. The rises of my runs add up exactly to the height between the ground at the ramp's foot and the door.
 2. My ramp passes only if every run and landing meets the limits that I entered.
-3. Space that the door sweeps never counts as turning room.
+3. Space that the door sweeps never counts as turning room, however far it opens.
 4. Landings are level, and there's no step anywhere between the door and the ground at the middle of the foot.
 5. If the climb can be shared so that no run is too steep or rises too far, it is.
 6. No handrail is listed shorter than the edge that it guards, and no two posts are further apart than I allowed.
@@ -27,6 +26,7 @@
 - A ramp starts with a landing that spans the door, and has a landing between runs and at the bottom. A yard with no ramp doesn't pass.
 - Turning room is needed at the door, on any landing that the door sweeps, where the ramp changes direction, and where no straight way of the least width crosses a landing. That way has to go on in the same line across any landings just above that have no turning room. A turning square has to lie on one landing.
 - A landing that's left by its side has to be as long as the shortest landing in both directions.
+- A door that opens outward sweeps a quarter circle about its hinge. One that folds back sweeps the whole half circle in front of the wall, and a landing that's added at it is made wide enough for that. Double doors count as one leaf.
 - The door mustn't sweep over a run, or into a handrail.
 - A run meets its landings across its whole width. Two landings meet for at least the least width.
 - A piece may touch the yard's edge, an obstacle or another piece, but not overlap it, even at another height.

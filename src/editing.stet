@@ -132,15 +132,21 @@ pub fn add_run(edit design: Plan, selected: Item) -> Item {
   :piece(at)
 }
 
-// The new landing is large enough to turn on, even at the door.
+// The new landing is large enough to turn on, even at the door, and holds all of the door's swing.
 pub fn add_landing(edit design: Plan, selected: Item) -> Item {
   at = insertion_point(design, selected)
   sweep = if at == 0 and design.door.swing is not :inward { design.door.width } else { 0 }
   side = landing_side(design.limits)
-  landing = Piece {
+  var landing = Piece {
     kind: :landing,
     length: length(side + sweep),
     width: max(side, width_above(design, at)),
+  }
+
+  // A door that folds back swings to both sides of its hinge, so the landing is centred on that.
+  if at == 0 and design.door.swing.folds_back {
+    landing.width = length(max(side, 2 * sweep))
+    landing.shift = if design.door.swing.hinge is :west { sweep / 2 } else { -sweep.ceil_div(2) }
   }
 
   design.pieces.insert(at, landing)

@@ -22,7 +22,12 @@ test "nothing shrinks away or moves into the building" {
 
 test "new landings meet the limits, whatever the door" {
   var design = Plan {
-    door: Door { width: each(700, 1801), height: 200, swing: each(plan.Swing.all) },
+    door: Door {
+      x: 4000,
+      width: each(700, 749, 750, 751, 1801),
+      height: 200,
+      swing: each(plan.Swing.all),
+    },
   }
 
   design.yard.depth = 10_000

@@ -153,17 +153,17 @@ fn label_deck(edit frame: Frame, scale: Scale, current: Document, i: Size) {
 fn draw_door(edit frame: Frame, scale: Scale, current: Document) {
   door = current.plan.door
   style = Style { color: if current.selected is :door { :yellow } else { :usual }, bold: true }
-  reach = scale.cells(Rect { ..door.threshold(), south: door.width })
-  fill(edit frame, reach.beyond(:north, 0, reach.breadth(:north), 1), "D", Style {
+  doorstep = scale.cells(door.threshold())
+  fill(edit frame, doorstep.beyond(:north, 0, doorstep.breadth(:north), 1), "D", Style {
     ..style,
     reverse: true,
   })
 
-  shown = on_screen(frame, reach)
+  reach = door.threshold().beyond(:south, -door.width, 3 * door.width, door.width)
+  shown = on_screen(frame, scale.cells(reach))
   for row in shown.north..shown.south {
     for column in shown.west..shown.east {
-      Point { x, y } = scale.middle_of_cell(column, row)
-      if turning.sweeps(door, Rect { west: x, north: y, east: x, south: y }) {
+      if turning.sweeps(door, scale.middle_of_cell(column, row).area()) {
         frame.put(column, row, if door.swing.hinge is :west { "/" } else { "\\" }, style)
       }
     }

@@ -53,3 +53,11 @@ test "zooming keeps the selected piece in view" {
   current.select(:piece(3))
   expect drawing(current, Zoom(each(0..=6))).contains("[4]")
 }
+
+test "a door that folds back is drawn sweeping both sides of its hinge" {
+  var design = Plan { ..small_yard(), pieces: [] }
+  design.door.swing = :back_west_hinge
+  expect drawing(Document.new(design)).lines()[1].starts_with("│  //////   ")
+  design.door.swing = :back_east_hinge
+  expect drawing(Document.new(design)).lines()[1].starts_with(`│     \\\\\\ `)
+}

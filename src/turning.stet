@@ -32,8 +32,8 @@ pub fn sweeps(door: Door, area: Rect) -> Bool {
     :indoors => return false
   }
 
-  nearest = Point { x: max(near, 0), y: max(area.north, 0) }
-  far > 0
+  nearest = Point { x: max(max(near, -far), 0), y: max(area.north, 0) }
+  (far > 0 or door.swing.folds_back)
     and area.south > 0
     and nearest.squared_distance(Point { x: 0, y: 0 }) < door.width * door.width
 }
