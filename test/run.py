@@ -11,7 +11,7 @@ import subprocess
 import termios
 import time
 
-UP, RIGHT, END = "\x1b[A", "\x1b[C", "\x1b[F"
+UP, DOWN, RIGHT, END = "\x1b[A", "\x1b[B", "\x1b[C", "\x1b[F"
 
 
 class Planner:
@@ -69,6 +69,34 @@ def stops_at_a_signal():
     assert planner.wait() == -signal.SIGTERM
 
 
+def answers_quickly_with_200_heights():
+    """The ground falls 1:50 from the wall, and the last landing is 6 m wide."""
+    places = [(i % 10 * 1300 + i * 37 % 300, i // 10 * 800 + i * 3 % 5 * 50) for i in range(200)]
+    plan = {
+        "yard": {"width": 12_000, "depth": 16_000},
+        "door": {"x": 5000, "height": 300},
+        "spots": [{"x": x, "y": y, "height": -y // 50} for x, y in places],
+        "pieces": [
+            {"kind": "landing", "length": 2400, "width": 1500},
+            {"kind": "run", "length": 7300, "width": 1200},
+            {"kind": "landing", "length": 1500, "width": 6000},
+        ],
+    }
+    with open("survey.json", "w") as file:
+        json.dump(plan, file)
+
+    planner = Planner("survey.json")
+    planner.press("\t", "PASSES")
+    started = time.monotonic()
+    for step in range(1, 11):
+        planner.press(DOWN, f"{7300 + 100 * step}×1200")
+    each = (time.monotonic() - started) / 10
+    print(f"with 200 heights, a key took {each:.3f} s")
+    assert each < 0.25, each
+    planner.press("p", "-244.")
+    planner.quit()
+
+
 def copes_with_the_largest_figures():
     """A hundred pieces of the greatest size, with the closest posts, over 200 extreme heights."""
     most = 100_000
@@ -98,4 +126,5 @@ def copes_with_the_largest_figures():
 
 draws_the_ramp_in_the_readme()
 stops_at_a_signal()
+answers_quickly_with_200_heights()
 copes_with_the_largest_figures()
