@@ -1,9 +1,8 @@
 # Notes
 
 ## Open questions
-- **Must the way out be in the middle of the last landing?** It's taken to be, since that's where the ramp meets the ground. So a wide landing fails if its middle is blocked, even with a clear way beside that.
-- **What shape is turning room?** The spec doesn't say. It's taken as a square, which also holds a circle of the same size, so a landing that has room only for the circle fails.
-- **Should the sharing avoid digging?** It doesn't, so a ramp can fail as buried while its runs have slope to spare.
+- **Should the ground beside the way out be judged?** The lip is judged along the whole far end, but the ground beyond it only in the way out's square. So a landing that's wider than that square passes with a drop or an obstacle just past one of its corners, where there's no rail.
+- **Should the deepest dig be tried more closely?** A ridge narrower than 250 mm that crosses a piece, and was only measured off it, can fall between the places that are tried.
 
 ## Rules that must always hold
 1. The rises of my runs add up exactly to the height between the ground at the ramp's foot and the door.
@@ -21,10 +20,10 @@
 - The measured places are joined into triangles, with no place inside the circle through any triangle's corners, and each triangle is a plane. Where that leaves a choice, the place furthest to the right, and then furthest from the wall, counts as outside the circle. So a grid's cells are all cut from bottom left to top right.
 - Outside the triangles, the ground has the height of the nearest point on their outline. If the places are all in one line, it runs evenly from each to the next, and elsewhere has the height of the nearest point on that stretch. Only the final height is rounded, with a half going away from zero.
 - If the ground at the foot is above the door, the ramp slopes up, its rises are negative, and the same limits apply.
-- Runs share one slope, except that a run at its greatest rise hands the excess to the others. They take it in proportion to the rise that each has to spare, so their slopes may then differ.
+- Runs share one slope, except that a run at its greatest rise hands the excess to the others. They take it in proportion to the rise that each has to spare, so their slopes may then differ. The sharing ignores digging, so a ramp can fail as buried while its runs have slope to spare.
 - Rises are whole millimetres, so several runs may need slightly more length than the "need" in the heading.
 - A ramp starts with a landing that spans the door, and has a landing between runs and at the bottom. A yard with no ramp doesn't pass.
-- Turning room is needed at the door, on any landing that the door sweeps, where the ramp changes direction, and where no straight way of the least width crosses a landing. That way has to go on in the same line across any landings just above that have no turning room. A turning square has to lie on one landing.
+- Turning room is needed at the door, on any landing that the door sweeps, where the ramp changes direction, and where no straight way of the least width crosses a landing. That way has to go on in the same line across any landings just above that have no turning room. Turning room is a square, and has to lie on one landing.
 - A landing that's left by its side has to be as long as the shortest landing in both directions.
 - A door that opens outward sweeps a quarter circle about its hinge. One that folds back sweeps the whole half circle in front of the wall, and a landing that's added at it is made wide enough for that. Double doors count as one leaf.
 - The door mustn't sweep over a run, or into a handrail.
@@ -32,7 +31,7 @@
 - A piece may touch the yard's edge, an obstacle or another piece, but not overlap it, even at another height.
 - A piece may lie below the ground by no more than the deepest dig. That's tried at each measured height on it, and at least every 250 mm along its edges. Elsewhere under it, the estimated ground may be higher.
 - The ground has to be within the greatest lip of the last landing's height, above or below, at every millimetre of its far end. A failure gives the greatest lip found. That limit goes from 0 to 100000, and starts at 20, also in plans that were saved without it. The climb is taken at the middle.
-- The way out is the far end of the last landing. A square of the least width there has to be clear of obstacles, the ramp and the building, and inside the yard, whose edge it may touch. That square is in the middle. If it isn't in line with the way onto the landing, and the nearest square that is in line isn't clear, the landing needs turning room.
+- The way out is the far end of the last landing. A square of the least width there has to be clear of obstacles, the ramp and the building, and inside the yard, whose edge it may touch. That square is in the middle, even if there's a clear way beside it, and where the route goes beyond it is the user's to judge. If it isn't in line with the way onto the landing, and the nearest square that is in line isn't clear, the landing needs turning room, and is a tight turn without it.
 - In a clear square, the ground differs from the landing's height by no more than the greatest lip plus what the steepest slope allows over the distance straight out from the far end. That's tried at each measured height in it, and at least every 250 mm along its edges. Between those, no millimetre of an edge may be more than 1 beyond the limit, which allows for rounding.
 - A way out that fails is called blocked, outside the yard or too steep, whichever applies first. A ramp with no run that ends off the ground isn't also told of a lip or a steep way out.
 - Widths are clear widths. Rails and posts are given no thickness.
