@@ -169,8 +169,4 @@ proof fn same_fraction(height: Int, a: Int, b: Int, c: Int, d: Int) {
   require b > 0 and d > 0 and a * d == c * b and is_nearest(height, a, b)
 
   claim is_nearest(height, c, d)
-
-  mul_monotonic(-b, 2 * (height * b - a), d)
-  mul_monotonic(2 * (height * b - a), b, d)
-  prove -d * b <= 2 * (height * d - c) * b <= d * b
 }

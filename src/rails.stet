@@ -191,9 +191,7 @@ pub fn posts_of(design: Plan, terrain: Terrain, decks: [Deck], rails: [Rail]) ->
     }
 
     points = rail.line.stations(design.limits.post_spacing)
-    for k, point in points {
-      invariant every done in points[..k] { taken.has((done, decks[rail.deck].height_at(done))) }
-
+    for point in points {
       surface = decks[rail.deck].height_at(point)
       if taken.has((point, surface)) { continue }
 

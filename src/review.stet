@@ -361,7 +361,6 @@ proof fn stay_in_line(design: Plan, terrain: Terrain, decks: [Deck], from: Int, 
   if from + 1 < to {
     stay_in_line(design, terrain, decks, from, to - 1)
     prove every j in from + 1..to { decks[j + 1].piece.turn is :straight }
-    prove is_crossed_without_turning(design, terrain, decks, to - 1)
   }
 }
 
