@@ -1,8 +1,7 @@
 # Notes
 
 ## Open questions
-- **Should the ground beside the way out be judged?** The lip is judged along the whole far end, but the ground beyond it only in the way out's square. So a landing that's wider than that square passes with a drop or an obstacle just past one of its corners, where there's no rail.
-- **Should the deepest dig be tried more closely?** A ridge narrower than 250 mm that crosses a piece, and was only measured off it, can fall between the places that are tried.
+None.
 
 ## Rules that must always hold
 1. The rises of my runs add up exactly to the height between the ground at the ramp's foot and the door.
@@ -12,7 +11,9 @@
 5. If the climb can be shared so that no run is too steep or rises too far, it is.
 6. No handrail is listed shorter than the edge that it guards, and no two posts are further apart than I allowed.
 7. Between heights measured on one even slope, the ground is that slope, to the nearest millimetre.
-8. My ramp passes only if I can roll off its whole far end, within my limits, onto clear ground in my yard.
+8. My ramp passes only if the lip is within my limit along its whole far end, and I can roll off the middle of that end, within my limits, onto a clear square in my yard.
+9. Every suggestion passes, with my site and limits untouched, and the kept pieces in their size and place.
+10. If any ramp of the kind that `s` tries passes, I'm offered one, and none has less area than the first.
 
 ## Other rules
 - The building is a straight wall along the top of a rectangular yard. Obstacles are rectangles, and the ramp turns only by right angles.
@@ -29,13 +30,19 @@
 - The door mustn't sweep over a run, or into a handrail.
 - A run meets its landings across its whole width. Two landings meet for at least the least width.
 - A piece may touch the yard's edge, an obstacle or another piece, but not overlap it, even at another height.
-- A piece may lie below the ground by no more than the deepest dig. That's tried at each measured height on it, and at least every 250 mm along its edges. Elsewhere under it, the estimated ground may be higher.
+- A piece may lie below the ground by no more than the deepest dig. That's tried at each measured height on it, and at least every 250 mm along its edges. Elsewhere under it, the estimated ground may be higher, as on a narrower ridge that was only measured off the piece.
 - The ground has to be within the greatest lip of the last landing's height, above or below, at every millimetre of its far end. A failure gives the greatest lip found. That limit goes from 0 to 100000, and starts at 20, also in plans that were saved without it. The climb is taken at the middle.
 - The way out is the far end of the last landing. A square of the least width there has to be clear of obstacles, the ramp and the building, and inside the yard, whose edge it may touch. That square is in the middle, even if there's a clear way beside it, and where the route goes beyond it is the user's to judge. If it isn't in line with the way onto the landing, and the nearest square that is in line isn't clear, the landing needs turning room, and is a tight turn without it.
+- Beside the way out's square, only the lip is judged. So a last landing that's wider than that square can pass with a drop or an obstacle just past one of its corners.
 - In a clear square, the ground differs from the landing's height by no more than the greatest lip plus what the steepest slope allows over the distance straight out from the far end. That's tried at each measured height in it, and at least every 250 mm along its edges. Between those, no millimetre of an edge may be more than 1 beyond the limit, which allows for rounding.
 - A way out that fails is called blocked, outside the yard or too steep, whichever applies first. A ramp with no run that ends off the ground isn't also told of a lip or a steep way out.
 - Widths are clear widths. Rails and posts are given no thickness.
 - Runs have a handrail on both sides. Landings have one on every edge but the wall, the joints and the way out. Lengths follow the slope and are rounded up, with nothing added for bends or extensions.
 - Posts stand at the ends of each rail and evenly between them, and their spacing is measured on the level. A post's height is from the ground to the handrail, with nothing added for a footing.
+- Suggestions of equal area are ranked by fewer runs; then by the ways of leaving, compared from the top, in the order straight, right, back right, back left, left; then the near end; then the shorter longest new run; and then longer runs higher up.
+- Two suggestions have the same shape if their first new runs leave the same way, from either end, and their later turns are the same, not counting straight.
+- `s` selects the last kept landing. My ramp counts as one of the suggestions if it has the same runs and landings in the same places, however I drew it.
+- If `s` finds nothing, it changes nothing. If kept pieces are outside the yard or overlap something, it gives the first such problem from the door down. Otherwise it says that none was found, even if a kept piece is at fault in another way, or the landing at the door would be over 100 m.
+- While a search is shown as working, keys do nothing, except that Esc cancels it, and `q` and Ctrl-C quit.
 - Lengths go up to 100 m, heights to 10 km either way, slopes from 1:1 to 1:1000, and the post spacing down to 100 mm. A figure outside those is refused.
 - Nothing is saved unless a file is named. A file that isn't a plan, or that another program has changed, is never overwritten. If the last save fails, the plan is printed and the exit code is 1.
