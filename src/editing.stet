@@ -85,13 +85,14 @@ pub fn turn(edit design: Plan, item: Item) {
 // Swaps left and right, from this piece down.
 pub fn mirror(edit design: Plan, item: Item) {
   for i in piece_index(item)..design.pieces.size {
-    slack = width_above(design, i) - design.pieces[i].width
-    edit piece = design.pieces[i]
-
-    // A centred piece can have a millimetre more on one side, and that has to change sides too.
-    odd = if piece.turn is :straight { slack % 2 } else { 0 }
-    (piece.turn, piece.shift) = (piece.turn.mirrored(), shift(odd - piece.shift))
+    design.pieces[i] = mirrored(design.pieces[i], width_above(design, i))
   }
+}
+
+pub fn mirrored(piece: Piece, width_of_above: Length) -> Piece {
+  // A centred piece can have a millimetre more on one side, and that has to change sides too.
+  odd = if piece.turn is :straight { (width_of_above - piece.width) % 2 } else { 0 }
+  Piece { ..piece, turn: piece.turn.mirrored(), shift: shift(odd - piece.shift) }
 }
 
 // Returns what to select in its place.
@@ -158,7 +159,7 @@ fn insertion_point(design: Plan, selected: Item) -> Size {
   if selected is :piece(i) { i + 1 } else { design.pieces.size }
 }
 
-fn landing_side(limits: Limits) -> Length {
+pub fn landing_side(limits: Limits) -> Length {
   max(limits.min_width, max(limits.min_landing, limits.turning_room))
 }
 
@@ -181,22 +182,12 @@ pub fn fold(edit design: Plan, item: Item) -> Item {
 
 fn folded_right(design: Plan, i: Size) -> Plan {
   run = design.pieces[i]
-  side = landing_side(design.limits)
-
-  // The gap between the halves leaves room for the edge of a landing that's added below them.
-  gap = max((side - run.width).ceil_div(2), least_gap_in_fold)
-  width = length(max(2 * run.width + gap, side))
+  landing = landing_for_right_fold(run.width, design.limits)
   half = length(run.length / 2)
 
   var folded = copy design
   folded.pieces[i].length = length(run.length - half)
-  folded.pieces.insert(i + 1, Piece {
-    kind: :landing,
-    length: side,
-    width,
-    shift: (width - run.width) / 2,
-  })
-
+  folded.pieces.insert(i + 1, landing)
   folded.pieces.insert(i + 2, Piece {
     kind: :run,
     length: half,
@@ -205,4 +196,13 @@ fn folded_right(design: Plan, i: Size) -> Plan {
   })
 
   folded
+}
+
+pub fn landing_for_right_fold(run_width: Length, limits: Limits) -> Piece {
+  side = landing_side(limits)
+
+  // The gap between the halves leaves room for the edge of a landing that's added below them.
+  gap = max((side - run_width).ceil_div(2), least_gap_in_fold)
+  width = length(max(2 * run_width + gap, side))
+  Piece { kind: :landing, length: side, width, shift: (width - run_width) / 2 }
 }
