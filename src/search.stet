@@ -1,0 +1,100 @@
+// Finds the best ramp of each shape, by trying ramps in order from the best down. It goes a step at
+// a time, so that the screen can stay alive.
+import ./plan { Length, Plan }
+import ./routes { Route, length_step, shortest_run }
+import ./suggestions { Suggestions }
+
+const most_suggestions = 5
+
+// The ramps on one route whose runs add up to `total`, and begin with these lengths.
+data Lead { area: Int, route: Size, total: Int, lengths: List<Length>, is_one_ramp: Bool }
+
+// A group is split up before any ramp that ties with it is judged.
+fn is_before(a: Lead, b: Lead) -> Bool {
+  if a.area != b.area { return a.area < b.area }
+  if a.route != b.route { return a.route < b.route }
+  if not (a.is_one_ramp and b.is_one_ramp) { return b.is_one_ramp }
+
+  (a.longest(), b.lengths[..]) < (b.longest(), a.lengths[..])
+}
+
+fn Lead.longest(self) -> Int { @lengths.max() else panic("a ramp has a run") }
+
+pub type Search {
+  pub readonly found: Suggestions,
+  routes: List<Route>,
+  // How many of the routes have been given their first leads.
+  opened: Size = 0,
+  leads: Heap<Lead> = Heap(),
+}
+
+// The kept pieces have to end with a landing.
+pub fn Search.new(kept: Plan) -> Search {
+  var found = Suggestions.new(kept)
+  if found.offer([]) { return Search { found, routes: [] } }
+
+  top = kept.pieces.last() else panic("a landing is kept")
+  Search { found, routes: routes.all_from(top, kept.limits) }
+}
+
+pub fn Search.is_done(self) -> Bool { @opened == @routes.size and @leads.is_empty() }
+
+pub fn Search.step(edit self) {
+  if @opened < @routes.size {
+    @open(@opened)
+    @opened += 1
+  } else if @leads.pop(is_before) is some(lead) {
+    if lead.is_one_ramp { @judge(lead) } else { @split(lead) }
+  }
+}
+
+// With three runs, each length of the first has its own lead, which keeps the steps short.
+fn Search.open(edit self, route: Size) {
+  runs = @routes[route].legs.size
+  if runs < 3 { return @add_group(route, runs * shortest_run, []) }
+
+  for first in shortest_run..=@found.kept.limits.max_run by length_step {
+    @add_group(route, first + 2 * shortest_run, [first])
+  }
+}
+
+fn Search.add_group(edit self, route: Size, total: Int, take lengths: List<Length>) {
+  area = @routes[route].area(total)
+  @leads.push(Lead { area, route, total, lengths, is_one_ramp: false }, is_before)
+}
+
+// Replaces a group with its ramps, and with the group that's one step longer.
+fn Search.split(edit self, group: Lead) {
+  (runs, longest) = (@routes[group.route].legs.size, @found.kept.limits.max_run)
+  for lengths in splits(group.lengths, runs, group.total, longest) {
+    @leads.push(Lead { ..group, lengths, is_one_ramp: true }, is_before)
+  }
+
+  if group.total < group.lengths.sum() + (runs - group.lengths.size) * longest {
+    @add_group(group.route, group.total + length_step, group.lengths)
+  }
+}
+
+fn splits(chosen: [Length], runs: Size, total: Int, longest: Length) -> List<List<Length>> {
+  if chosen.size == runs {
+    return if chosen.sum() == total { [copy chosen] } else { [] }
+  }
+
+  var found = List<List<Length>>()
+  for length in shortest_run..=longest by length_step {
+    var lengths = copy chosen
+    lengths.push(length)
+    found.append(splits(lengths, runs, total, longest))
+  }
+
+  found
+}
+
+fn Search.judge(edit self, ramp: Lead) {
+  if not @found.offer(@routes[ramp.route].pieces(ramp.lengths)) { return }
+  if @found.plans.size == most_suggestions { return @leads.clear() }
+
+  shape = @routes[ramp.route].shape()
+  is_settled = @routes.map(route => route.shape() == shape)
+  @leads.retain(lead => not is_settled[lead.route], is_before)
+}
