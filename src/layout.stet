@@ -145,7 +145,7 @@ pub fn Place.far_end(self) -> Point {
 // The first piece leaves the doorway as each of the others leaves the piece above it.
 pub fn doorway(design: Plan) -> Place { Place { area: design.door.threshold(), heading: :south } }
 
-fn place_all(design: Plan) -> List<Place> {
+pub fn place_all(design: Plan) -> List<Place> {
   claim result.size == design.pieces.size
   claim every i, piece in design.pieces {
     has_size_of(result[i], piece)
@@ -160,7 +160,7 @@ fn place_all(design: Plan) -> List<Place> {
   places
 }
 
-fn place_after(above: Place, piece: Piece) -> Place {
+pub fn place_after(above: Place, piece: Piece) -> Place {
   claim has_size_of(result, piece) and follows(result, piece.turn, above)
 
   heading = above.heading.turned_clockwise(piece.turn.quarters_clockwise)

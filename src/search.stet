@@ -1,5 +1,6 @@
 // Finds the best ramp of each shape, by trying ramps in order from the best down. It goes a step at
 // a time, so that the screen can stay alive.
+import ./clearance { Clearance }
 import ./plan { Length, Plan }
 import ./routes { Route, length_step, shortest_run }
 import ./suggestions { Suggestions }
@@ -22,6 +23,7 @@ fn Lead.longest(self) -> Int { @lengths.max() else panic("a ramp has a run") }
 
 pub type Search {
   pub readonly found: Suggestions,
+  clearance: Clearance,
   routes: List<Route>,
   // How many of the routes have been given their first leads.
   opened: Size = 0,
@@ -31,10 +33,9 @@ pub type Search {
 // The kept pieces have to end with a landing.
 pub fn Search.new(kept: Plan) -> Search {
   var found = Suggestions.new(kept)
-  if found.offer([]) { return Search { found, routes: [] } }
-
   top = kept.pieces.last() else panic("a landing is kept")
-  Search { found, routes: routes.all_from(top, kept.limits) }
+  to_try: List<Route> = if found.offer([]) { [] } else { routes.all_from(top, kept.limits) }
+  Search { found, clearance: Clearance.of(kept), routes: to_try }
 }
 
 pub fn Search.is_done(self) -> Bool { @opened == @routes.size and @leads.is_empty() }
@@ -53,7 +54,7 @@ fn Search.open(edit self, route: Size) {
   runs = @routes[route].legs.size
   if runs < 3 { return @add_group(route, runs * shortest_run, []) }
 
-  for first in shortest_run..=@found.kept.limits.max_run by length_step {
+  for first in shortest_run..=@clearance.room_for(@routes[route].legs[0].run) by length_step {
     @add_group(route, first + 2 * shortest_run, [first])
   }
 }
@@ -63,31 +64,20 @@ fn Search.add_group(edit self, route: Size, total: Int, take lengths: List<Lengt
   @leads.push(Lead { area, route, total, lengths, is_one_ramp: false }, is_before)
 }
 
-// Replaces a group with its ramps, and with the group that's one step longer.
+// Replaces a group with its ramps that fit, and with the group that's one step longer.
 fn Search.split(edit self, group: Lead) {
-  (runs, longest) = (@routes[group.route].legs.size, @found.kept.limits.max_run)
-  for lengths in splits(group.lengths, runs, group.total, longest) {
+  var ramps = List<List<Length>>()
+  can_grow = @clearance.each_fit(@routes[group.route], group.lengths, group.total, (lengths, _) => {
+    ramps.push(copy lengths)
+  })
+
+  for lengths in take ramps {
     @leads.push(Lead { ..group, lengths, is_one_ramp: true }, is_before)
   }
 
-  if group.total < group.lengths.sum() + (runs - group.lengths.size) * longest {
+  if can_grow {
     @add_group(group.route, group.total + length_step, group.lengths)
   }
-}
-
-fn splits(chosen: [Length], runs: Size, total: Int, longest: Length) -> List<List<Length>> {
-  if chosen.size == runs {
-    return if chosen.sum() == total { [copy chosen] } else { [] }
-  }
-
-  var found = List<List<Length>>()
-  for length in shortest_run..=longest by length_step {
-    var lengths = copy chosen
-    lengths.push(length)
-    found.append(splits(lengths, runs, total, longest))
-  }
-
-  found
 }
 
 fn Search.judge(edit self, ramp: Lead) {
