@@ -211,6 +211,19 @@ pub fn clashes_of(design: Plan, terrain: Terrain, decks: [Deck], i: Size) -> Lis
   found
 }
 
+// A quick part of `clashes_of`, for a search.
+pub fn has_buried_corner(deck: Deck, limits: Limits, terrain: Terrain) -> Bool {
+  deck.place.area.corners()
+    .any(corner => terrain.height_at(corner) - deck.height_at(corner) > limits.max_dig)
+}
+
+// Another quick part of it. The near corners of the way out are on the far end, and so try the lip.
+pub fn has_bad_corner_at_way_out(last: Deck, limits: Limits, terrain: Terrain) -> Bool {
+  way_out(last.place, limits.min_width)
+    .corners()
+    .any(corner => excess_at(corner, limits, terrain, last) > 0)
+}
+
 // The ground's peaks are all at measured spots, so it's tried at those and along the deck's edges.
 fn depth_in_ground(deck: Deck, terrain: Terrain, spots: [Spot]) -> Int {
   claim is_within_depth(deck, terrain, spots, result)

@@ -39,6 +39,15 @@ pub fn Rect.center(self) -> Point {
   Point { x: (@west + @east).floor_div(2), y: (@north + @south).floor_div(2) }
 }
 
+pub fn Rect.corners(self) -> [Point; 4] {
+  [
+    Point { x: @west, y: @north },
+    Point { x: @east, y: @north },
+    Point { x: @east, y: @south },
+    Point { x: @west, y: @south },
+  ]
+}
+
 // Returns the smallest rectangle that encloses both.
 pub fn Rect.joined_with(self, other: Rect) -> Rect {
   Rect {

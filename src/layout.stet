@@ -76,8 +76,12 @@ pub fn lay_out(design: Plan) -> Layout {
   places = place_all(design)
   foot = (places.last() else doorway(design)).far_end()
   height = design.door.height - terrain.height_at(foot)
-  rises = rises_for(height, design.pieces, design.limits)
+  Layout { terrain, decks: decks_of(design, places, height), foot, climb: height }
+}
 
+// Hangs the pieces from the door, so that they come down by that height.
+pub fn decks_of(design: Plan, places: [Place], height: Int) -> List<Deck> {
+  rises = rises_for(height, design.pieces, design.limits)
   var decks = List<Deck>(), top: Int = design.door.height
   for i, piece in design.pieces {
     invariant every j in 0..i { decks[j].place == places[j] }
@@ -86,7 +90,7 @@ pub fn lay_out(design: Plan) -> Layout {
     top -= rises[i]
   }
 
-  Layout { terrain, decks, foot, climb: height }
+  decks
 }
 
 pub spec fn is_layout_of(ramp: Layout, design: Plan) -> Bool {

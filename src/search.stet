@@ -1,8 +1,9 @@
 // Finds the best ramp of each shape, by trying ramps in order from the best down. It goes a step at
 // a time, so that the screen can stay alive.
 import ./clearance { Clearance }
-import ./plan { Length, Plan }
+import ./plan { Length, Piece, Plan }
 import ./routes { Route, length_step, shortest_run }
+import ./sieve { Sieve }
 import ./suggestions { Suggestions }
 
 const most_suggestions = 5
@@ -24,9 +25,12 @@ fn Lead.longest(self) -> Int { @lengths.max() else panic("a ramp has a run") }
 pub type Search {
   pub readonly found: Suggestions,
   clearance: Clearance,
+  sieve: Frozen<Sieve>,
   routes: List<Route>,
   // How many of the routes have been given their first leads.
   opened: Size = 0,
+  // The first runs with which no ramp can pass.
+  bad_starts: List<Piece> = [],
   leads: Heap<Lead> = Heap(),
 }
 
@@ -35,7 +39,7 @@ pub fn Search.new(kept: Plan) -> Search {
   var found = Suggestions.new(kept)
   top = kept.pieces.last() else panic("a landing is kept")
   to_try: List<Route> = if found.offer([]) { [] } else { routes.all_from(top, kept.limits) }
-  Search { found, clearance: Clearance.of(kept), routes: to_try }
+  Search { found, clearance: Clearance.of(kept), sieve: Frozen.of(Sieve.of(kept)), routes: to_try }
 }
 
 pub fn Search.is_done(self) -> Bool { @opened == @routes.size and @leads.is_empty() }
@@ -49,13 +53,19 @@ pub fn Search.step(edit self) {
   }
 }
 
-// With three runs, each length of the first has its own lead, which keeps the steps short.
 fn Search.open(edit self, route: Size) {
-  runs = @routes[route].legs.size
-  if runs < 3 { return @add_group(route, runs * shortest_run, []) }
+  legs = @routes[route].legs
 
-  for first in shortest_run..=@clearance.room_for(@routes[route].legs[0].run) by length_step {
-    @add_group(route, first + 2 * shortest_run, [first])
+  // The routes of one run come first, and each start is one of them.
+  if legs.size == 1 and not @sieve.may_start_with(legs[0]) { @bad_starts.push(legs[0].run) }
+  if @bad_starts.has(legs[0].run) { return }
+
+  least = @sieve.least_total(legs.size) else return
+  if legs.size < 3 { return @add_group(route, least, []) }
+
+  // With three runs, each length of the first has its own lead, which keeps the steps short.
+  for first in shortest_run..=@clearance.room_for(legs[0].run) by length_step {
+    @add_group(route, max(least, first + 2 * shortest_run), [first])
   }
 }
 
@@ -64,12 +74,17 @@ fn Search.add_group(edit self, route: Size, total: Int, take lengths: List<Lengt
   @leads.push(Lead { area, route, total, lengths, is_one_ramp: false }, is_before)
 }
 
-// Replaces a group with its ramps that fit, and with the group that's one step longer.
+// Replaces a group with its ramps that may pass, and with the group that's one step longer.
 fn Search.split(edit self, group: Lead) {
   var ramps = List<List<Length>>()
-  can_grow = @clearance.each_fit(@routes[group.route], group.lengths, group.total, (lengths, _) => {
-    ramps.push(copy lengths)
-  })
+  can_grow = @clearance.each_fit(
+    @routes[group.route],
+    group.lengths,
+    group.total,
+    (lengths, last) => {
+      if @sieve.may_end_at(last, lengths) { ramps.push(copy lengths) }
+    },
+  )
 
   for lengths in take ramps {
     @leads.push(Lead { ..group, lengths, is_one_ramp: true }, is_before)
@@ -81,7 +96,8 @@ fn Search.split(edit self, group: Lead) {
 }
 
 fn Search.judge(edit self, ramp: Lead) {
-  if not @found.offer(@routes[ramp.route].pieces(ramp.lengths)) { return }
+  added = @routes[ramp.route].pieces(ramp.lengths)
+  if not (@sieve.may_pass(added) and @found.offer(added)) { return }
   if @found.plans.size == most_suggestions { return @leads.clear() }
 
   shape = @routes[ramp.route].shape()

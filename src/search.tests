@@ -1,8 +1,10 @@
 import random
 import ./plan { Door, Limits, Obstacle, Spot, Swing, Turn, Yard }
-import ./samples { switchback }
+import ./samples { landing, switchback }
 import ./search_model
 import ./editing
+import ./layout
+import ./example
 
 fn suggestions_for(kept: Plan) -> List<Plan> {
   var search = Search.new(kept)
@@ -83,4 +85,118 @@ test "the suggestions are those of a plain model that tries every ramp" (seed: u
   var kept = small_site(edit rng)
   if rng.below(2) == 0 { kept = with_a_start(edit rng, kept) }
   expect (kept, suggestions_for(kept)) == (kept, search_model.suggestions(kept))
+}
+
+// Describes a suggestion's new runs. One that leaves from the near end is the only one with a
+// shift.
+fn runs_of(design: Plan, kept: Plan) -> Text {
+  design.pieces[kept.pieces.size..]
+    .filter(piece => piece.kind is :run)
+    .map(run => "{run.turn.name}{if run.shift == 0 { "" } else { " near" }} {run.length}")
+    .join(", ")
+}
+
+fn runs_for(kept: Plan) -> List<Text> { suggestions_for(kept).map(design => runs_of(design, kept)) }
+
+fn feet_for(kept: Plan) -> List<(Int, Int)> {
+  suggestions_for(kept).map(design => layout.lay_out(design).foot).map(foot => (foot.x, foot.y))
+}
+
+fn climbs_for(kept: Plan) -> List<Int> {
+  suggestions_for(kept).map(design => layout.lay_out(design).climb)
+}
+
+// The ground falls evenly from 0 at the wall.
+fn falling(width: Length, depth: Length, height: Int) -> List<Spot> {
+  [
+    Spot { x: 0, y: 0, height: 0 },
+    Spot { x: width, y: 0, height: 0 },
+    Spot { x: 0, y: depth, height },
+    Spot { x: width, y: depth, height },
+  ]
+}
+
+test "a new plan has five suggestions" {
+  kept = afresh(Plan {})
+  expect kept.pieces == [landing(2400, 1500)]
+  expect runs_for(kept) == [
+    "left near 5400",
+    "straight 2700, left 2700",
+    "left near 2700, right 2700",
+    "straight 3000, back_right 2400",
+    "straight 3000, back_left 2400",
+  ]
+
+  expect feet_for(kept) == [(9600, 600), (7050, 6000), (6300, 5700), (600, 1500), (3300, 1500)]
+}
+
+test "on falling ground, a run is long enough for where it ends" {
+  kept = afresh(Plan {
+    yard: Yard { width: 2700, depth: 16_000 },
+    door: Door { height: 300 },
+    spots: falling(12_000, 16_000, -400),
+  })
+
+  expect runs_for(kept) == ["straight 6900", "straight 2200, back_right 1800"]
+  expect climbs_for(kept) == [570, 333]
+}
+
+test "a run hugs the wall unless that's blocked, and needs room for its way out" {
+  site = Plan { yard: Yard { width: 10_800, depth: 2400 } }
+  expect runs_for(afresh(site)) == ["left near 5400"]
+
+  blocked = afresh(Plan { ..site, obstacles: [Obstacle { x: 5000, y: 0, width: 500, depth: 500 }] })
+  expect runs_for(blocked) == ["left 5400"] and feet_for(blocked) == [(9600, 1800)]
+  expect runs_for(afresh(Plan { yard: Yard { width: 10_799, depth: 2400 } })) == []
+}
+
+test "the example has smaller ramps from its first landing, and from its second" {
+  var kept = example.clinic()
+  kept.pieces.truncate(3)
+  expect runs_for(kept) == ["back_right 2500", "straight 1200, right 1200, right 1100"]
+  expect climbs_for(kept) == [602, 690]
+
+  kept.pieces.truncate(1)
+  runs = runs_for(kept)
+  expect runs.size == 5 and climbs_for(kept)[..2] == [571, 573]
+  expect runs[..2] == ["left 3500, back_right 3400", "left near 2700, right 1500, right 2700"]
+}
+
+test "a foot faces along a slope only if its lip is allowed" {
+  var kept = afresh(Plan {
+    yard: Yard { width: 9000, depth: 9000 },
+    door: Door { height: 200 },
+    spots: falling(9000, 9000, -360),
+  })
+
+  runs = runs_for(kept)
+  expect runs.size == 5
+    and runs[0] == "straight 1700, back_right 1400"
+    and climbs_for(kept)[0] == 248
+
+  kept.limits.max_lip = 24
+  expect runs_for(kept)[0] == "left near 2700" and climbs_for(kept)[0] == 224
+}
+
+test "suggestions take their sizes from the limits, at a door that folds back" {
+  kept = afresh(Plan {
+    yard: Yard { width: 8000, depth: 6000 },
+    door: Door { x: 4000, height: 500, swing: :back_west_hinge },
+    limits: Limits { min_width: 915, min_landing: 1525, turning_room: 1525 },
+  })
+
+  runs = runs_for(kept)
+  expect (kept.pieces[0].length, kept.pieces[0].width) == (2425, 1800)
+  expect runs.size == 4 and runs[0] == "right near 1500, left 2400, left 2100"
+  expect feet_for(kept)[0] == (5225, 4992)
+}
+
+test "a high door takes two runs, and one below the ground takes a run that slopes up" {
+  high = runs_for(afresh(Plan { door: Door { height: 1200 } }))
+  expect high.size == 5 and high[0] == "left 7200, back_right 7200"
+
+  low = afresh(Plan { door: Door { height: -40 } })
+  expect runs_for(low).size == 5
+    and runs_for(low)[0] == "straight 1000"
+    and climbs_for(low)[0] == -40
 }

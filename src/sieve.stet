@@ -1,0 +1,78 @@
+// Quick tests that save a search from asking for the verdict on every ramp. They may let a bad ramp
+// through, but must never stop one that passes.
+import ./clashes
+import ./ground { Terrain }
+import ./layout { Deck, Place }
+import ./plan { Length, Piece, Plan }
+import ./review { Review }
+import ./routes { Leg, length_step, shortest_run }
+
+// `kept_capacity` is how much of the climb the kept runs can take.
+pub type Sieve { kept: Plan, terrain: Terrain, kept_capacity: Int }
+
+pub fn Sieve.of(kept: Plan) -> Sieve {
+  kept_capacity = kept.pieces.sum(piece => layout.capacity(piece, kept.limits))
+  Sieve { kept, terrain: Terrain.of(kept.spots), kept_capacity }
+}
+
+// Returns false if the kept pieces or this first run have a problem that nothing below can mend.
+pub fn Sieve.may_start_with(self, first: Leg) -> Bool {
+  var design = copy @kept
+  design.pieces.extend([first.run, first.landing])
+  for i, found in Review.of(design).problems[..=@kept.pieces.size] {
+    // Only from the first run down do the heights depend on the rest of the ramp.
+    may_move = layout.has_run(design.pieces[..=i])
+    if found.any(
+      problem => not (may_move and problem is :too_steep | :rises_too_far | :buried(_))
+    ) {
+      return false
+    }
+  }
+
+  true
+}
+
+// Returns a total length below which that many new runs can't reach the ground anywhere, or none if
+// they never can. The ground is nowhere above its highest measured height, or below its lowest.
+pub fn Sieve.least_total(self, runs: Size) -> Int? {
+  Plan { door, limits, spots, .. } = @kept
+  heights = spots.map(spot => spot.height)
+  (lowest, highest) = (heights.min() else 0, heights.max() else 0)
+  climb = max(door.height - highest, lowest - door.height) - @kept_capacity
+  if climb > runs * limits.max_rise { return none }
+
+  needed = (climb * limits.steepest.units).ceil_div(100)
+  max(needed, runs * shortest_run).round_up(length_step)
+}
+
+// Tries the climb to the last landing, and the ground at a few places around it.
+pub fn Sieve.may_end_at(self, last: Place, lengths: [Length]) -> Bool {
+  limits = @kept.limits
+  level = @terrain.height_at(last.far_end())
+  capacity = lengths.sum(
+    length => layout.capacity(Piece { kind: :run, length, width: limits.min_width }, limits)
+  )
+
+  if (@kept.door.height - level).abs() > @kept_capacity + capacity { return false }
+
+  piece = Piece { kind: :landing, length: limits.min_landing, width: limits.min_width }
+  deck = Deck { piece, place: last, top: level, rise: 0 }
+  not clashes.has_bad_corner_at_way_out(deck, limits, @terrain)
+    and not clashes.has_buried_corner(deck, limits, @terrain)
+}
+
+// Tries the whole ramp against the ground.
+pub fn Sieve.may_pass(self, added: [Piece]) -> Bool {
+  var bare = Plan { door: @kept.door, limits: @kept.limits, pieces: @kept.pieces }
+  bare.pieces.extend(added)
+  places = layout.place_all(bare)
+  climb = bare.door.height - @terrain.height_at(places[places.size - 1].far_end())
+  decks = layout.decks_of(bare, places, climb)
+  if decks.any(deck => clashes.has_buried_corner(deck, bare.limits, @terrain)) { return false }
+
+  for i in 0..decks.size {
+    if not clashes.clashes_of(@kept, @terrain, decks, i).is_empty() { return false }
+  }
+
+  true
+}
