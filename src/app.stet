@@ -4,7 +4,11 @@ import ./editing { Item }
 import ./form { Form }
 import ./geometry { Heading }
 import ./plan { Distance, Obstacle, Plan, Spot }
+import ./review { Review }
 import ./schedule
+import ./search { Search }
+import ./suggestions { Suggestions }
+import ./wording
 
 // Each level of zoom doubles the size of the plan's drawing.
 pub type Zoom = Int where 0 <= it <= 6
@@ -25,6 +29,10 @@ pub data App {
   saving: Saving = :off,
   // Why the last command did nothing, or what else it did.
   notice: Text = "",
+  // A search that's under way.
+  search: Search? = none,
+  // What the last search found, so that it isn't repeated for each suggestion.
+  found: Frozen<Suggestions>? = none,
 }
 
 pub type Command =
@@ -39,6 +47,7 @@ pub type Command =
   | add_landing
   | add_obstacle
   | add_spot
+  | suggest
   | open(Item)
   | zoom(Int)
   | show_schedule
@@ -62,6 +71,7 @@ fn App.carry_out(edit self, command: Command) {
     :show_help => return @show(:help)
     :undo => return if not @document.undo() { @notice = "There's nothing to undo." }
     :redo => return if not @document.redo() { @notice = "There's nothing to redo." }
+    :suggest => return @suggest()
     :open(subject) => return @open(design, subject)
     :add_obstacle => {
       design.obstacles.push(new_obstacle(design))
@@ -82,6 +92,39 @@ fn App.carry_out(edit self, command: Command) {
   }
 
   @document.change_to(design, item)
+}
+
+// Draws the next suggestion if they're known, and otherwise starts a search for them.
+fn App.suggest(edit self) {
+  kept = editing.kept_part(@document.plan, @document.selected)
+  known = copy @found
+  if known is some(found) and found.kept == kept {
+    @draw_next(found)
+  } else {
+    @search = Search.new(kept)
+  }
+}
+
+fn App.draw_next(edit self, found: Suggestions) {
+  at = found.next_after(@document.plan) else {
+    @notice =
+      wording.first_overlap(found.kept, Review.of(found.kept)) else fail editing.Refusal.none_found
+    return
+  }
+
+  @document.change_to(found.plans[at], :piece(found.kept.pieces.size - 1))
+  @notice = "Suggestion {at + 1} of {found.plans.size}"
+}
+
+// Takes one short step. The plan only changes after the last.
+pub fn App.continue_search(edit self) {
+  edit under_way = @search else return
+  under_way.step()
+  if not under_way.is_done() { return }
+
+  @found = Frozen.of(under_way.found)
+  @search = none
+  @apply(:suggest)
 }
 
 pub fn App.show(edit self, take page: Page) { @page = page }

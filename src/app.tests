@@ -1,4 +1,7 @@
-import ./samples { switchback }
+import ./plan { Door, Piece, Yard }
+import ./samples { landing, run, switchback }
+import ./example
+import ./layout
 
 test "the verdict follows each move, and undo brings it back" {
   var state = App.new(switchback())
@@ -104,4 +107,124 @@ fn type_in(edit state: App, figures: [Int]) {
   }
 
   state.submit_form()
+}
+
+// Returns what it says when the search is over.
+fn suggest(edit state: App) -> Text {
+  state.apply(:suggest)
+  while state.search is not none { state.continue_search() }
+  state.notice
+}
+
+fn with_selected(design: Plan, item: Item) -> App {
+  var state = App.new(design)
+  state.document.select(item)
+  state
+}
+
+test "suggestions come round in turn, and each is one step to undo" {
+  var state = App.new(Plan {}), drawn = List<Plan>()
+  for number in [1, 2, 3, 4, 5, 1] {
+    expect suggest(edit state) == "Suggestion {number} of 5"
+    expect state.document.selected == :piece(0) and state.document.review.passes()
+    drawn.push(state.document.plan)
+  }
+
+  expect drawn[5] == drawn[0]
+  for i in reverse 0..5 {
+    state.apply(:undo)
+    expect state.document.plan == drawn[i]
+  }
+
+  state.apply(:undo)
+  expect state.document.plan == Plan {} and not state.document.undo()
+}
+
+test "the pieces down to the selected landing stay where they are" {
+  before = example.clinic()
+  var state = with_selected(before, :piece(2))
+  expect suggest(edit state) == "Suggestion 1 of 2" and state.document.selected == :piece(2)
+
+  after = state.document.plan
+  expect after.pieces[3].length == 2500 and Plan { ..after, pieces: before.pieces } == before
+  expect layout.place_all(after)[..3] == layout.place_all(before)[..3]
+}
+
+test "with no piece selected, it starts afresh" {
+  var design = example.clinic()
+  design.pieces[0].length = 2500
+  var state = with_selected(design, each(Item.door, :yard, :limits, :obstacle(0), :spot(0)))
+  expect suggest(edit state) == "Suggestion 1 of 5" and state.document.selected == :piece(0)
+  expect state.document.plan.pieces.map(piece => piece.length) == [2400, 3500, 1500, 3400, 1500]
+}
+
+test "a ramp that passes is its own suggestion, and a run can't be gone on from" {
+  (i, notice) = each(
+    (4, "Suggestion 1 of 1"),
+    (1, "Select a landing to go on from, or else the door to start afresh."),
+  )
+
+  var state = with_selected(example.clinic(), :piece(i))
+  expect suggest(edit state) == notice and state.document.selected == :piece(i)
+  expect state.document.plan == example.clinic() and not state.document.undo()
+}
+
+test "a door at the ground only gets its landing" {
+  var state = App.new(Plan { door: Door { height: 0 } })
+  expect suggest(edit state) == "Suggestion 1 of 1"
+  expect state.document.plan.pieces == [landing(2400)]
+}
+
+test "a suggestion that was drawn by hand is followed by the next" {
+  // The run is slid across the fold, to where the fourth suggestion has it.
+  var state = App.new(Plan {
+    pieces: [
+      landing(2400),
+      run(3000),
+      Piece { ..landing(1500, 2550), shift: 675 },
+      Piece { ..run(2400, :back_left), shift: -1350 },
+      landing(1500, 1200),
+    ],
+  })
+
+  expect suggest(edit state) == "Suggestion 5 of 5"
+}
+
+test "suggestions are only remembered while the site and the kept pieces are the same" {
+  var state = App.new(Plan {})
+  _ = suggest(edit state)
+  state.apply(:suggest)
+  expect state.search is none and state.notice == "Suggestion 2 of 5"
+
+  state.apply(:open(:door))
+  type_in(edit state, [300])
+  expect suggest(edit state) == "Suggestion 1 of 5" and state.document.plan.pieces[1].length == 3600
+
+  state.apply(:widen(100))
+  expect suggest(edit state) == "Suggestion 2 of 5" and state.document.plan.pieces[0].width == 1600
+}
+
+test "if none is found, it says why and changes nothing" {
+  none_found = "No ramp to suggest: none was found that passes. One drawn by hand may."
+  (design, notice) = each(
+    (Plan { yard: Yard { width: 10_799, depth: 2400 } }, none_found),
+    (Plan { door: Door { width: 100_000 } }, none_found),
+    (Plan { pieces: [landing(2399), run(5400)] }, none_found),
+    (Plan { yard: Yard { depth: 2399 } }, "Landing 1 goes outside the yard."),
+    (
+      Plan { obstacles: [Obstacle { x: 2000, y: 1000, width: 500, depth: 500 }] },
+      "Landing 1 runs into Obstacle 1.",
+    ),
+  )
+
+  var state = App.new(design)
+  selected = state.document.selected
+  expect suggest(edit state) == "{notice}" and state.document.selected == selected
+  expect state.document.plan == design and not state.document.undo()
+}
+
+test "kept pieces that overlap each other are the problem that's given" {
+  design = Plan { pieces: [landing(2400), landing(), Piece { ..landing(), turn: :back_left }] }
+  var state = with_selected(design, :piece(2))
+  expect suggest(edit state) == "Landing 3 overlaps Landing 1."
 }

@@ -70,9 +70,24 @@ pub fn length_needed(design: Plan, ramp: Layout) -> Text {
 }
 
 pub fn problems_of(design: Plan, judged: Review, i: Size) -> List<Text> {
-  judged.problems[i].map(
-    found => "{name(design, :piece(i))} {complaint(design, judged.ramp, i, found)}."
-  )
+  judged.problems[i].map(found => sentence(design, judged.ramp, i, found))
+}
+
+// Describes the first place where a piece is outside the yard, or overlaps something.
+pub fn first_overlap(design: Plan, judged: Review) -> Text? {
+  for i, problems in judged.problems {
+    for found in problems {
+      if found is :outside_yard | :hits_obstacle(_) | :hits_piece(_) {
+        return sentence(design, judged.ramp, i, found)
+      }
+    }
+  }
+
+  none
+}
+
+fn sentence(design: Plan, ramp: Layout, i: Size, found: Problem) -> Text {
+  "{name(design, :piece(i))} {complaint(design, ramp, i, found)}."
 }
 
 fn complaint(design: Plan, ramp: Layout, i: Size, found: Problem) -> Text {
