@@ -127,6 +127,11 @@ pub fn App.continue_search(edit self) {
   @apply(:suggest)
 }
 
+pub fn App.cancel_search(edit self) {
+  @search = none
+  @notice = "The search was cancelled."
+}
+
 pub fn App.show(edit self, take page: Page) { @page = page }
 
 fn App.zoom_by(edit self, levels: Int) {

@@ -2,6 +2,8 @@ THE SITE      All figures are in millimetres. Heights share one zero.
   d y i       Enter the door, the yard's size, or the limits
   g o         Add a ground height, or an obstacle
 THE RAMP      It's drawn from the door down. A piece moves with the one above.
+  s           Suggest a ramp that passes, below the selected landing or else
+              afresh. Press it again for the next. Esc cancels a long search
   l r         Add a landing or a run below the selected piece
   t           Turn it: right, back (on either side), left, or straight on
   f           Fold a run in half around a new landing

@@ -52,6 +52,17 @@ test "a change is saved without waiting for the end" with scenarios {
   })
 }
 
+test "a suggestion is saved like any other change" with scenarios {
+  scenarios.run(main, autostart: false, () => {
+    program = started("plan.json")
+    press(program, "ss", "Suggestion 2 of 5")
+    expect becomes_true(1s, () => saved()?.pieces.size == 5)
+    press(program, "u", "5400×1200")
+    expect becomes_true(1s, () => saved()?.pieces.size == 3)
+    program.signal(:kill)
+  })
+}
+
 test "without a file it says that nothing is saved, and Ctrl-C isn't a success" with scenarios {
   scenarios.run(main, autostart: false, () => {
     program = started("--example")

@@ -12,20 +12,37 @@ import ./wording
 
 const list_width = 33
 const message_rows = 2
+
+// A search lets the screen and the keys have their turn this often.
+const search_slice = 100ms
+
 const bad = Style { color: :red, bold: true }
 const faint = Style { dim: true }
 
 const first_steps: List<Text> = [
   "Enter the door (d), yard (y), limits (i), ground heights (g) and obstacles (o).",
-  "Then draw from the door down: a landing (l), a run (r) and another landing.",
+  "Then have a ramp suggested (s), or draw a landing (l), a run (r) and a landing.",
 ]
 
 const no_file = "This plan isn't being saved. To keep one, start with the name of a file."
+
+const main_keys: List<(Text, Text)> = [
+  ("s", "suggest"),
+  ("r", "run"),
+  ("l", "landing"),
+  ("←↑↓→", "move"),
+  ("Tab", "next"),
+  ("Enter", "edit"),
+  ("p", "posts"),
+  ("?", "keys"),
+  ("q", "quit"),
+]
 
 const help_text: Str = embed "help.txt"
 const help_lines: List<Text> = help_text.lines().map(line => "{line}")
 
 const letter_commands: List<(Char, Command)> = [
+  ('s', :suggest),
   ('r', :add_run),
   ('l', :add_landing),
   ('f', :fold),
@@ -82,18 +99,40 @@ fn drawing(edit state: App) {
 
   ui.canvas(height: :percent(30), (edit frame) => side_view.draw(edit frame, state.document))
   messages(state)
-  ui.label(
-    "r run  l landing  ←↑↓→ move  Tab next  Enter edit  p posts  ? keys  q quit",
-    style: faint,
-  )
+  if state.search is not none { return search_line(edit state) }
 
+  line_of_keys()
   handle_keys(edit state)
   if state.draft is not none { form_dialog(edit state) }
 }
 
+// There's only room for single spaces, so the keys are told from their names by being brighter.
+fn line_of_keys() {
+  runs =
+    main_keys.flat_map(((key, name)) => [Run { text: key }, Run { text: " {name} ", style: faint }])
+  ui.styled_text(runs, wraps: false)
+}
+
+fn search_line(edit state: App) {
+  count = state.search?.found.plans.size else return
+  ui.spinner(title: "Searching for ramps, with {count} found so far.  Esc cancel  q quit")
+  if ui.is_pressed(:escape) { state.cancel_search() }
+  if ui.every("search", 1ms) { search_for_a_while(edit state) }
+}
+
+fn search_for_a_while(edit state: App) {
+  end = Clock.monotonic() + search_slice
+  while state.search is not none and Clock.monotonic() < end { state.continue_search() }
+}
+
 fn handle_keys(edit state: App) {
   for (letter, command) in letter_commands {
-    if ui.is_pressed(:char(letter)) { state.apply(command) }
+    if ui.is_pressed(:char(letter)) {
+      state.apply(command)
+
+      // Most searches end at once, and then no key that was typed ahead is lost.
+      search_for_a_while(edit state)
+    }
   }
 
   for (arrow, toward) in arrows {

@@ -1,4 +1,5 @@
 // A Session runs the view with no terminal.
+import clock { FakeClock }
 import ./plan { Plan }
 import ./samples { switchback }
 
@@ -7,6 +8,9 @@ const left = "\x1b[D"
 const shift_left = "\x1b[1;2D"
 const ctrl_right = "\x1b[1;5C"
 const back_tab = "\x1b[Z"
+
+// Each look at the clock takes a millisecond, so a search is spread over many frames.
+with Clock = FakeClock { step: 1 }
 
 fn render(edit session: ui.Session, edit state: App) -> Text {
   session.render((edit provider) => with ui.View = edit provider { show(edit state) }).text()
@@ -21,7 +25,8 @@ fn screen_after(design: Plan, keys: Str) -> Text {
 test "an empty yard says how to start" {
   screen = screen_after(Plan {}, "")
   expect screen.contains("NO RAMP YET") and screen.contains("a landing (l)")
-  expect screen.contains("q quit")
+  expect screen.contains("suggested (s)") and screen.contains("and a landing.")
+  expect screen.contains("s suggest") and screen.contains("q quit")
 }
 
 test "a ramp is drawn with single keys, and passes once it's long enough" {
@@ -119,4 +124,50 @@ test "a ground height that's entered again corrects the first" {
 test "entering a ground height twice doesn't change the climb" {
   once = "g0\t1000\rg-120\t5000\r"
   expect screen_after(switchback(), once + each("", "g0\t1000\r")).contains("Climb 510 mm")
+}
+
+// Presses s, and checks that the search shows that it's working.
+fn start_search(edit session: ui.Session, edit state: App) {
+  session.send_keys("s")
+  screen = render(edit session, edit state)
+  expect screen.contains("Searching for ramps") and screen.contains("Esc cancel  q quit")
+}
+
+test "a search goes on by itself, takes no edits, and then draws its first suggestion" {
+  var state = App.new(Plan { door: plan.Door { height: 100 } }), session = ui.Session.new((80, 24))
+  start_search(edit session, edit state)
+  session.send_keys("lrsd")
+  while render(edit session, edit state).contains("Searching") {
+    expect state.document.plan.pieces.is_empty() and state.draft is none
+    session.advance(1ms)
+  }
+
+  screen = render(edit session, edit state)
+  expect screen.contains("Suggestion 1 of 5") and screen.contains("PASSES")
+  expect screen.contains("Run 2      1200×1200 1:12") and screen.contains("s suggest")
+
+  session.send_keys("ss")
+  expect render(edit session, edit state).contains("Suggestion 3 of 5")
+}
+
+test "Esc cancels a search, and leaves the plan as it was" {
+  var state = App.new(switchback()), session = ui.Session.new((80, 24))
+  start_search(edit session, edit state)
+  session.send_keys("\x1b")
+  _ = render(edit session, edit state)
+  session.advance(1s)
+  screen = render(edit session, edit state)
+  expect screen.contains("The search was cancelled.") and not screen.contains("Searching")
+  expect state.document.plan == switchback() and not state.document.undo()
+
+  // What it had found by then isn't taken for the answer.
+  start_search(edit session, edit state)
+}
+
+test "q quits during a search" {
+  var state = App.new(switchback()), session = ui.Session.new((80, 24))
+  start_search(edit session, edit state)
+  session.send_keys("q")
+  _ = render(edit session, edit state)
+  expect session.has_quit() and state.document.plan == switchback()
 }
