@@ -25,7 +25,7 @@ fn Lead.longest(self) -> Int { @lengths.max() else panic("a ramp has a run") }
 pub type Search {
   pub readonly found: Suggestions,
   clearance: Clearance,
-  sieve: Frozen<Sieve>,
+  sieve: Sieve,
   routes: List<Route>,
   // How many of the routes have been given their first leads.
   opened: Size = 0,
@@ -39,7 +39,7 @@ pub fn Search.new(kept: Plan) -> Search {
   var found = Suggestions.new(kept)
   top = kept.pieces.last() else panic("a landing is kept")
   to_try: List<Route> = if found.offer([]) { [] } else { routes.all_from(top, kept.limits) }
-  Search { found, clearance: Clearance.of(kept), sieve: Frozen.of(Sieve.of(kept)), routes: to_try }
+  Search { found, clearance: Clearance.of(kept), sieve: Sieve.of(kept), routes: to_try }
 }
 
 pub fn Search.is_done(self) -> Bool { @opened == @routes.size and @leads.is_empty() }

@@ -87,6 +87,23 @@ test "the suggestions are those of a plain model that tries every ramp" (seed: u
   expect (kept, suggestions_for(kept)) == (kept, search_model.suggestions(kept))
 }
 
+// These are too narrow for the corners of a piece or of a way out to find.
+test "so are those among drains and ridges" (seed: u64) {
+  set_time_limit(300s)
+  var rng = random.new(seed)
+  var kept = Plan { ..small_site(edit rng), spots: [] }
+  for y in 5 + rng.below(100)..kept.yard.depth by 170 {
+    height = if rng.below(4) == 0 { 150 } else { -150 }
+    kept.spots.extend([
+      Spot { x: 0, y, height: 0 },
+      Spot { x: 0, y: y + 10, height },
+      Spot { x: 0, y: y + 20, height: 0 },
+    ])
+  }
+
+  expect (kept, suggestions_for(kept)) == (kept, search_model.suggestions(kept))
+}
+
 // Describes a suggestion's new runs. One that leaves from the near end is the only one with a
 // shift.
 fn runs_of(design: Plan, kept: Plan) -> Text {

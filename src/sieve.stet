@@ -7,8 +7,14 @@ import ./plan { Length, Piece, Plan }
 import ./review { Review }
 import ./routes { Leg, length_step, shortest_run }
 
-// `kept_capacity` is how much of the climb the kept runs can take.
-pub type Sieve { kept: Plan, terrain: Terrain, kept_capacity: Int }
+pub type Sieve {
+  kept: Plan,
+  terrain: Terrain,
+  // How much of the climb the kept runs can take.
+  kept_capacity: Int,
+  // Last landings whose lip or way out has failed. Those are slow to try, and many ramps share one.
+  dead_ends: Set<Place> = Set(),
+}
 
 pub fn Sieve.of(kept: Plan) -> Sieve {
   kept_capacity = kept.pieces.sum(piece => layout.capacity(piece, kept.limits))
@@ -59,19 +65,25 @@ pub fn Sieve.may_end_at(self, last: Place, lengths: [Length]) -> Bool {
   deck = Deck { piece, place: last, top: level, rise: 0 }
   not clashes.has_bad_corner_at_way_out(deck, limits, @terrain)
     and not clashes.has_buried_corner(deck, limits, @terrain)
+    and not @dead_ends.has(last)
 }
 
 // Tries the whole ramp against the ground.
-pub fn Sieve.may_pass(self, added: [Piece]) -> Bool {
-  var bare = Plan { door: @kept.door, limits: @kept.limits, pieces: @kept.pieces }
+pub fn Sieve.may_pass(edit self, added: [Piece]) -> Bool {
+  var bare = Plan { door: @kept.door, limits: @kept.limits, pieces: copy @kept.pieces }
   bare.pieces.extend(added)
   places = layout.place_all(bare)
   climb = bare.door.height - @terrain.height_at(places[places.size - 1].far_end())
   decks = layout.decks_of(bare, places, climb)
   if decks.any(deck => clashes.has_buried_corner(deck, bare.limits, @terrain)) { return false }
 
-  for i in 0..decks.size {
-    if not clashes.clashes_of(@kept, @terrain, decks, i).is_empty() { return false }
+  for i, deck in decks {
+    found = clashes.clashes_of(@kept, @terrain, decks, i)
+    if found.any(problem => problem is :lip(_) | :no_way_out(:too_steep)) {
+      @dead_ends.add(deck.place)
+    }
+
+    if not found.is_empty() { return false }
   }
 
   true
