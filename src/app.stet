@@ -96,6 +96,8 @@ fn App.carry_out(edit self, command: Command) {
 
 // Draws the next suggestion if they're known, and otherwise starts a search for them.
 fn App.suggest(edit self) {
+  claim @document.plan == old @document.plan or is_good_suggestion(@document, old @document)
+
   kept = editing.kept_part(@document.plan, @document.selected)
   known = copy @found
   if known is some(found) and found.kept == kept {
@@ -103,6 +105,17 @@ fn App.suggest(edit self) {
   } else {
     @search = Search.new(kept)
   }
+}
+
+// It passes, on the same site, and has the same pieces down to the one that was selected.
+spec fn is_good_suggestion(after: Document, before: Document) -> Bool {
+  after.review.passes()
+    and suggestions.has_site_of(after.plan, before.plan)
+    and every i, piece in before.plan.pieces {
+      if before.selected is :piece(last_kept) and i <= last_kept {
+        after.plan.pieces.get(i) == some(piece)
+      }
+    }
 }
 
 fn App.draw_next(edit self, found: Suggestions) {
@@ -118,6 +131,9 @@ fn App.draw_next(edit self, found: Suggestions) {
 
 // Takes one short step. The plan only changes after the last.
 pub fn App.continue_search(edit self) {
+  claim @document.plan == old @document.plan or is_good_suggestion(@document, old @document)
+  claim @search is none or @document.plan == old @document.plan
+
   edit under_way = @search else return
   under_way.step()
   if not under_way.is_done() { return }
