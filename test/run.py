@@ -11,7 +11,7 @@ import subprocess
 import termios
 import time
 
-UP, DOWN, RIGHT, END = "\x1b[A", "\x1b[B", "\x1b[C", "\x1b[F"
+UP, DOWN, RIGHT, END, ESC = "\x1b[A", "\x1b[B", "\x1b[C", "\x1b[F", "\x1b"
 
 
 class Planner:
@@ -124,7 +124,105 @@ def copes_with_the_largest_figures():
     planner.quit()
 
 
+def opened(plan):
+    with open("site.json", "w") as file:
+        json.dump(plan, file)
+    return Planner("site.json")
+
+
+def falling(width, depth, height):
+    return [{"x": x, "y": y, "height": height if y else 0} for x in (0, width) for y in (0, depth)]
+
+
+def expect_quick_answer(planner, keys, word):
+    started = time.monotonic()
+    planner.press(keys, word)
+    taken = time.monotonic() - started
+    assert taken < 2, (word, taken)
+    planner.quit()
+
+
+def suggests_within_two_seconds():
+    strip = {"width": 10_800, "depth": 2400}
+    cases = [
+        ({}, "1 of 5"),
+        (
+            {
+                "yard": {"width": 2700, "depth": 16_000},
+                "door": {"height": 300},
+                "spots": falling(12_000, 16_000, -400),
+            },
+            "1 of 2",
+        ),
+        ({"yard": strip}, "1 of 1"),
+        ({"yard": strip, "obstacles": [{"x": 5000, "y": 0, "width": 500, "depth": 500}]}, "1 of 1"),
+        ({"yard": {"width": 10_799, "depth": 2400}}, "none was found"),
+        (
+            {
+                "yard": {"width": 9000, "depth": 9000},
+                "door": {"height": 200},
+                "spots": falling(9000, 9000, -360),
+            },
+            "1 of 5",
+        ),
+        (
+            {
+                "yard": {"width": 8000, "depth": 6000},
+                "door": {"x": 4000, "height": 500, "swing": "back_west_hinge"},
+                "limits": {"min_width": 915, "min_landing": 1525, "turning_room": 1525},
+            },
+            "1 of 4",
+        ),
+        ({"door": {"height": 1200}}, "1 of 5"),
+        ({"door": {"height": -40}}, "1 of 5"),
+        ({"obstacles": [{"x": 2000, "y": 1000, "width": 500, "depth": 500}]}, "runs into"),
+        # A landing that's buried, or a door that no three runs can reach, is seen at once.
+        ({"door": {"height": -100}}, "none was found"),
+        (
+            {
+                "yard": {"width": 100_000, "depth": 100_000},
+                "door": {"x": 50_000, "height": 3000},
+                "limits": {"max_run": 100_000},
+            },
+            "none was found",
+        ),
+    ]
+    for plan, word in cases:
+        expect_quick_answer(opened(plan), "s", word)
+
+    expect_quick_answer(Planner("--example"), "s", "1 of 5")
+    expect_quick_answer(Planner("--example"), "\t\ts", "1 of 2")
+
+
+def stops_the_largest_search():
+    """The longest runs in the largest yard, whose 200 heights are too steep for any foot."""
+    most = 100_000
+    places = [(i * 500, i * 7919 % most) for i in range(200)]
+    plan = {
+        "yard": {"width": most, "depth": most},
+        "door": {"x": most // 2, "height": -2000},
+        "limits": {"max_run": most, "max_lip": 0},
+        "spots": [{"x": x, "y": y, "height": -(x + y) // 20} for x, y in places],
+        "obstacles": [{"x": i * 500, "y": 90_000, "width": 100, "depth": 100} for i in range(200)],
+    }
+    planner = opened(plan)
+    planner.press("s", "Searching")
+    time.sleep(1)
+    started = time.monotonic()
+    os.write(planner.keyboard, ESC.encode())
+    planner.press("", "cancelled")
+    print(f"Esc took {time.monotonic() - started:.2f} s")
+    assert time.monotonic() - started < 2
+
+    planner.press("s", "Searching")
+    planner.quit()
+    with open("site.json") as file:
+        assert json.load(file) == plan
+
+
 draws_the_ramp_in_the_readme()
 stops_at_a_signal()
 answers_quickly_with_200_heights()
 copes_with_the_largest_figures()
+suggests_within_two_seconds()
+stops_the_largest_search()
