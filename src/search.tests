@@ -217,3 +217,18 @@ test "a high door takes two runs, and one below the ground takes a run that slop
     and runs_for(low)[0] == "straight 1000"
     and climbs_for(low)[0] == -40
 }
+
+test "a landing on the way down may be dug in by the deepest dig, and no more" {
+  (bank, first) = each((275, "straight 2700, straight 2700"), (276, "straight 3000, straight 2400"))
+  kept = afresh(Plan {
+    yard: Yard { width: 2700, depth: 16_000 },
+    limits: Limits { max_run: 3000 },
+    spots: [
+      Spot { x: 0, y: 4000, height: 0 },
+      Spot { x: 0, y: 5100, height: bank },
+      Spot { x: 0, y: 6200, height: 0 },
+    ],
+  })
+
+  expect runs_for(kept)[0] == "{first}"
+}
