@@ -67,7 +67,8 @@ fn App.carry_out(edit self, command: Command) {
   match command {
     :select_next(steps) => return @document.select_next(steps)
     :zoom(levels) => return @zoom_by(levels)
-    :show_schedule => return @show(:schedule(Frozen.of(schedule.lines(design, @document.review))))
+    :show_schedule =>
+      return @show(:schedule(Frozen.of(schedule.lines(design, @document.review, :millimetres))))
     :show_help => return @show(:help)
     :undo => return if not @document.undo() { @notice = "There's nothing to undo." }
     :redo => return if not @document.redo() { @notice = "There's nothing to redo." }

@@ -2,7 +2,8 @@
 import ./climb { Slot }
 import ./geometry { Heading, Point, Rect }
 import ./ground { Terrain }
-import ./plan { Limits, Piece, Plan, Turn }
+import ./plan { Door, Limits, Piece, Plan, Turn }
+import ./units { Units }
 
 // Where a piece lies on the plan. `heading` is the way that leads from the door.
 pub data Place { area: Rect, heading: Heading }
@@ -12,6 +13,8 @@ pub data Place { area: Rect, heading: Heading }
 pub data Deck { piece: Piece, place: Place, top: Int, rise: Int }
 
 pub fn Deck.bottom(self) -> Int { @top - @rise }
+
+pub fn Deck.rise_in(self, units: Units) -> Int { units.difference(@top, @bottom()) }
 
 // Returns the height of the surface at a point on it, to the nearest millimetre.
 pub fn Deck.height_at(self, point: Point) -> Int {
@@ -41,6 +44,10 @@ pub spec fn distance_down(place: Place, point: Point) -> Int {
 
 // `climb` is how much higher the door is than the ground at the ramp's `foot`.
 pub data Layout { terrain: Terrain, decks: List<Deck>, foot: Point, climb: Int }
+
+pub fn Layout.climb_in(self, door: Door, units: Units) -> Int {
+  units.difference(door.height, door.height - @climb)
+}
 
 pub fn lay_out(design: Plan) -> Layout {
   claim is_layout_of(result, design)

@@ -1,5 +1,5 @@
 // Plans and pieces that several modules' tests share.
-import ./plan { Length, Piece, Plan, Spot, Turn, Yard }
+import ./plan { Door, Height, Length, Limits, Piece, Plan, Spot, Turn, Yard }
 
 pub fn run(length: Length, turn: Turn = :straight) -> Piece {
   Piece { kind: :run, length, width: 1200, turn }
@@ -29,5 +29,26 @@ pub fn straight(heights: [(Int, Int, Int)] = []) -> Plan {
     yard: Yard { width: 12_000, depth: 16_000 },
     spots: heights.map(((x, y, height)) => Spot { x, y, height }),
     pieces: [landing(2400), run(7300), landing()],
+  }
+}
+
+// Goes straight out from the door. The site and the landings measure whole inches.
+pub fn in_whole_inches(door_height: Height, runs: [Length]) -> Plan {
+  var pieces: List<Piece> = [landing(2540, 1524)]
+  for length in runs {
+    pieces.extend([Piece { ..run(length), width: 1016 }, landing(1524, 1016)])
+  }
+
+  Plan {
+    yard: Yard { width: 12_700, depth: 12_700 },
+    door: Door { x: 1524, width: 1016, height: door_height },
+    limits: Limits {
+      min_width: 1016,
+      rail_height: 889,
+      min_landing: 1524,
+      turning_room: 1524,
+      post_spacing: 1524,
+    },
+    pieces,
   }
 }

@@ -3,50 +3,65 @@ import ./geometry { Heading }
 import ./plan { Plan }
 import ./rails { Post, Rail }
 import ./review { Review }
+import ./units { Units }
 import ./wording
 
 const name_width = 12
 const column_width = 10
 
-pub fn lines(design: Plan, judged: Review) -> List<Text> {
+pub fn lines(design: Plan, judged: Review, units: Units) -> List<Text> {
   decks = judged.ramp.decks
   handrails = rails.rails_of(decks)
   sections = [
-    summary(design, judged),
-    deck_table(design, judged),
-    rail_table(design, handrails),
-    post_table(design, rails.posts_of(design, judged.ramp.terrain, decks, handrails)),
+    summary(design, judged, units),
+    deck_table(design, judged, units),
+    rail_table(design, handrails, units),
+    post_table(design, rails.posts_of(design, judged.ramp.terrain, decks, handrails), units),
   ]
   sections.join([""])
 }
 
-fn summary(design: Plan, judged: Review) -> List<Text> {
+fn summary(design: Plan, judged: Review, units: Units) -> List<Text> {
   ramp = judged.ramp
-  level = design.door.height - ramp.climb
+  door = units.write_nearest(design.door.height)
+  level = units.write_nearest(design.door.height - ramp.climb)
   var text: List<Text> = [
-    "{wording.verdict(judged)}. All figures are in millimetres.",
-    "The door is at {design.door.height}, and the ground at the foot is at {level}.",
-    ground_source(design, ramp.foot),
-    wording.climb(ramp),
+    "{wording.verdict(judged)}. {units_note(units, judged.problem_count() > 0)}",
+    "The door is at {door}, and the ground at the foot is at {level}.",
+    ground_source(design, ramp.foot, units),
+    wording.climb(design, ramp, units),
   ]
   for i in 0..ramp.decks.size { text.append(wording.problems_of(design, judged, i)) }
   text
 }
 
+table units_note(units: Units, has_problems: Bool) -> Str {
+  :millimetres | _     => "All figures are in millimetres."
+  :inches      | false => "All figures are in inches."
+  :inches      | true  => "Problems are in millimetres, and other figures in inches."
+}
+
 // The climb is only as good as the survey, so say how far the foot is from a real measurement.
-fn ground_source(design: Plan, foot: geometry.Point) -> Text {
-  place = "The foot is at {foot.x},{foot.y}"
+fn ground_source(design: Plan, foot: geometry.Point, units: Units) -> Text {
+  place = "The foot is at {units.write_nearest(foot.x)},{units.write_nearest(foot.y)}"
   nearest = design.spots.map(spot => spot.point().squared_distance(foot)).min()
     else return "{place}. No ground height has been entered."
   if nearest == 0 { return "{place}, where the ground was measured." }
-  "{place}, {nearest.isqrt()} from the nearest measured height."
+  "{place}, {units.write_nearest(nearest.isqrt())} from the nearest measured height."
 }
 
-fn deck_table(design: Plan, judged: Review) -> List<Text> {
+fn deck_table(design: Plan, judged: Review, units: Units) -> List<Text> {
   var text: List<Text> = [row("PIECES", ["Length", "Width", "Top", "Bottom", "Rise", "Slope"])]
   for i, deck in judged.ramp.decks {
-    figures = [deck.piece.length, deck.piece.width, deck.top, deck.bottom(), deck.rise]
-    text.push(row(wording.name(design, :piece(i)), as_text(figures) + [wording.slope(deck)]))
+    cells = [
+      units.write_nearest(deck.piece.length),
+      units.write_nearest(deck.piece.width),
+      units.write_nearest(deck.top),
+      units.write_nearest(deck.bottom()),
+      units.write(deck.rise_in(units)),
+      wording.slope(deck),
+    ]
+    text.push(row(wording.name(design, :piece(i)), cells))
   }
 
   text
@@ -59,36 +74,39 @@ table side_on_plan(side: Heading) -> Text {
   :west  => "left"
 }
 
-fn rail_table(design: Plan, handrails: [Rail]) -> List<Text> {
+fn rail_table(design: Plan, handrails: [Rail], units: Units) -> List<Text> {
   var text: List<Text> = [row("HANDRAILS", ["Plan side", "From left", "From wall", "Length"])]
   for rail in handrails {
-    figures = as_text([rail.line.start.x, rail.line.start.y, rail.length])
-    text.push(row(wording.name(design, :piece(rail.deck)), [side_on_plan(rail.side)] + figures))
+    cells = [
+      side_on_plan(rail.side),
+      units.write_nearest(rail.line.start.x),
+      units.write_nearest(rail.line.start.y),
+      units.write(rail.length_in(units)),
+    ]
+    text.push(row(wording.name(design, :piece(rail.deck)), cells))
   }
 
-  text + [row("Total", ["", "", "", "{handrails.sum(rail => rail.length)}"])]
+  text + [row("Total", ["", "", "", units.write(handrails.sum(rail => rail.length_in(units)))])]
 }
 
-fn post_table(design: Plan, posts: [Post]) -> List<Text> {
+fn post_table(design: Plan, posts: [Post], units: Units) -> List<Text> {
   var text: List<Text> = [
     row("POSTS", ["Number", "From left", "From wall", "Ground", "To deck", "To rail"]),
   ]
   for i, post in posts {
-    figures = [
-      i + 1,
-      post.point.x,
-      post.point.y,
-      post.ground,
-      post.surface - post.ground,
-      post.height,
+    cells = [
+      "{i + 1}",
+      units.write_nearest(post.point.x),
+      units.write_nearest(post.point.y),
+      units.write_nearest(post.ground),
+      units.write(post.to_deck_in(units)),
+      units.write(post.to_rail_in(units)),
     ]
-    text.push(row(wording.name(design, :piece(post.deck)), as_text(figures)))
+    text.push(row(wording.name(design, :piece(post.deck)), cells))
   }
 
   text
 }
-
-fn as_text(figures: [Int]) -> List<Text> { figures.map(figure => "{figure}") }
 
 fn row(name: Str, cells: [Text]) -> Text {
   name.pad_end(name_width) + cells.map(cell => " {cell.pad_start(column_width)}").join("")

@@ -1,9 +1,9 @@
 import ./plan { Door, Limits, Spot, Yard }
-import ./samples { landing, run, straight, switchback }
+import ./samples { in_whole_inches, landing, run, straight, switchback }
 
 // Returns the schedule's lines, without the spaces that line up its columns.
-fn squeezed(design: Plan) -> List<Text> {
-  lines(design, Review.of(design)).map(line => line.words().list().join(" "))
+fn squeezed(design: Plan, units: Units = :millimetres) -> List<Text> {
+  lines(design, Review.of(design), units).map(line => line.words().list().join(" "))
 }
 
 test "the schedule lists rises, handrail lengths and post heights" {
@@ -96,4 +96,96 @@ test "the ground follows the shorter diagonal, in whatever order it was entered"
   text = squeezed(straight(entered))
   expect text[1] == "The door is at 450, and the ground at the foot is at 20."
   expect text[0].starts_with("PASSES") and text.has("Climb 430 mm")
+}
+
+test "the opening lines and all three tables are given in inches" {
+  text = squeezed(in_whole_inches(330, [4572]), :inches)
+  expect text[..21] == [
+    "PASSES. All figures are in inches.",
+    "The door is at 13, and the ground at the foot is at 0.",
+    "The foot is at 80,340. No ground height has been entered.",
+    "Climb 13 in",
+    "",
+    "PIECES Length Width Top Bottom Rise Slope",
+    "Landing 1 100 60 13 13 0 level",
+    "Run 2 180 40 13 0 13 1:13.85",
+    "Landing 3 60 40 0 0 0 level",
+    "",
+    "HANDRAILS Plan side From left From wall Length",
+    "Landing 1 right 110 0 100",
+    "Landing 1 bottom 50 100 10",
+    "Landing 1 bottom 100 100 10",
+    "Landing 1 left 50 0 100",
+    "Run 2 right 100 100 180 1/2",
+    "Run 2 left 60 100 180 1/2",
+    "Landing 3 right 100 280 60",
+    "Landing 3 left 60 280 60",
+    "Total 701",
+    "",
+  ]
+  expect text.has("Run 2 9 100 160 0 8 5/8 43 5/8")
+}
+
+test "the climb is shared among the runs in inches" {
+  text = squeezed(in_whole_inches(270, [3048, 1524]), :inches)
+  expect text[3] == "Climb 10 5/8 in = 7 1/8 + 3 1/2"
+  expect text.has("Landing 3 60 40 3 1/2 3 1/2 0 level")
+  expect text.has("Run 2 right 100 100 120 1/4") and text.has("Run 2 left 60 100 120 1/4")
+  expect text.has("Run 4 right 100 280 60 1/8") and text.has("Run 4 left 60 280 60 1/8")
+}
+
+test "heights below zero are given in inches" {
+  spots = [Spot { x: 2032, y: 7112, height: -181 }]
+  text = squeezed(Plan { ..in_whole_inches(-10, [3048]), spots }, :inches)
+  expect text[1..4] == [
+    "The door is at -3/8, and the ground at the foot is at -7 1/8.",
+    "The foot is at 80,280, where the ground was measured.",
+    "Climb 6 3/4 in",
+  ]
+  expect text.has("Landing 1 1 110 0 -7 1/8 6 3/4 41 3/4")
+}
+
+test "problems stay in millimetres, and the first line says so" {
+  var design = in_whole_inches(410, [4572])
+  text = squeezed(design, :inches)
+  expect text[0] == "FAILS: 1 problem. Problems are in millimetres, and other figures in inches."
+  expect text[3..5] == ["Climb 16 1/8 in", "Run 2 slopes 1:11.15, which is steeper than 1:12."]
+
+  design.limits.max_rise = 400
+  expect squeezed(design, :inches).has("Run 2 rises 410, and the most is 400.")
+  expect squeezed(design)[0] == "FAILS: 2 problems. All figures are in millimetres."
+}
+
+test "a yard with no ramp has no problems to list in inches, and its zeros have no sign" {
+  text = squeezed(Plan { ..in_whole_inches(-1, []), pieces: [] }, :inches)
+  expect text[0] == "NO RAMP YET. All figures are in inches."
+  expect text[1] == "The door is at 0, and the ground at the foot is at 0."
+  expect text.has("Total 0")
+}
+
+test "the distance to the nearest measured height is given in inches" {
+  text = squeezed(Plan { ..switchback(), spots: [Spot { x: 3300, y: 3500, height: 0 }] }, :inches)
+  expect text[2] == "The foot is at 118 1/8,122, 19 5/8 from the nearest measured height."
+}
+
+// Each rise is 100 mm, whose nearest eighth is 3 7/8.
+test "equal rises are listed an eighth apart if that makes them add up" {
+  text = squeezed(in_whole_inches(300, [1524, 1524, 1524]), :inches)
+  expect text[3] == "Climb 11 3/4 in = 3 7/8 + 4 + 3 7/8"
+  expect text.has("Run 4 60 40 7 7/8 3 7/8 4 1:15.24")
+}
+
+// The climb is 200 mm, whose nearest eighth is 7 7/8.
+test "the climb and the posts reach from the listed ground to the listed door" {
+  spots = [Spot { x: 0, y: 0, height: -100 }]
+  text = squeezed(Plan { ..in_whole_inches(100, [3048]), spots }, :inches)
+  expect text[1] == "The door is at 3 7/8, and the ground at the foot is at -3 7/8."
+  expect text[3] == "Climb 7 3/4 in" and text.has("Landing 1 1 110 0 -3 7/8 7 3/4 42 3/4")
+}
+
+// 59 inches, the nearest to 1500 mm, is only 1498.6.
+test "a handrail in inches is rounded up, and the total is of the lengths listed" {
+  text = squeezed(Plan { pieces: [landing()] }, :inches)
+  expect text.has("Landing 1 59 59 17 3/4 17 3/4 0 level")
+  expect text.has("Landing 1 left 47 1/4 0 59 1/8") and text.has("Total 118 1/4")
 }

@@ -158,7 +158,7 @@ fn heading(current: Document) {
 
   ui.row(gap: 1, () => {
     ui.label(" {wording.verdict(judged)} ", style: Style { color, reverse: true, bold: true })
-    ui.label(wording.climb(judged.ramp), width: :fill)
+    ui.label(wording.climb(current.plan, judged.ramp, :millimetres), width: :fill)
     ui.label(wording.length_needed(current.plan, judged.ramp))
   })
 }

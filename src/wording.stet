@@ -4,6 +4,7 @@ import ./layout { Deck, Layout }
 import ./plan { Hundredths, Limits, Plan }
 import ./problem { Problem }
 import ./review { Review }
+import ./units { Units }
 
 // Runs and landings are numbered together, from the door down.
 pub fn name(design: Plan, item: Item) -> Text {
@@ -53,13 +54,11 @@ pub fn verdict(judged: Review) -> Text {
   "FAILS: {judged.problem_count().with_noun("problem", "problems")}"
 }
 
-pub fn climb(ramp: Layout) -> Text {
-  rises = ramp.decks.filter(deck => deck.piece.kind is :run).map(deck => "{deck.rise}")
-  if rises.size < 2 {
-    "Climb {ramp.climb} mm"
-  } else {
-    "Climb {ramp.climb} mm = {rises.join(" + ")}"
-  }
+pub fn climb(design: Plan, ramp: Layout, units: Units) -> Text {
+  total = "Climb {units.write(ramp.climb_in(design.door, units))} {units.symbol}"
+  runs = ramp.decks.filter(deck => deck.piece.kind is :run)
+  if runs.size < 2 { return total }
+  "{total} = {runs.map(deck => units.write(deck.rise_in(units))).join(" + ")}"
 }
 
 // Compares the length of the runs with the least that the steepest slope allows.
