@@ -8,6 +8,7 @@ import ./review { Review }
 import ./schedule
 import ./search { Search }
 import ./suggestions { Suggestions }
+import ./units { Units }
 import ./wording
 
 // Each level of zoom doubles the size of the plan's drawing.
@@ -16,7 +17,8 @@ pub type Zoom = Int where 0 <= it <= 6
 // An open form. `plan` already has any item that it adds, which is dropped if it's cancelled.
 pub data Draft { form: Form, plan: Plan }
 
-// A schedule is worked out when it's opened, since the plan can't change while it's being read.
+// A schedule is worked out when it's opened or its units are switched, since the plan can't change
+// while it's being read.
 pub type Page = drawing | schedule(Frozen<List<Text>>) | help
 
 pub type Saving = off | automatic | failed(reason: Text)
@@ -26,6 +28,8 @@ pub data App {
   page: Page = :drawing,
   draft: Draft? = none,
   zoom: Zoom = 0,
+  // Only the schedule is given in these.
+  units: Units = :millimetres,
   saving: Saving = :off,
   // Why the last command did nothing, or what else it did.
   notice: Text = "",
@@ -67,8 +71,7 @@ fn App.carry_out(edit self, command: Command) {
   match command {
     :select_next(steps) => return @document.select_next(steps)
     :zoom(levels) => return @zoom_by(levels)
-    :show_schedule =>
-      return @show(:schedule(Frozen.of(schedule.lines(design, @document.review, :millimetres))))
+    :show_schedule => return @show_schedule()
     :show_help => return @show(:help)
     :undo => return if not @document.undo() { @notice = "There's nothing to undo." }
     :redo => return if not @document.redo() { @notice = "There's nothing to redo." }
@@ -150,6 +153,15 @@ pub fn App.cancel_search(edit self) {
 }
 
 pub fn App.show(edit self, take page: Page) { @page = page }
+
+fn App.show_schedule(edit self) {
+  @page = :schedule(Frozen.of(schedule.lines(@document.plan, @document.review, @units)))
+}
+
+pub fn App.switch_units(edit self) {
+  @units = @units.other()
+  @show_schedule()
+}
 
 fn App.zoom_by(edit self, levels: Int) {
   @zoom = Zoom.of(@zoom + levels) else fail editing.Refusal.out_of_range

@@ -16,7 +16,8 @@ ANYTHING
   Enter       Type its exact figures
   x u U       Remove it, undo, redo
   + -         Zoom the plan in on it, or out
-  p           List the problems, the handrail lengths and the post heights
+  p           List the problems, the handrail lengths and the post heights.
+              There, i switches the lists between millimetres and inches
 THE PLAN
   ░ landing   >>> run, pointing downhill   # obstacle   •20 ground height
   D door      /// the door's sweep         ↻ room to turn, or else TIGHT

@@ -4,6 +4,7 @@ import extra/tui
 import server/scenarios {
   HostProcess, becomes_true, main_host, read_file, run_command, start_command, write_file,
 }
+import ./samples
 
 fn screen(program: HostProcess) -> Text {
   var pane = tui.Pane.new(80, 24, 0)
@@ -164,5 +165,32 @@ test "a plan that was saved without a greatest lip has one of 20" with scenarios
     press(program, "0\r", "PASSES")
     expect becomes_true(1s, () => saved()?.limits.max_lip == 0)
     program.signal(:kill)
+  })
+}
+
+test "inches last until the program ends, and aren't saved or undone" with scenarios {
+  scenarios.run(main, autostart: false, () => {
+    text = storage.to_json(samples.in_whole_inches(330, [4572]))
+    write_file("plan.json", text)
+    first = started("plan.json")
+    press(first, "pi", "PASSES. All figures are in inches.")
+    press(first, "\x1b", "PASSES  Climb 330 mm")
+    press(first, "u", "There's nothing to undo.")
+    press(first, "i", "1016 mm")
+    press(first, "\x1b", "Landing 3  1524×1016 at 0")
+    expect becomes_true(1s, () => not screen(first).contains("Esc cancel"))
+    press(first, "p", "PASSES. All figures are in inches.")
+
+    first.type_text("\x1b[B".repeat(3))
+    expect becomes_true(1s, () => screen(first).starts_with("Climb 13 in"))
+    press(first, "i", "Climb 330 mm")
+    expect screen(first).starts_with("Climb 330 mm")
+    press(first, "i", "Climb 13 in")
+    first.type_text("q")
+    expect first.wait_for_exit(1s) == 0 and read_file("plan.json") == text
+
+    second = started("plan.json")
+    press(second, "p", "PASSES. All figures are in millimetres.")
+    second.signal(:kill)
   })
 }

@@ -6,6 +6,10 @@ pub table Units | symbol: Str {
   inches        | "in"
 }
 
+pub fn Units.other(self) -> Units {
+  if self is :inches { :millimetres } else { :inches }
+}
+
 // An inch is 25.4 mm, so five inches are a whole number of both marks.
 const five_inches_in_mm = 127
 const five_inches_in_eighths = 40

@@ -76,7 +76,10 @@ const steps: List<(Mods, Int)> = [(:plain, 100), (:shift, 10), (:ctrl, 1000)]
 pub fn show(edit state: App) {
   match state.page {
     :drawing => drawing(edit state)
-    :schedule(lines) => if reader("schedule", lines) { state.show(:drawing) }
+    :schedule(lines) => {
+      if reader("schedule", lines, "i switch units (mm, inches)  ") { state.show(:drawing) }
+      if ui.is_pressed(:char('i')) { state.switch_units() }
+    }
     :help => if reader("help", help_lines) { state.show(:drawing) }
   }
 
@@ -84,9 +87,9 @@ pub fn show(edit state: App) {
 }
 
 // Shows lines that scroll. Returns true when the user goes back.
-fn reader(name: Str, lines: [Text]) -> Bool {
+fn reader(name: Str, lines: [Text], own_keys: Str = "") -> Bool {
   ui.scroll_list(name, lines.size, i => ui.label(lines[i]))
-  ui.label("↑↓ PgUp PgDn scroll  Esc back  q quit", style: faint)
+  ui.label("↑↓ PgUp PgDn scroll  {own_keys}Esc back  q quit", style: faint)
   ui.is_pressed(:escape) or ui.is_pressed(:char('p')) or ui.is_pressed(:char('?'))
 }
 

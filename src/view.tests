@@ -1,7 +1,7 @@
 // A Session runs the view with no terminal.
 import clock { FakeClock }
 import ./plan { Plan }
-import ./samples { switchback }
+import ./samples { in_whole_inches, switchback }
 
 const right = "\x1b[C"
 const left = "\x1b[D"
@@ -91,6 +91,36 @@ test "p lists the handrails and posts, and scrolls to the last" {
   expect screen_after(switchback(), "p").contains("HANDRAILS")
   expect screen_after(switchback(), "p\x1b[F").contains("Landing 5")
   expect screen_after(switchback(), "pxp").contains("Climb 450 mm = 300 + 150")
+}
+
+test "i switches the lists' units, as their line of keys and the help say" {
+  expect screen_after(switchback(), "p").contains("scroll  i switch units (mm, inches)  Esc back")
+  expect screen_after(switchback(), "pi").contains("Climb 17 3/4 in = 11 7/8 + 5 7/8")
+  expect screen_after(switchback(), "?").contains("i switches the lists between millimetres and")
+}
+
+test "i does nothing in the help" {
+  expect screen_after(switchback(), "?i") == screen_after(switchback(), "?")
+  expect screen_after(switchback(), "?i?p") == screen_after(switchback(), "p")
+}
+
+test "the drawing and the forms stay in millimetres" {
+  keys = each("", "i", "d", "\r", "u")
+  expect screen_after(switchback(), "pip{keys}") == screen_after(switchback(), "pp{keys}")
+}
+
+test "the lists stay in inches after an edit, and after it's undone" {
+  expect screen_after(switchback(), "pipd254\rp").contains("Climb 10 in")
+  expect screen_after(switchback(), "d254\rpipup").contains("Climb 17 3/4 in")
+  expect screen_after(switchback(), "d254\rupipUp").contains("Climb 10 in")
+}
+
+test "switching keeps the place in the list, and switching back gives the same screen" {
+  design = in_whole_inches(330, [4572])
+  scroll = each("\x1b[B\x1b[B\x1b[B", "\x1b[6~", "\x1b[F")
+  expect screen_after(design, "p{scroll}") != screen_after(design, "p")
+  expect screen_after(design, "p{scroll}i") == screen_after(design, "pi{scroll}")
+  expect screen_after(design, "p{scroll}ii") == screen_after(design, "p{scroll}")
 }
 
 test "the help names every letter that does something" {
