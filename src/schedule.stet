@@ -1,13 +1,11 @@
 // The lists that a builder needs: the rises, the handrails and the posts.
+import ./columns
 import ./geometry { Heading }
 import ./plan { Plan }
 import ./rails { Post, Rail }
 import ./review { Review }
 import ./units { Units }
 import ./wording
-
-const name_width = 12
-const column_width = 10
 
 pub fn lines(design: Plan, judged: Review, units: Units) -> List<Text> {
   decks = judged.ramp.decks
@@ -51,20 +49,20 @@ fn ground_source(design: Plan, foot: geometry.Point, units: Units) -> Text {
 }
 
 fn deck_table(design: Plan, judged: Review, units: Units) -> List<Text> {
-  var text: List<Text> = [row("PIECES", ["Length", "Width", "Top", "Bottom", "Rise", "Slope"])]
+  var rows: List<[Text; 7]> = [["PIECES", "Length", "Width", "Top", "Bottom", "Rise", "Slope"]]
   for i, deck in judged.ramp.decks {
-    cells = [
+    rows.push([
+      wording.name(design, :piece(i)),
       units.write_nearest(deck.piece.length),
       units.write_nearest(deck.piece.width),
       units.write_nearest(deck.top),
       units.write_nearest(deck.bottom()),
       units.write(deck.rise_in(units)),
       wording.slope(deck),
-    ]
-    text.push(row(wording.name(design, :piece(i)), cells))
+    ])
   }
 
-  text
+  columns.line_up(rows)
 }
 
 table side_on_plan(side: Heading) -> Text {
@@ -75,39 +73,36 @@ table side_on_plan(side: Heading) -> Text {
 }
 
 fn rail_table(design: Plan, handrails: [Rail], units: Units) -> List<Text> {
-  var text: List<Text> = [row("HANDRAILS", ["Plan side", "From left", "From wall", "Length"])]
+  var rows: List<[Text; 5]> = [["HANDRAILS", "Plan side", "From left", "From wall", "Length"]]
   for rail in handrails {
-    cells = [
+    rows.push([
+      wording.name(design, :piece(rail.deck)),
       side_on_plan(rail.side),
       units.write_nearest(rail.line.start.x),
       units.write_nearest(rail.line.start.y),
       units.write(rail.length_in(units)),
-    ]
-    text.push(row(wording.name(design, :piece(rail.deck)), cells))
+    ])
   }
 
-  text + [row("Total", ["", "", "", units.write(handrails.sum(rail => rail.length_in(units)))])]
+  rows.push(["Total", "", "", "", units.write(handrails.sum(rail => rail.length_in(units)))])
+  columns.line_up(rows)
 }
 
 fn post_table(design: Plan, posts: [Post], units: Units) -> List<Text> {
-  var text: List<Text> = [
-    row("POSTS", ["Number", "From left", "From wall", "Ground", "To deck", "To rail"]),
+  var rows: List<[Text; 7]> = [
+    ["POSTS", "Number", "From left", "From wall", "Ground", "To deck", "To rail"],
   ]
   for i, post in posts {
-    cells = [
+    rows.push([
+      wording.name(design, :piece(post.deck)),
       "{i + 1}",
       units.write_nearest(post.point.x),
       units.write_nearest(post.point.y),
       units.write_nearest(post.ground),
       units.write(post.to_deck_in(units)),
       units.write(post.to_rail_in(units)),
-    ]
-    text.push(row(wording.name(design, :piece(post.deck)), cells))
+    ])
   }
 
-  text
-}
-
-fn row(name: Str, cells: [Text]) -> Text {
-  name.pad_end(name_width) + cells.map(cell => " {cell.pad_start(column_width)}").join("")
+  columns.line_up(rows)
 }

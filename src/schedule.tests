@@ -1,4 +1,4 @@
-import ./plan { Door, Limits, Spot, Yard }
+import ./plan { Door, Limits, Piece, Spot, Yard }
 import ./samples { in_whole_inches, landing, run, straight, switchback }
 
 // Returns the schedule's lines, without the spaces that line up its columns.
@@ -188,4 +188,21 @@ test "a handrail in inches is rounded up, and the total is of the lengths listed
   text = squeezed(Plan { pieces: [landing()] }, :inches)
   expect text.has("Landing 1 59 59 17 3/4 17 3/4 0 level")
   expect text.has("Landing 1 left 47 1/4 0 59 1/8") and text.has("Total 118 1/4")
+}
+
+test "the widest figures in inches line up, and leave room for the scroll bar" {
+  height = each(10_000_000, -10_000_000)
+  design = Plan {
+    door: Door { height },
+    limits: Limits { post_spacing: 100_000, rail_height: 100_000 },
+    spots: [Spot { x: 0, y: 0, height: -height }],
+    pieces: List.filled_by(100, i => Piece { ..run(99_998), width: 99_998, shift: -100_000 }),
+  }
+
+  page = lines(design, Review.of(design), :inches)
+  tables = page.split_where(line => line.is_empty()).list()[1..]
+  expect tables.size == 3 and page.any(line => line.contains("-393700 3/4"))
+  for rows in tables {
+    expect rows.all(row => row.size == rows[0].size and row.size <= 79)
+  }
 }
