@@ -57,6 +57,7 @@ def draws_the_ramp_in_the_readme():
     planner.press("g-80\r", "FAILS")
     planner.press("\t\t" + RIGHT * 2, "PASSES")
     planner.press("p", "HANDRAILS")
+    planner.press("i", "inches.")
     planner.quit()
     with open("entrance.json") as file:
         lengths = [piece["length"] for piece in json.load(file)["pieces"]]
@@ -121,6 +122,9 @@ def copes_with_the_largest_figures():
     planner.press("p", "measured")
     planner.press(END, "Run")
     print(f"with the schedule, {time.monotonic() - started:.2f} s")
+    started = time.monotonic()
+    planner.press("i", "/8")
+    print(f"inches took {time.monotonic() - started:.2f} s")
     planner.quit()
 
 
