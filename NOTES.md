@@ -1,7 +1,7 @@
 # Notes
 
 ## Open questions
-- **Should the list in inches leave room for rounding between posts?** The posts are the same in both units, and keep to rule 6. But their places are given to the nearest eighth, so two at the full spacing can read as further apart than it, by less than an eighth: at 1500 mm, some read 59 1/8, which is 1501.8. Along a long rail, no rounding avoids that without breaking rule 12 or adding posts, so the places are left at the nearest eighth. It can't happen with a spacing that's an exact number of eighths, such as 1524, or 1397 for 55 in.
+- **Should the list in inches leave room for rounding between posts?** The posts are the same in both units, and keep to rule 6. But their places are given to the nearest eighth, so two at the full spacing can read as further apart than it, by less than an eighth: at 1500 mm, some read 59 1/8, which is 1501.8. Along a long rail at that spacing, no rounding avoids it without breaking rule 12 or adding posts, so the places are left at the nearest eighth. It can't happen with a spacing that's an exact number of eighths, such as 1524, or 1397 for 55 in.
 
 ## Rules that must always hold
 1. The rises of my runs add up exactly to the height between the ground at the ramp's foot and the door, in either unit.

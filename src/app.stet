@@ -159,6 +159,11 @@ fn App.show_schedule(edit self) {
 }
 
 pub fn App.switch_units(edit self) {
+  // The page depends only on the units and what's left alone, so switching back restores it.
+  claim @document == old @document and @units != old @units
+  claim @page is :schedule(lines)
+    and lines == schedule.lines(@document.plan, @document.review, @units)
+
   @units = @units.other()
   @show_schedule()
 }

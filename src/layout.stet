@@ -3,7 +3,7 @@ import ./climb { Slot }
 import ./geometry { Heading, Point, Rect }
 import ./ground { Terrain }
 import ./plan { Door, Limits, Piece, Plan, Turn }
-import ./units { Units }
+import ./units { Units, is_close, nearest_mark }
 
 // Where a piece lies on the plan. `heading` is the way that leads from the door.
 pub data Place { area: Rect, heading: Heading }
@@ -14,7 +14,12 @@ pub data Deck { piece: Piece, place: Place, top: Int, rise: Int }
 
 pub fn Deck.bottom(self) -> Int { @top - @rise }
 
-pub fn Deck.rise_in(self, units: Units) -> Int { units.difference(@top, @bottom()) }
+pub fn Deck.rise_in(self, units: Units) -> Int {
+  claim is_close(units, result, @rise)
+  claim result == listed_rise(self, units)
+
+  units.difference(@top, @bottom())
+}
 
 // Returns the height of the surface at a point on it, to the nearest millimetre.
 pub fn Deck.height_at(self, point: Point) -> Int {
@@ -46,6 +51,8 @@ pub spec fn distance_down(place: Place, point: Point) -> Int {
 pub data Layout { terrain: Terrain, decks: List<Deck>, foot: Point, climb: Int }
 
 pub fn Layout.climb_in(self, door: Door, units: Units) -> Int {
+  claim is_close(units, result, @climb)
+
   units.difference(door.height, door.height - @climb)
 }
 
@@ -84,6 +91,35 @@ pub fn lay_out(design: Plan) -> Layout {
   foot = (places.last() else doorway(design)).far_end()
   height = design.door.height - terrain.height_at(foot)
   Layout { terrain, decks: decks_of(design, places, height), foot, climb: height }
+}
+
+// **Exact rises, in either unit.** As they're listed, they lead from the door to the ground.
+pub proof fn listed_rises_add_up(design: Plan, ramp: Layout, units: Units) {
+  require ramp == lay_out(design)
+
+  claim ramp.climb_in(design.door, units)
+    == units.nearest(design.door.height) - units.nearest(ramp.terrain.height_at(ramp.foot))
+  claim if has_run(design.pieces) {
+    ramp.decks.sum(deck => listed_rise(deck, units)) == ramp.climb_in(design.door, units)
+  }
+
+  if has_run(design.pieces) { rises_cancel(ramp.decks, units) }
+}
+
+// This is `rise_in`, with no overflow to stop it inside a sum.
+spec fn listed_rise(deck: Deck, units: Units) -> Int {
+  nearest_mark(units, deck.top) - nearest_mark(units, deck.top - deck.rise)
+}
+
+proof fn rises_cancel(decks: [Deck], units: Units) {
+  require decks.size > 0
+  require every i in 1..decks.size { decks[i].top == decks[i - 1].top - decks[i - 1].rise }
+
+  spec last = decks[decks.size - 1]
+  claim decks.sum(deck => listed_rise(deck, units))
+    == nearest_mark(units, decks[0].top) - nearest_mark(units, last.top - last.rise)
+
+  if decks.size > 1 { rises_cancel(decks[..decks.size - 1], units) }
 }
 
 // Hangs the pieces from the door, so that they come down by that height.

@@ -4,21 +4,34 @@ import ./ground { Terrain }
 import ./layout { Deck, Place }
 import ./plan { Door, Plan }
 import ./turning
-import ./units { Units }
+import ./units { Units, is_close, microns }
 
 // A straight handrail on one side of a deck. `line` is where it lies on the plan, and `length` is
 // measured along the slope.
 pub data Rail { deck: Size, side: Heading, line: Line, length: Int }
 
 // The nearest mark could be short of the edge.
-pub fn Rail.length_in(self, units: Units) -> Int { units.rounded_up(@length) }
+pub fn Rail.length_in(self, units: Units) -> Int {
+  claim is_close(units, result, @length) and microns(units, result) >= @length * 1000
+
+  units.rounded_up(@length)
+}
 
 // `ground` and `surface` are heights like the door's. `height` is from the ground to the handrail.
 pub data Post { deck: Size, point: Point, ground: Int, surface: Int, height: Int }
 
-pub fn Post.to_deck_in(self, units: Units) -> Int { units.difference(@surface, @ground) }
+pub fn Post.to_deck_in(self, units: Units) -> Int {
+  claim is_close(units, result, @surface - @ground)
+  claim units.nearest(@ground) + result == units.nearest(@surface)
 
-pub fn Post.to_rail_in(self, units: Units) -> Int { units.difference(@ground + @height, @ground) }
+  units.difference(@surface, @ground)
+}
+
+pub fn Post.to_rail_in(self, units: Units) -> Int {
+  claim is_close(units, result, @height)
+
+  units.difference(@ground + @height, @ground)
+}
 
 pub fn rails_of(decks: [Deck]) -> List<Rail> {
   // **No short rails.** Each is as long as its edge is, measured along the slope.

@@ -14,8 +14,33 @@ pub fn Units.other(self) -> Units {
 const five_inches_in_mm = 127
 const five_inches_in_eighths = 40
 
+// The claims go by microns, so that they don't share the code's conversion.
+const microns_per_eighth = 25_400 / 8
+
+pub spec fn microns(units: Units, marks: Int) -> Int {
+  match units {
+    :millimetres => marks * 1000
+    :inches => marks * microns_per_eighth
+  }
+}
+
+// The figure isn't a whole mark from its value in millimetres.
+pub spec fn is_close(units: Units, marks: Int, mm: Int) -> Bool {
+  microns(units, marks - 1) < mm * 1000 < microns(units, marks + 1)
+}
+
+pub spec fn nearest_mark(units: Units, mm: Int) -> Int {
+  match units {
+    :millimetres => mm
+    :inches => (2 * mm * 1000 + microns_per_eighth).floor_div(2 * microns_per_eighth)
+  }
+}
+
 // No whole millimetre is halfway between two eighths, so there are no ties.
 pub fn Units.nearest(self, mm: Int) -> Int {
+  claim 2 * (microns(self, result) - mm * 1000).abs() < microns(self, 1)
+  claim result == nearest_mark(self, mm)
+
   match self {
     :millimetres => mm
     :inches => (mm * five_inches_in_eighths + five_inches_in_mm / 2).floor_div(five_inches_in_mm)
@@ -23,6 +48,8 @@ pub fn Units.nearest(self, mm: Int) -> Int {
 }
 
 pub fn Units.rounded_up(self, mm: Int) -> Int {
+  claim is_close(self, result, mm) and microns(self, result) >= mm * 1000
+
   match self {
     :millimetres => mm
     :inches => (mm * five_inches_in_eighths).ceil_div(five_inches_in_mm)
@@ -30,7 +57,11 @@ pub fn Units.rounded_up(self, mm: Int) -> Int {
 }
 
 // Rounds the two heights and not their difference, so that differences still add up.
-pub fn Units.difference(self, upper: Int, lower: Int) -> Int { @nearest(upper) - @nearest(lower) }
+pub fn Units.difference(self, upper: Int, lower: Int) -> Int {
+  claim is_close(self, result, upper - lower)
+
+  @nearest(upper) - @nearest(lower)
+}
 
 pub fn Units.write(self, marks: Int) -> Text {
   match self {
