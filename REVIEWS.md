@@ -1,5 +1,33 @@
 # Reviews
 
+## 2027-01-09, at 000f5c8
+One small bug, in the drawing, and four new gaps. I found no wrong verdict, wrong figure in the lists, or panic. The code hasn't changed since the review below, so its bug and gaps still stand.
+
+### What I tried
+I looked where that review didn't, in the built program on a pseudo-terminal. My model was a separate program, which only knew ground that's level or measured on a grid.
+- **The search,** 487 times, from the door and from a kept landing, with varied limits, doors and obstacles, and runs of up to 10 m. My model tried every ramp, and gave the same suggestions in the same order. That includes the 202 searches that found none.
+- **The verdict,** on 3775 suggestions with pieces resized, shifted, turned or added. It always agreed with my model. In the 825 that passed, so did each handrail's place and length, and each rail had posts at its ends and within the spacing.
+- **Editing:** 1208 random changes, each then undone and redone, and compared with the saved file. Mirroring was exact, and folding kept the runs' length.
+- **The drawings** at 80 by 24, in yards up to 30 m wide and 90 m deep, and with eight runs.
+- **Files** with an unknown or repeated field, two plans, or one plan inside another, which were all refused and left alone. Also a file that was moved, removed, or replaced and put back while in use, and opening the plan that a failed save prints.
+- **Pasted text,** and a survey of 5000 heights, on which `s` took under a second.
+
+### Bug
+**1. The drawing shows ground heights that were never entered.** The list beside it, the verdict and the page that `p` opens are right.
+- Input A, at 80 by 24: type `y` `20000` Enter, and then "A first ramp" from README.md, as far as `g` `-80` Enter.
+- What it did: the foot is marked `•580`. Landing 5's number stands where the minus sign should be, and only its style sets it apart. So ground that's 80 down reads as 580 up, beside a door at 600.
+- Input B, on a new plan at 80 by 24: enter -120 at 5000,3000 and -150 at 6000,3000.
+- What it did: it drew `•-1•-150`, all in one style, so the first height reads as -1. With a height every metre across the yard, all but the last of each row were cut short like that.
+- Right answer: `•-80` and `•-120`, or no figure where there's no room for it. The help says that `•20` is a ground height, and the drawing is where she'd check her survey.
+
+### Gaps for the owner to decide
+None of these breaks a rule in NOTES.md. Each starts from a new plan.
+
+1. **A ramp passes when its open door cuts the doorway off from the turning square and the run.** Put the door 10000 from the left. Draw a landing 1500 long and 2400 wide with a shift of 750, a run of 5400 turned once with `t`, and a landing. It passes. The door opens outward on its left hinge, and the square and the run are both behind it. With the door open, there's 600 between its edge and the handrail, against a least width of 1200, and nowhere on the doorway's side to wait while it shuts. With a door 1200 wide and a landing 2700 wide, it passes with 300. It takes a landing that's drawn by hand, since `l` and `s` leave room beyond the door.
+2. **`s` suggests ramps that end in a closed pocket.** Add an obstacle 2000 square at 4000,0, and press `s` three times. That ramp passes, with its foot at 3300,1500, facing the building. The way out is shut in by the wall, Landing 1 and the obstacle, and the widest gap is 100. Even with no obstacle, the fourth suggestion ends between the wall, Landing 1 and the yard's edge. Of 683 suggestions on generated sites, 19 left no way for a chair 700 wide to reach any open edge of the yard, and two of those were offered first. NOTES.md leaves the route beyond the square to the user, but here the program chose the ramp, and says nothing.
+3. **With no file named, the warning only comes after the whole site has been typed in.** Start `tmp/main`, and enter the door, the yard, the limits, heights and obstacles, as the opening lines ask. "This plan isn't being saved" isn't shown until there's a piece, and is hidden again by two problems. By then there's no way to keep the work, and `q` drops it without asking or printing it.
+4. **`s` can blame a landing that isn't the one on the screen.** Put the door 200 from the left, add a landing with a shift of -100, and press `s`, which gives a ramp that passes. Then type `d` Enter `s`. Under "PASSES", it says "Landing 1 goes outside the yard." It means the centred landing that it would have started from, which is never drawn. So a door within 300 of a corner gets no suggestion until she places that landing herself.
+
 ## 2027-01-09, at a8ac79b
 One small bug. I found no wrong figure, panic or lost plan, and no pass that NOTES.md rules out.
 
