@@ -1,5 +1,5 @@
 import ./plan { Door, Piece, Yard }
-import ./samples { landing, run, switchback }
+import ./samples { behind_the_door, landing, run, switchback }
 import ./example
 import ./layout
 
@@ -210,6 +210,7 @@ test "if none is found, it says why and changes nothing" {
     (Plan { yard: Yard { width: 10_799, depth: 2400 } }, none_found),
     (Plan { door: Door { width: 100_000 } }, none_found),
     (Plan { pieces: [landing(2399), run(5400)] }, none_found),
+    (behind_the_door(), none_found),
     (Plan { yard: Yard { depth: 2399 } }, "Landing 1 goes outside the yard."),
     (
       Plan { obstacles: [Obstacle { x: 2000, y: 1000, width: 500, depth: 500 }] },

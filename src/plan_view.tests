@@ -1,5 +1,5 @@
 import ./plan { Obstacle, Plan, Spot, Yard }
-import ./samples { switchback }
+import ./samples { behind_the_door, switchback }
 
 fn drawing(current: Document, zoom: Zoom = 0) -> Text {
   var frame = Frame.new((32, 10))
@@ -41,6 +41,19 @@ test "a tight turn is marked" {
   var design = small_yard()
   design.pieces[0].length = 2399
   expect drawing(Document.new(design)).contains("[1]TIGHT")
+}
+
+test "a square that the open door shuts off isn't marked as room to turn" {
+  text = drawing(Document.new(behind_the_door()))
+  expect text.contains("[1]TIGHT") and not text.contains("↻")
+}
+
+test "the mark goes on the square that counts, though the landing's middle is behind the door" {
+  var design = behind_the_door()
+  (design.door.x, design.pieces[0].width, design.pieces[0].shift) = (9000, 9000, 2550)
+  lines = drawing(Document.new(design)).lines().map(line => line.char_list())
+  latch = lines[0].find_last_where(char => char == 'D') else panic("the door is drawn")
+  expect lines.filter_map(line => line.find('↻')) is [mark] and mark > latch
 }
 
 test "an obstacle shows through a run that covers it" {

@@ -1,7 +1,8 @@
 import random
 import ./model
 import ./plan { Door, Kind, Obstacle, Piece, Spot, Swing, Turn, Yard }
-import ./samples { landing, run, straight, switchback }
+import ./samples { behind_the_door, landing, run, straight, switchback }
+import ./wording
 
 // Returns each problem with the position of its piece.
 fn problems(design: Plan) -> List<(Int, Problem)> {
@@ -402,4 +403,31 @@ test "the floor behind the hinge of a door that folds back isn't turning room" {
 test "nor can it fold back through a handrail" {
   door = Door { swing: each(Swing.back_west_hinge, Swing.back_east_hinge) }
   expect problems(Plan { ..straight(), door }) == [(0, :door_hits_rail)]
+}
+
+fn messages(design: Plan) -> List<Text> {
+  judged = Review.of(design)
+  List.filled_by(design.pieces.size, i => wording.problems_of(design, judged, i)).join([])
+}
+
+test "a square behind the open door counts only if the way past the door has the least width" {
+  (length, gap) = each((1500, 600), (2099, 1199))
+  var design = behind_the_door()
+  design.pieces[0].length = length
+  expect messages(design)
+    == ["Landing 1 is a tight turn: the way past the open door is {gap}, and needs 1200."]
+
+  design.pieces[0].length = 2100
+  expect messages(design) == []
+}
+
+test "a square on the doorway's side counts, even if the run leaves behind the door" {
+  var design = behind_the_door()
+  match each(0..3) {
+    0 => design.door.swing = :inward
+    1 => design.door.swing = :out_east_hinge
+    else => (design.door.x, design.pieces[0].shift) = (9000, -750)
+  }
+
+  expect messages(design) == []
 }

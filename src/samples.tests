@@ -52,3 +52,11 @@ pub fn in_whole_inches(door_height: Height, runs: [Length]) -> Plan {
     pieces,
   }
 }
+
+// The only turning square is behind the open door, with 600 between its edge and the handrail.
+pub fn behind_the_door() -> Plan {
+  Plan {
+    door: Door { x: 10_000 },
+    pieces: [Piece { ..landing(1500, 2400), shift: 750 }, run(5400, :right), landing(1500, 1200)],
+  }
+}
