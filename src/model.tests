@@ -87,7 +87,7 @@ fn is_good_landing(design: Plan, decks: [Deck], i: Size) -> Bool {
   own = cells_of(place.area)
   if piece.length < design.limits.min_landing or stops_door(design.door, decks, i) { return false }
 
-  var must_turn = i == 0 or own.any(cell => is_swept(design.door, cell))
+  var must_turn = own.any(cell => is_swept(design.door, cell))
   if decks.get(i + 1) is some(below) {
     is_corner = below.place.heading.dx.abs() != place.heading.dx.abs()
     if is_corner and piece.width < design.limits.min_landing { return false }
@@ -97,7 +97,22 @@ fn is_good_landing(design: Plan, decks: [Deck], i: Size) -> Bool {
     if below.place.heading != place.heading or lanes < design.limits.min_width { must_turn = true }
   }
 
+  if i == 0 { return can_turn_at_door(design, decks[0]) }
   not must_turn or has_turning_room(design, decks[i])
+}
+
+// The open door stands along the hinge's line. Unless the least width is left beyond its edge, some
+// of the square has to be on the doorway's side.
+fn can_turn_at_door(design: Plan, landing: Deck) -> Bool {
+  door = design.door
+  beyond_edge = cells_of(landing.place.area).count(cell => cell.x == door.x and cell.y >= door.width)
+  turning_squares(design, landing).any(
+    square => beyond_edge >= design.limits.min_width or square.any(cell => match door.swing {
+      :out_west_hinge => cell.x >= door.x
+      :out_east_hinge => cell.x < door.x + door.width
+      else => true
+    })
+  )
 }
 
 // The door swings off the landing, other than onto a neighbour or the way out.
@@ -113,11 +128,14 @@ fn stops_door(door: Door, decks: [Deck], i: Size) -> Bool {
 }
 
 fn has_turning_room(design: Plan, landing: Deck) -> Bool {
+  not turning_squares(design, landing).is_empty()
+}
+
+fn turning_squares(design: Plan, landing: Deck) -> List<List<Point>> {
   (own, side) = (cells_of(landing.place.area), design.limits.turning_room)
-  own.any(corner => {
-    square = cells(corner.x, corner.y, corner.x + side, corner.y + side)
-    square.all(cell => own.has(cell) and not is_swept(design.door, cell))
-  })
+  own
+    .map(corner => cells(corner.x, corner.y, corner.x + side, corner.y + side))
+    .filter(square => square.all(cell => own.has(cell) and not is_swept(design.door, cell)))
 }
 
 // Returns the cells of a deck that are reached in one step from the deck above.

@@ -59,6 +59,11 @@ pub fn Review.of(design: Plan) -> Review {
     every i in 0..result.ramp.decks.size { rails.lets_door_open(result.ramp.decks, i, design.door) }
   }
 
+  // The open door doesn't shut anyone off from the turning square.
+  claim if result.passes() {
+    result.ramp.decks.first() is some(first) and can_turn_at_door(design, first.place.area)
+  }
+
   ramp = layout.lay_out(design)
   var problems =
     List.filled_by(ramp.decks.size, i => problems_of(design, ramp.terrain, ramp.decks, i))
@@ -126,6 +131,14 @@ spec fn has_turning_room(design: Plan, area: Rect) -> Bool {
     and turning.largest_room(area, design.door) is some(square)
     and turning.is_turning_room(square, area, design.door)
     and square.east - square.west >= design.limits.turning_room
+}
+
+spec fn can_turn_at_door(design: Plan, landing: Rect) -> Bool {
+  any square: Rect {
+    turning.is_turning_room(square, landing, design.door)
+      and square.east - square.west >= design.limits.turning_room
+      and turning.is_in_reach(square, landing, design.door, design.limits.min_width)
+  }
 }
 
 spec fn meets_limits(design: Plan, terrain: Terrain, decks: [Deck], i: Int) -> Bool {

@@ -220,6 +220,19 @@ test "landings in a door's swing pass exactly when the plain model says so" (see
   }
 }
 
+test "a landing at any door passes exactly when the plain model says so" (seed: u64) {
+  var rng = random.new(seed)
+  for _ in 0..100 {
+    var design = Plan { ..tiny_ramp(), spots: [], obstacles: [] }
+    design.door = Door { x: 10, width: 1 + rng.below(4), height: 0, swing: Swing.all[rng.below(5)] }
+    (design.limits.min_width, design.limits.turning_room) = (1 + rng.below(4), 1 + rng.below(4))
+    design.pieces = [
+      Piece { ..landing(2 + rng.below(6), 3 + rng.below(6)), shift: rng.below(7) - 3 },
+    ]
+    expect (design, Review.of(design).passes()) == (design, model.passes(design))
+  }
+}
+
 test "the last landing needs turning room if the way out is to one side of an obstacle" {
   (side, turn) = (each(1, -1), each(Turn.straight, Turn.left))
   var design = Plan {

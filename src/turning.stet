@@ -53,6 +53,16 @@ pub spec fn is_turning_room(square: Rect, landing: Rect, door: Door) -> Bool {
     and is_clear_of(door, square)
 }
 
+// A door that stops at a right angle stands out from its hinge. The square reaches to the doorway's
+// side of it, or else the landing has a way of this width round its edge.
+pub spec fn is_in_reach(square: Rect, landing: Rect, door: Door, width: Int) -> Bool {
+  door.width + width <= landing.south or match door.swing {
+    :out_west_hinge => square.east > door.x
+    :out_east_hinge => square.west < door.x + door.width
+    :back_west_hinge | :back_east_hinge | :inward => true
+  }
+}
+
 // Returns the largest square on the landing that the door doesn't sweep.
 pub fn largest_room(landing: Rect, door: Door) -> Rect? {
   // **The door's sweep is never turning room.**
