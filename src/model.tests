@@ -105,7 +105,8 @@ fn is_good_landing(design: Plan, decks: [Deck], i: Size) -> Bool {
 // of the square has to be on the doorway's side.
 fn can_turn_at_door(design: Plan, landing: Deck) -> Bool {
   door = design.door
-  beyond_edge = cells_of(landing.place.area).count(cell => cell.x == door.x and cell.y >= door.width)
+  beyond_edge =
+    cells_of(landing.place.area).count(cell => cell.x == door.x and cell.y >= door.width)
   turning_squares(design, landing).any(
     square => beyond_edge >= design.limits.min_width or square.any(cell => match door.swing {
       :out_west_hinge => cell.x >= door.x

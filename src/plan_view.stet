@@ -3,6 +3,7 @@ import extra/tui { Color, Frame, Style }
 import ./app { Zoom }
 import ./document { Document }
 import ./geometry { Heading, Point, Rect }
+import ./plan { Plan }
 import ./review
 import ./turning
 
@@ -140,14 +141,23 @@ fn label_deck(edit frame: Frame, scale: Scale, current: Document, i: Size) {
   decks = current.review.ramp.decks
   cells = scale.cells(decks[i].place.area)
   number = if current.selected == :piece(i) { "[{i + 1}]" } else { "{i + 1}" }
-  if current.review.problems[i].any(found => found is :tight_turn(_)) {
+  if current.review.problems[i].any(found => found is :tight_turn(_) | :shut_off_by_door(_)) {
     return put_centered(edit frame, cells, "{number}TIGHT", warning)
   }
 
   is_turn = decks[i].piece.kind is :landing
     and review.needs_turning_room(current.plan, current.review.ramp.terrain, decks, i)
   style = Style { color: deck_color(current, i), reverse: true, bold: true }
-  put_centered(edit frame, cells, if is_turn { "{number}↻" } else { number }, style)
+  if not is_turn { return put_centered(edit frame, cells, number, style) }
+
+  room = if i == 0 { floor_to_mark(current.plan, decks[i].place.area) } else { decks[i].place.area }
+  put_centered(edit frame, scale.cells(room), "{number}↻", style)
+}
+
+// The middle of the landing at the door may be behind the open door, where no square counts.
+fn floor_to_mark(design: Plan, landing: Rect) -> Rect {
+  if not turning.shuts_off_floor(design.door, landing, design.limits.min_width) { return landing }
+  review.room_at_door(design, landing) else panic("a landing that isn't tight has a square")
 }
 
 fn draw_door(edit frame: Frame, scale: Scale, current: Document) {

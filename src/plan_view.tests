@@ -1,4 +1,4 @@
-import ./plan { Obstacle, Plan, Spot, Yard }
+import ./plan { Obstacle, Spot, Yard }
 import ./samples { behind_the_door, switchback }
 
 fn drawing(current: Document, zoom: Zoom = 0) -> Text {

@@ -7,6 +7,7 @@ pub type Problem =
   | rises_too_far
   | short_landing(Int)
   | tight_turn(room: Int)
+  | shut_off_by_door(way_past: Int)
   | door_sweeps_run
   | door_hits_rail
   | no_landing_above

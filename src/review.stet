@@ -171,6 +171,7 @@ spec fn is_good_landing(design: Plan, terrain: Terrain, decks: [Deck], i: Int) -
   piece.length >= design.limits.min_landing
     and (piece.width >= design.limits.min_landing or not is_left_by_side)
     and (not layout.is_chain(decks) or rails.lets_door_open(decks, i, design.door))
+    and (i > 0 or can_turn_at_door(design, place.area))
     and (has_turning_room(design, place.area)
       or is_crossed_without_turning(design, terrain, decks, i))
 }
@@ -280,11 +281,26 @@ fn landing_problems(design: Plan, terrain: Terrain, decks: [Deck], i: Size) -> L
   if length < design.limits.min_landing { found.push(:short_landing(length)) }
   if rails.has_rail_in_swing(decks, i, design.door) { found.push(:door_hits_rail) }
   if needs_turning_room(design, terrain, decks, i) {
-    room = room_on(design, place.area)
-    if room < design.limits.turning_room { found.push(:tight_turn(room)) }
+    if turning_problem(design, place.area, is_at_door: i == 0) is some(tight) { found.push(tight) }
   }
 
   found
+}
+
+fn turning_problem(design: Plan, landing: Rect, is_at_door: Bool) -> Problem? {
+  claim if result is none { has_turning_room(design, landing) }
+  claim if result is none and is_at_door { can_turn_at_door(design, landing) }
+
+  room = room_on(design, landing)
+  in_reach = if is_at_door { room_at_door(design, landing)?.breadth(:north) else 0 } else { room }
+  if room < design.limits.turning_room { return :tight_turn(in_reach) }
+  if in_reach >= design.limits.turning_room { return none }
+  :shut_off_by_door(turning.way_past(design.door, landing))
+}
+
+// Returns the largest square that can be reached from the doorway while the door is open.
+pub fn room_at_door(design: Plan, landing: Rect) -> Rect? {
+  turning.largest_room(landing, design.door, design.limits.min_width)
 }
 
 // A wheelchair turns at the door, wherever it has to dodge the door, where the ramp changes

@@ -403,7 +403,7 @@ test "the last landing needs turning room if the ground straight ahead is too st
 test "the floor behind the hinge of a door that folds back isn't turning room" {
   var design = Plan { ..straight(), door: Door { x: 4000 } }
   design.pieces[0] = Piece { ..landing(1500, 2400), shift: 750 }
-  expect problems(design) == []
+  expect problems(design) == [(0, :shut_off_by_door(600))]
 
   design.door.swing = :back_west_hinge
   expect problems(design) == [(0, :tight_turn(863))]
@@ -432,6 +432,12 @@ test "a square behind the open door counts only if the way past the door has the
 
   design.pieces[0].length = 2100
   expect messages(design) == []
+}
+
+test "the open door isn't blamed if the square behind it is too small as well" {
+  var design = behind_the_door()
+  design.limits.turning_room = 1501
+  expect problems(design) == [(0, :tight_turn(638))]
 }
 
 test "a square on the doorway's side counts, even if the run leaves behind the door" {

@@ -63,16 +63,35 @@ pub spec fn is_in_reach(square: Rect, landing: Rect, door: Door, width: Int) -> 
   }
 }
 
-// Returns the largest square on the landing that the door doesn't sweep.
-pub fn largest_room(landing: Rect, door: Door) -> Rect? {
+// Returns how wide the way is between the open door's edge and the far end of its landing.
+pub fn way_past(door: Door, landing: Rect) -> Int { max(landing.south - door.width, 0) }
+
+// Returns how far the area reaches behind a door that's open at a right angle.
+fn reach_behind(door: Door, area: Rect) -> Int {
+  match door.swing {
+    :out_west_hinge => door.x - area.west
+    :out_east_hinge => area.east - door.x - door.width
+    :back_west_hinge | :back_east_hinge | :inward => 0
+  }
+}
+
+// Returns whether the landing has floor behind the open door, and no way of this width to it.
+pub fn shuts_off_floor(door: Door, landing: Rect, width: Int) -> Bool {
+  reach_behind(door, landing) > 0 and way_past(door, landing) < width
+}
+
+// Returns the largest square on the landing that the door doesn't sweep. For the landing at the
+// door, give the width that it takes to get past the open door to a square that's wholly behind it.
+pub fn largest_room(landing: Rect, door: Door, width: Int = 0) -> Rect? {
   // **The door's sweep is never turning room.**
   claim if result is some(square) { is_turning_room(square, landing, door) }
+  claim if result is some(square) and width > 0 { is_in_reach(square, landing, door, width) }
 
   var best: Rect? = none
   var low = 1, high = min(landing.breadth(:north), landing.breadth(:east))
   while low <= high {
     side = (low + high) / 2
-    if room_of_size(side, landing, door) is some(square) {
+    if room_of_size(side, landing, door, width) is some(square) {
       (best, low) = (square, side + 1)
     } else {
       high = side - 1
@@ -83,15 +102,17 @@ pub fn largest_room(landing: Rect, door: Door) -> Rect? {
 }
 
 // The sweep is convex, so a square that it touches in all four corners can't avoid it anywhere.
-fn room_of_size(side: Int, landing: Rect, door: Door) -> Rect? {
+fn room_of_size(side: Int, landing: Rect, door: Door, width: Int) -> Rect? {
   proved require 0 < side <= min(landing.east - landing.west, landing.south - landing.north)
 
   claim if result is some(square) { is_turning_room(square, landing, door) }
+  claim if result is some(square) and width > 0 { is_in_reach(square, landing, door, width) }
 
   for north in [landing.south - side, landing.north] {
     for west in [landing.west, landing.east - side] {
       square = Rect { west, north, east: west + side, south: north + side }
-      if not sweeps(door, square) { return square }
+      is_shut_off = shuts_off_floor(door, landing, width) and reach_behind(door, square) >= side
+      if not (sweeps(door, square) or is_shut_off) { return square }
     }
   }
 

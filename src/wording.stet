@@ -99,6 +99,8 @@ fn complaint(design: Plan, ramp: Layout, i: Size, found: Problem) -> Text {
     :short_landing(length) => "is {length} long, and needs {limits.min_landing}"
     :tight_turn(room) =>
       "is a tight turn: its clear square is {room}, and needs {limits.turning_room}"
+    :shut_off_by_door(way_past) =>
+      "is a tight turn: the way past the open door is {way_past}, and needs {limits.min_width}"
     :door_sweeps_run => "is in the door's swing"
     :door_hits_rail => "has a handrail in the door's swing"
     :no_landing_above => "needs a landing above it"

@@ -26,6 +26,7 @@ test about_run {
   :rises_too_far             => "rises 300, and the most is 201"
   :short_landing(7)          => "is 7 long, and needs 1504"
   :tight_turn(8)             => "is a tight turn: its clear square is 8, and needs 1605"
+  :shut_off_by_door(13)      => "is a tight turn: the way past the open door is 13, and needs 1203"
   :narrow_joint(9, 10)       => "meets the piece above for only 9 of 10"
   :buried(11)                => "is 11 below the ground, and the most is 6"
   :lip(12)                   => "has a lip of 12 at its far end, and the most is 17"
