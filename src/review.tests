@@ -1,7 +1,7 @@
 import random
 import ./model
 import ./plan { Door, Kind, Obstacle, Piece, Spot, Swing, Turn, Yard }
-import ./samples { behind_the_door, landing, run, straight, switchback }
+import ./samples { behind_the_door, landing, narrow_fold, run, straight, switchback }
 import ./wording
 
 // Returns each problem with the position of its piece.
@@ -448,5 +448,60 @@ test "a square on the doorway's side counts, even if the run leaves behind the d
     else => (design.door.x, design.pieces[0].shift) = (9000, -750)
   }
 
+  expect messages(design) == []
+}
+
+test "a landing at a fold or a step sideways has to be the least width long" {
+  var design = narrow_fold()
+  (design.pieces[3].turn, design.pieces[3].shift) = each((Turn.back_right, 0), (Turn.straight, 900))
+  for length in [1200, 1499, 1199] {
+    design.pieces[2].length = length
+    expect messages(design).first() == "Landing 3 is {length} long, and needs 1500."
+    expect messages(design).size == if length < 1200 { 2 } else { 1 }
+  }
+
+  design.pieces[2].length = 1500
+  expect messages(design) == []
+}
+
+// The runs are in line with each other and with the door, whose landing is 1200 long.
+fn straight_through() -> Plan {
+  var design = narrow_fold()
+  (design.pieces[3].turn, design.pieces[3].shift) = (:straight, -900)
+  (design.door.swing, design.pieces[0].length) = (:inward, 1200)
+  design
+}
+
+test "a landing that's crossed straight doesn't" {
+  var design = straight_through()
+  expect messages(design) == []
+  (design.door.swing, design.pieces[0].length) = (:out_west_hinge, 2400)
+  expect messages(design) == []
+}
+
+test "at the door, the straight line starts at the doorway, and need be no wider" {
+  side = each(1, -1)
+  var design = straight_through()
+  (design.pieces[0].width, design.pieces[1].shift) = (3300, 300 * side)
+  expect messages(design) == []
+  design.pieces[1].shift = 301 * side
+  expect messages(design) == ["Landing 1 is 1200 long, and needs 1500."]
+}
+
+test "a step sideways to the way out takes the least width too" {
+  var design = straight_through()
+  design.pieces[4] = Piece { ..landing(1200, 4500), shift: 1500 }
+  expect messages(design) == []
+  design.obstacles.push(Obstacle { x: 5400, y: 9500, width: 100, depth: 100 })
+  expect messages(design) == ["Landing 5 is 1200 long, and needs 1500."]
+}
+
+test "so does one whose landing is drawn in two halves, though each has room to turn" {
+  var design = narrow_fold()
+  design.limits = Limits { ..design.limits, min_landing: 700, turning_room: 700 }
+  (design.pieces[2].length, design.pieces[3].turn, design.pieces[3].shift) = (700, :straight, 900)
+  design.pieces.insert(3, landing(700, 3300))
+  expect messages(design) == ["Landing 4 is 700 long, and needs 800."]
+  design.pieces[3].length = 800
   expect messages(design) == []
 }

@@ -60,3 +60,19 @@ pub fn behind_the_door() -> Plan {
     pieces: [Piece { ..landing(1500, 2400), shift: 750 }, run(5400, :right), landing(1500, 1200)],
   }
 }
+
+// The least width is above the other limits, and the way across the fold is only 1200.
+pub fn narrow_fold() -> Plan {
+  Plan {
+    yard: Yard { width: 12_000, depth: 16_000 },
+    door: Door { x: 5000 },
+    limits: Limits { min_width: 1500, min_landing: 1200, turning_room: 1200 },
+    pieces: [
+      landing(2400),
+      Piece { ..run(3000), width: 1500 },
+      Piece { ..landing(1200, 3300), shift: 900 },
+      Piece { ..run(2400, :back_right), width: 1500 },
+      landing(1200),
+    ],
+  }
+}

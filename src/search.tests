@@ -1,6 +1,6 @@
 import random
 import ./plan { Door, Limits, Obstacle, Spot, Swing, Turn, Yard }
-import ./samples { landing, switchback }
+import ./samples { landing, narrow_fold, switchback }
 import ./search_model
 import ./editing
 import ./layout
@@ -231,4 +231,12 @@ test "a landing on the way down may be dug in by the deepest dig, and no more" {
   })
 
   expect runs_for(kept)[0] == "{first}"
+}
+
+test "nothing folds or steps sideways off a kept landing that's shorter than the least width" {
+  var kept = narrow_fold()
+  kept.pieces.truncate(3)
+  expect runs_for(kept) == []
+  kept.pieces[2].length = 1500
+  expect runs_for(kept).has("back_right 2400")
 }
