@@ -9,6 +9,7 @@ import ./plan { Door, Plan }
 pub fn passes(design: Plan) -> Bool {
   decks = layout.lay_out(design).decks
   if decks.is_empty() or not can_climb(design, decks) { return false }
+  if design.pieces.any(piece => piece.width < design.limits.min_width) { return false }
 
   var taken = design.obstacles.flat_map(
     each => cells(each.x, each.y, each.x + each.width, each.y + each.depth)
@@ -25,11 +26,10 @@ pub fn passes(design: Plan) -> Bool {
       is_good_landing(design, decks, i)
     }
 
-    if not is_good or deck.piece.width < design.limits.min_width { return false }
-    if not is_joined(design, decks, i) or is_buried(design, deck) { return false }
+    if not is_good or not is_joined(design, decks, i) or is_buried(design, deck) { return false }
   }
 
-  not has_lip(design, decks[decks.size - 1]) and has_way_out(design, decks, taken)
+  not has_lip(design, decks[decks.size - 1]) and has_way_out(design, decks)
 }
 
 // A cell is named by its north-west corner.
@@ -97,6 +97,7 @@ fn is_good_landing(design: Plan, decks: [Deck], i: Size) -> Bool {
     if below.place.heading != place.heading or lanes < design.limits.min_width { must_turn = true }
   }
 
+  if is_too_short_to_cross(design, decks, i) { return false }
   if i == 0 { return can_turn_at_door(design, decks[0]) }
   not must_turn or has_turning_room(design, decks[i])
 }
@@ -114,6 +115,69 @@ fn can_turn_at_door(design: Plan, landing: Deck) -> Bool {
       else => true
     })
   )
+}
+
+// A landing that's shorter than the least width is crossed straight. The line starts at the last
+// chance to turn, or further up if that leaves less than the least width to step sideways in.
+fn is_too_short_to_cross(design: Plan, decks: [Deck], i: Size) -> Bool {
+  (place, width) = (decks[i].place, design.limits.min_width)
+  if decks[i].piece.length >= width { return false }
+  if decks.get(i + 1) is some(below) and below.place.heading != place.heading { return true }
+
+  List.filled_by(i + 1, first => first).any(first => {
+    row = decks[first..=i]
+    is_cramped = first > 0
+      and decks[first..i].all(
+        deck => deck.piece.kind is :landing and not has_turning_room(design, deck)
+      )
+    row.all(deck => deck.place.heading == place.heading)
+      and (is_cramped or row.sum(deck => Int(deck.piece.length)) < width)
+      and not has_straight_line(design, decks, first, i)
+  })
+}
+
+// A strip of the least width leads along these decks, from what's above them to what's below.
+fn has_straight_line(design: Plan, decks: [Deck], first: Size, last: Size) -> Bool {
+  (heading, width) = (decks[last].place.heading, design.limits.min_width)
+  above = decks.get(first - 1)?.place.area else design.door.threshold()
+  way = [above][..] + decks[first..=last].map(deck => deck.place.area)
+  if decks.get(last + 1) is some(below) {
+    ahead = lanes_of(below.place.area, heading)
+    return List
+      .filled_by(ahead.size - width + 1, k => k)
+      .any(k => is_in_line(ahead[k..k + width], way, heading))
+  }
+
+  squares = exits(design, decks[last])
+  List
+        .filled_by(squares.size, k => k)
+        .filter(
+          k => is_in_line(
+            Set.of(squares[k].map(cell => lane_of(cell, heading))).keys(),
+            way,
+            heading,
+          )
+        )
+        .min_by(k => (k - (squares.size - 1) / 2).abs())
+      is some(nearest)
+    and is_open(design, decks, squares[nearest])
+}
+
+fn lane_of(cell: Point, heading: Heading) -> Int {
+  if heading.dx == 0 { cell.x } else { cell.y }
+}
+
+fn lanes_of(area: Rect, heading: Heading) -> List<Int> {
+  first = lane_of(Point { x: area.west, y: area.north }, heading)
+  List.filled_by(area.breadth(heading), k => first + k)
+}
+
+// The strip need be no wider than the doorway.
+fn is_in_line(strip: [Int], way: [Rect], heading: Heading) -> Bool {
+  way.all(area => {
+    lanes = lanes_of(area, heading)
+    strip.all(lane => lanes.has(lane)) or lanes.all(lane => strip.has(lane))
+  })
 }
 
 // The door swings off the landing, other than onto a neighbour or the way out.
@@ -231,18 +295,22 @@ fn is_in_yard(design: Plan, cell: Point) -> Bool {
   0 <= cell.x < design.yard.width and 0 <= cell.y < design.yard.depth
 }
 
+fn is_open(design: Plan, decks: [Deck], square: [Point]) -> Bool {
+  square.all(
+    cell => is_in_yard(design, cell)
+      and not design.obstacles.any(each => cells_of(each.area()).has(cell))
+      and not decks.any(deck => covers(deck, cell))
+  ) and not is_too_steep(design, decks[decks.size - 1], square)
+}
+
 // The square in the middle has to be open. Unless the landing has room to turn, so has the nearest
 // one that's straight ahead of the way in.
-fn has_way_out(design: Plan, decks: [Deck], taken: [Point]) -> Bool {
+fn has_way_out(design: Plan, decks: [Deck]) -> Bool {
   i = decks.size - 1
   Deck { piece, place, .. } = decks[i]
   squares = exits(design, decks[i])
-  is_open = squares.map(
-    square => square.all(cell => is_in_yard(design, cell) and not taken.has(cell))
-      and not is_too_steep(design, decks[i], square)
-  )
   middle = (squares.size - 1) / 2
-  if not is_open[middle] { return false }
+  if not is_open(design, decks, squares[middle]) { return false }
   if has_turning_room(design, decks[i]) { return true }
 
   ahead = reached(design, decks, i).map(cell => moved(cell, place.heading, piece.length))
@@ -251,5 +319,5 @@ fn has_way_out(design: Plan, decks: [Deck], taken: [Point]) -> Bool {
         .filter(k => squares[k].count(cell => ahead.has(cell)) == design.limits.min_width)
         .min_by(k => (k - middle).abs())
       is some(nearest)
-    and is_open[nearest]
+    and is_open(design, decks, squares[nearest])
 }

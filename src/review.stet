@@ -64,6 +64,11 @@ pub fn Review.of(design: Plan) -> Review {
     result.ramp.decks.first() is some(first) and can_turn_at_door(design, first.place.area)
   }
 
+  // The way across a landing has the least width, whichever way it goes.
+  claim if result.passes() {
+    every i in 0..result.ramp.decks.size { has_way_across(design, result.ramp.decks, i) }
+  }
+
   ramp = layout.lay_out(design)
   var problems =
     List.filled_by(ramp.decks.size, i => problems_of(design, ramp.terrain, ramp.decks, i))
@@ -139,6 +144,35 @@ spec fn can_turn_at_door(design: Plan, landing: Rect) -> Bool {
       and square.east - square.west >= design.limits.turning_room
       and turning.is_in_reach(square, landing, design.door, design.limits.min_width)
   }
+}
+
+// A landing that's shorter than the least width leads straight on. What it leads to is in line with
+// the doorway and each piece above, if there's less than the least width between them.
+spec fn has_way_across(design: Plan, decks: [Deck], i: Int) -> Bool {
+  if not 0 <= i < decks.size - 1 { return true }
+
+  (below, width) = (decks[i + 1], design.limits.min_width)
+  decks[i].piece.kind is :run
+    or decks[i].piece.length >= width
+    or (below.piece.turn is :straight and every first in 0..=i {
+      if is_short_row(decks, first, i, width) {
+        above = if first == 0 { design.door.threshold() } else { decks[first - 1].place.area }
+        needed =
+          min(width, if first == 0 { design.door.width } else { decks[first - 1].piece.width })
+        geometry.are_in_line(
+          above,
+          below.place.area,
+          decks[i].place.heading,
+          min(needed, below.piece.width),
+        )
+      }
+    })
+}
+
+spec fn is_short_row(decks: [Deck], first: Int, last: Int, width: Int) -> Bool {
+  0 <= first <= last < decks.size
+    and (every j in first + 1..=last { decks[j].piece.turn is :straight })
+    and decks[first..last + 1].sum(deck => deck.piece.length) < width
 }
 
 spec fn meets_limits(design: Plan, terrain: Terrain, decks: [Deck], i: Int) -> Bool {

@@ -1,6 +1,7 @@
 import random
 import ./model
 import ./plan { Door, Kind, Obstacle, Piece, Spot, Swing, Turn, Yard }
+import ./rolling
 import ./samples { behind_the_door, landing, narrow_fold, run, straight, switchback }
 import ./wording
 
@@ -229,6 +230,60 @@ test "a landing at any door passes exactly when the plain model says so" (seed: 
     design.pieces = [
       Piece { ..landing(2 + rng.below(6), 3 + rng.below(6)), shift: rng.below(7) - 3 },
     ]
+    expect (design, Review.of(design).passes()) == (design, model.passes(design))
+  }
+}
+
+// The least width is above the other limits, and most landings are shorter than it.
+fn with_short_landings(edit rng: random.Rng) -> Plan {
+  width = 3 + rng.below(2)
+  var design = Plan {
+    yard: Yard { width: 40, depth: 30 },
+    door: Door { x: 18, width: 1 + rng.below(5), height: 0, swing: :inward },
+    limits: Limits { min_width: width, min_landing: 1, turning_room: 1 + rng.below(2) },
+  }
+
+  for _ in 0..=rng.below(3) {
+    leaves_landing = not design.pieces.is_empty()
+    turn = if leaves_landing and rng.below(4) == 0 { Turn.all[rng.below(5)] } else { Turn.straight }
+    var next = Piece { ..landing(1 + rng.below(width + 1), width + rng.below(7)), turn }
+    if leaves_landing and rng.below(2) == 0 {
+      shift = rng.below(5) - 2
+      design.pieces.push(Piece {
+        ..run(1 + rng.below(3), turn),
+        width: width + rng.below(2),
+        shift,
+      })
+
+      next.turn = :straight
+    }
+
+    design.pieces.push(Piece { ..next, shift: rng.below(5) - 2 })
+  }
+
+  foot = layout.lay_out(design).foot
+  (x, y) = ((foot.x + rng.below(9) - 4).abs(), (foot.y + rng.below(3)).abs())
+  design.obstacles.push(Obstacle { x, y, width: 1, depth: 1 })
+  design
+}
+
+test "a square of the least width can roll all the way down a ramp that passes" (seed: u64) {
+  var rng = random.new(seed), passed = 0
+  for _ in 0..300 {
+    design = with_short_landings(edit rng)
+    if not Review.of(design).passes() { continue }
+
+    expect (design, rolling.can_get_through(design)) == (design, true)
+    passed += 1
+  }
+
+  expect passed > 0
+}
+
+test "short landings pass exactly when the plain model says so" (seed: u64) {
+  var rng = random.new(seed)
+  for _ in 0..100 {
+    design = with_short_landings(edit rng)
     expect (design, Review.of(design).passes()) == (design, model.passes(design))
   }
 }

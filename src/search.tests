@@ -87,6 +87,24 @@ test "the suggestions are those of a plain model that tries every ramp" (seed: u
   expect (kept, suggestions_for(kept)) == (kept, search_model.suggestions(kept))
 }
 
+// The kept landings may be too short to fold on, or to get past the open door.
+test "so are those below short landings that were drawn by hand" (seed: u64) {
+  set_time_limit(300s)
+  var rng = random.new(seed)
+  var kept = Plan { ..small_site(edit rng), spots: [], obstacles: [] }
+  kept.limits = Limits { ..kept.limits, min_width: 100, min_landing: 50, turning_room: 50 }
+  kept.door.height = rng.below(200)
+  if rng.below(2) == 0 { kept = with_a_start(edit rng, kept) }
+
+  edit last = kept.pieces[kept.pieces.size - 1]
+  last = Piece {
+    ..landing([99, 100, 199, 200][rng.below(4)], 100 + 100 * rng.below(3)),
+    shift: 50 * rng.below(3) - 50,
+  }
+
+  expect (kept, suggestions_for(kept)) == (kept, search_model.suggestions(kept))
+}
+
 // These are too narrow for the corners of a piece or of a way out to find.
 test "so are those among drains and ridges" (seed: u64) {
   set_time_limit(300s)
