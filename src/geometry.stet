@@ -81,16 +81,20 @@ pub spec fn are_in_line(a: Rect, b: Rect, heading: Heading, width: Int) -> Bool 
   }
 }
 
-// Returns this one, moved sideways by the least that puts it in line with a broader one.
+// Returns this one, moved sideways by the least that puts all of the narrower in line with the
+// other.
 pub fn Rect.lined_up_with(self, other: Rect, heading: Heading) -> Rect {
   if heading is :north | :south {
-    dx = max(other.west - @west, 0) + min(other.east - @east, 0)
+    dx = nearest_to_zero(other.west - @west, other.east - @east)
     Rect { ..self, west: @west + dx, east: @east + dx }
   } else {
-    dy = max(other.north - @north, 0) + min(other.south - @south, 0)
+    dy = nearest_to_zero(other.north - @north, other.south - @south)
     Rect { ..self, north: @north + dy, south: @south + dy }
   }
 }
+
+// Returns the number from one to the other that's nearest to zero.
+fn nearest_to_zero(a: Int, b: Int) -> Int { max(min(a, b), 0) + min(max(a, b), 0) }
 
 // If the two only touch, this is a line or a point. If they're apart, its sides are out of order.
 pub fn Rect.intersection(self, other: Rect) -> Rect {

@@ -5,7 +5,7 @@ pub type Problem =
   | too_steep
   | too_long
   | rises_too_far
-  | short_landing(Int)
+  | short_landing(length: Int, needed: Int)
   | tight_turn(room: Int)
   | shut_off_by_door(way_past: Int)
   | door_sweeps_run

@@ -3,7 +3,7 @@ import ./clashes
 import ./geometry { Heading, Point, Rect }
 import ./ground { Terrain }
 import ./layout { Deck, Layout }
-import ./plan { Limits, Plan }
+import ./plan { Limits, Piece, Plan }
 import ./problem { Problem }
 import ./rails
 import ./turning
@@ -151,28 +151,32 @@ spec fn can_turn_at_door(design: Plan, landing: Rect) -> Bool {
 spec fn has_way_across(design: Plan, decks: [Deck], i: Int) -> Bool {
   if not 0 <= i < decks.size - 1 { return true }
 
-  (below, width) = (decks[i + 1], design.limits.min_width)
-  decks[i].piece.kind is :run
-    or decks[i].piece.length >= width
-    or (below.piece.turn is :straight and every first in 0..=i {
-      if is_short_row(decks, first, i, width) {
-        above = if first == 0 { design.door.threshold() } else { decks[first - 1].place.area }
-        needed =
-          min(width, if first == 0 { design.door.width } else { decks[first - 1].piece.width })
-        geometry.are_in_line(
-          above,
-          below.place.area,
-          decks[i].place.heading,
-          min(needed, below.piece.width),
-        )
-      }
-    })
+  width = design.limits.min_width
+  decks[i].piece.kind is :run or decks[i].piece.length >= width or every first in 0..=i {
+    if is_short_row(decks, first, i, width) { leads_straight_on(design, decks, first, i) }
+  }
 }
 
 spec fn is_short_row(decks: [Deck], first: Int, last: Int, width: Int) -> Bool {
   0 <= first <= last < decks.size
     and (every j in first + 1..=last { decks[j].piece.turn is :straight })
-    and decks[first..last + 1].sum(deck => deck.piece.length) < width
+    and length_of(decks[first..last]) + decks[last].piece.length < width
+}
+
+spec fn length_of(row: [Deck]) -> Int { row.sum(deck => Int(deck.piece.length)) }
+
+// What's below these decks is in line with what's above them, for as much as both are wide.
+spec fn leads_straight_on(design: Plan, decks: [Deck], first: Int, last: Int) -> Bool {
+  if not 0 <= first <= last < decks.size - 1 { return false }
+
+  (below, heading) = (decks[last + 1], decks[last].place.heading)
+  below.piece.turn is :straight
+    and if first == 0 {
+      width = min(design.limits.min_width, min(design.door.width, below.piece.width))
+      geometry.are_in_line(design.door.threshold(), below.place.area, heading, width)
+    } else {
+      is_ahead_of(decks[first - 1], below, heading, design.limits)
+    }
 }
 
 spec fn meets_limits(design: Plan, terrain: Terrain, decks: [Deck], i: Int) -> Bool {
@@ -205,6 +209,7 @@ spec fn is_good_landing(design: Plan, terrain: Terrain, decks: [Deck], i: Int) -
   piece.length >= design.limits.min_landing
     and (piece.width >= design.limits.min_landing or not is_left_by_side)
     and (not layout.is_chain(decks) or rails.lets_door_open(decks, i, design.door))
+    and has_way_across(design, decks, i)
     and (i > 0 or can_turn_at_door(design, place.area))
     and (has_turning_room(design, place.area)
       or is_crossed_without_turning(design, terrain, decks, i))
@@ -312,13 +317,57 @@ fn landing_problems(design: Plan, terrain: Terrain, decks: [Deck], i: Size) -> L
   length = if is_corner { min(piece.length, piece.width) } else { piece.length }
 
   var found = List<Problem>()
-  if length < design.limits.min_landing { found.push(:short_landing(length)) }
+  if length_to_cross(design, terrain, decks, i) is some(needed)
+      and needed > design.limits.min_landing {
+    found.push(:short_landing(piece.length, needed))
+  } else if length < design.limits.min_landing {
+    found.push(:short_landing(length, design.limits.min_landing))
+  }
+
   if rails.has_rail_in_swing(decks, i, design.door) { found.push(:door_hits_rail) }
   if needs_turning_room(design, terrain, decks, i) {
     if turning_problem(design, place.area, is_at_door: i == 0) is some(tight) { found.push(tight) }
   }
 
   found
+}
+
+// The way across a landing that can't be crossed straight is as wide as the landing is long.
+// Returns the length that this one needs, if it's too short for that.
+fn length_to_cross(design: Plan, terrain: Terrain, decks: [Deck], i: Size) -> Int? {
+  require i < decks.size
+
+  claim if result is some(needed) { decks[i].piece.length < needed }
+  claim if result is none { has_way_across(design, decks, i) }
+
+  var first: Size = if i == 0 { 0 } else { start_of_line(design, decks, i) + 1 }
+  var needed: Int = design.limits.min_width
+  while decks[i].piece.length < needed {
+    invariant first <= i
+    invariant needed >= design.limits.min_width - length_of(decks[first..i])
+    invariant needed == design.limits.min_width
+      or i == decks.size - 1
+      or every done in first + 1..=i { leads_straight_on(design, decks, done, i) }
+
+    way_in = if first == 0 { [doorstep(design)] + decks[..i] } else { copy decks[first - 1..i] }
+    if has_to_steer(design, terrain, decks, way_in, i) { return needed }
+
+    prove i == decks.size - 1
+      or every done in first..=i { leads_straight_on(design, decks, done, i) }
+    if first == 0 or decks[first].piece.turn is not :straight { break }
+
+    // A step sideways can use the pieces just above too, so together they need the least width.
+    first -= 1
+    needed = design.limits.min_width - decks[first..i].sum(deck => Int(deck.piece.length))
+  }
+
+  none
+}
+
+// The doorway, as the piece from which the first landing is entered.
+fn doorstep(design: Plan) -> Deck {
+  piece = Piece { kind: :landing, length: 1, width: design.door.width }
+  Deck { piece, place: layout.doorway(design), top: design.door.height, rise: 0 }
 }
 
 fn turning_problem(design: Plan, landing: Rect, is_at_door: Bool) -> Problem? {
@@ -344,10 +393,16 @@ pub fn needs_turning_room(design: Plan, terrain: Terrain, decks: [Deck], i: Size
 
   claim result or is_crossed_without_turning(design, terrain, decks, i)
 
-  place = decks[i].place
-  if i == 0 or turning.sweeps(design.door, place.area) { return true }
+  i == 0
+    or turning.sweeps(design.door, decks[i].place.area)
+    or has_to_steer(design, terrain, decks, decks[start_of_line(design, decks, i)..i], i)
+}
 
-  way_in = decks[start_of_line(design, decks, i)..i]
+// Returns whether what follows a landing is out of line with any of the way in.
+fn has_to_steer(design: Plan, terrain: Terrain, decks: [Deck], way_in: [Deck], i: Size) -> Bool {
+  require i < decks.size
+
+  place = decks[i].place
   below = decks.get(i + 1)
     else return clashes.is_exit_to_one_side(design, terrain, decks, way_in, decks[i])
   below.piece.turn is not :straight

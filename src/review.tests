@@ -27,8 +27,11 @@ test "a limit that's missed by the least amount fails" {
   expect under(Limits { max_rise: 299 }) == [(1, :rises_too_far)]
   expect under(Limits { min_width: 1201 }) == [(1, :too_narrow), (3, :too_narrow), (4, :too_narrow)]
   expect under(Limits { turning_room: 1501 }) == [(0, :tight_turn(1500)), (2, :tight_turn(1500))]
-  expect under(Limits { min_landing: 1501 })
-    == [(0, :short_landing(1500)), (2, :short_landing(1500)), (4, :short_landing(1500))]
+  expect under(Limits { min_landing: 1501 }) == [
+    (0, :short_landing(1500, 1501)),
+    (2, :short_landing(1500, 1501)),
+    (4, :short_landing(1500, 1501)),
+  ]
 }
 
 test "no ramp at all doesn't pass" { expect not Review.of(Plan {}).passes() }
@@ -102,7 +105,7 @@ test "a landing that's left by either side has to be long enough both ways" {
     pieces: [landing(1600, 1599), run(1200, each(Turn.left, Turn.right)), landing(1600)],
   }
 
-  expect problems(design) == [(0, :short_landing(1599))]
+  expect problems(design) == [(0, :short_landing(1599, 1600))]
   design.pieces[0].width = 1600
   expect problems(design) == []
 }
@@ -261,6 +264,14 @@ fn with_short_landings(edit rng: random.Rng) -> Plan {
     design.pieces.push(Piece { ..next, shift: rng.below(5) - 2 })
   }
 
+  // Two more in a row leave room to step sideways between the pieces at their ends.
+  if rng.below(2) == 0 {
+    at = rng.below(design.pieces.size + 1)
+    for _ in 0..2 {
+      design.pieces.insert(at, landing(1 + rng.below(2), width + 6))
+    }
+  }
+
   foot = layout.lay_out(design).foot
   (x, y) = ((foot.x + rng.below(9) - 4).abs(), (foot.y + rng.below(3)).abs())
   design.obstacles.push(Obstacle { x, y, width: 1, depth: 1 })
@@ -351,7 +362,7 @@ test "so is a way out to one side of an obstacle" {
     ],
   }
 
-  expect problems(design) == [(3, :tight_turn(700))]
+  expect problems(design) == [(3, :short_landing(700, 1200)), (3, :tight_turn(700))]
 }
 
 test "the door can't swing into a handrail" {

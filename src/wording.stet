@@ -96,7 +96,7 @@ fn complaint(design: Plan, ramp: Layout, i: Size, found: Problem) -> Text {
     :too_steep => "slopes {slope(deck)}, which is steeper than {steepest(limits)}"
     :too_long => "is {deck.piece.length} long, and the most is {limits.max_run}"
     :rises_too_far => "rises {deck.rise.abs()}, and the most is {limits.max_rise}"
-    :short_landing(length) => "is {length} long, and needs {limits.min_landing}"
+    :short_landing(length, needed) => "is {length} long, and needs {needed}"
     :tight_turn(room) =>
       "is a tight turn: its clear square is {room}, and needs {limits.turning_room}"
     :shut_off_by_door(way_past) =>

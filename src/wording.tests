@@ -24,7 +24,7 @@ test about_run {
   :too_steep                 => "slopes 1:12, which is steeper than 1:12.5"
   :too_long                  => "is 3600 long, and the most is 3002"
   :rises_too_far             => "rises 300, and the most is 201"
-  :short_landing(7)          => "is 7 long, and needs 1504"
+  :short_landing(7, 14)      => "is 7 long, and needs 14"
   :tight_turn(8)             => "is a tight turn: its clear square is 8, and needs 1605"
   :shut_off_by_door(13)      => "is a tight turn: the way past the open door is 13, and needs 1203"
   :narrow_joint(9, 10)       => "meets the piece above for only 9 of 10"
