@@ -1,7 +1,7 @@
 // A Session runs the view with no terminal.
 import clock { FakeClock }
 import ./plan { Plan }
-import ./samples { in_whole_inches, switchback }
+import ./samples { in_whole_inches, straight, switchback }
 
 const right = "\x1b[C"
 const left = "\x1b[D"
@@ -200,4 +200,18 @@ test "q quits during a search" {
   session.send_keys("q")
   _ = render(edit session, edit state)
   expect session.has_quit() and state.document.plan == switchback()
+}
+
+test "a height that's entered again unchanged replaces nothing, and isn't a step to undo" {
+  other_height = each("", "g0\t0\t0\r")
+  before = "g-80\r{other_height}d500\r"
+  again = screen_after(straight(), before + "g-80\r")
+  expect not again.contains("Press u") and again.contains("900 wide at 500")
+  expect again.contains("Climb 580 mm")
+  expect screen_after(straight(), before + "g-80\ru") == screen_after(straight(), before + "u")
+
+  changed = before + "g-80\rg-90\r"
+  expect screen_after(straight(), changed).contains("Press u to get that back.")
+  undone = screen_after(straight(), changed + "u")
+  expect undone.contains("-80 at 1950,11200") and undone.contains("900 wide at 500")
 }
