@@ -99,6 +99,51 @@ test "the survey has just the last height that was typed for each place" (readin
   }
 }
 
+// There are few places and heights, so that they often come again. An arrow can move one height
+// onto another.
+type Step = add(x: Station, height: Station) | retype(x: Station, height: Station) | press(Command)
+
+fn survey_of(state: App) -> List<Spot> {
+  state.document.plan.spots.sorted_by(spot => (spot.x, spot.y, spot.height))
+}
+
+fn after_undo(take state: App) -> Plan {
+  state.apply(:undo)
+  state.document.plan
+}
+
+test "u is only offered for a height that's gone, and undoes the last real change" (
+  steps: List<Step>,
+) {
+  var state = App.new(Plan {})
+  for step in steps.first_items(30) {
+    before = copy state
+    var typed_at: Int? = none
+    match step {
+      :add(x, height) | :retype(x, height) => {
+        item = state.document.selected
+        state.apply(
+          if step is :retype(_, _) and item is :spot(_) { :open(item) } else { :add_spot }
+        )
+        type_in(edit state, [height, x, 0])
+        typed_at = x
+      }
+      :press(:nudge(toward, _)) => state.apply(:nudge(toward, 1))
+      :press(command) => state.apply(as_from_a_key(command, state.document.selected))
+    }
+
+    if state.notice.contains("Press u") {
+      gone = survey_of(before).filter(spot => not survey_of(state).has(spot))
+      expect gone.any(spot => typed_at == some(spot.x))
+      expect after_undo(state) == before.document.plan
+    }
+
+    if typed_at is not none and survey_of(state) == survey_of(before) {
+      expect state.document.plan == before.document.plan and after_undo(state) == after_undo(before)
+    }
+  }
+}
+
 fn type_in(edit state: App, figures: [Int]) {
   edit draft = state.draft else panic("a form is open")
   for figure in figures {
