@@ -17,10 +17,11 @@
 11. Switching units changes nothing in my plan or its verdict, and switching back gives the page exactly as it was.
 12. No figure in inches, but the handrails' total, is a whole eighth from its value in millimetres.
 13. My ramp passes only if I can get from the doorway to a turning square with the door open, and across every landing at my least width.
+14. A message that tells me to press `u` is true.
 
 ## Other rules
 - The building is a straight wall along the top of a rectangular yard. Obstacles are rectangles, and the ramp turns only by right angles.
-- With no ground heights, the ground is level at 0. A height that's typed for a place replaces any that was there. The arrows can still move one height onto another, and several heights at one place count once, as their average.
+- With no ground heights, the ground is level at 0. A height that's typed for a place replaces any that was there, and the message about `u` is only given if that was different. Typing it again unchanged selects it, and isn't a step to undo. The arrows can still move one height onto another, and several heights at one place count once, as their average.
 - The measured places are joined into triangles, with no place inside the circle through any triangle's corners, and each triangle is a plane. Where that leaves a choice, the place furthest to the right, and then furthest from the wall, counts as outside the circle. So a grid's cells are all cut from bottom left to top right.
 - Outside the triangles, the ground has the height of the nearest point on their outline. If the places are all in one line, it runs evenly from each to the next, and elsewhere has the height of the nearest point on that stretch. Only the final height is rounded, with a half going away from zero.
 - If the ground at the foot is above the door, the ramp slopes up, its rises are negative, and the same limits apply.

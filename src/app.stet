@@ -181,9 +181,13 @@ pub fn App.submit_form(edit self) {
   edit draft = @draft else return
   var design = draft.form.submit(draft.plan) else return
   var item = draft.form.item
-  if item is :spot(i) { item = :spot(editing.drop_older_heights(edit design, i)) }
-  if design.spots.size < draft.plan.spots.size {
-    @notice = "This replaces the height that was there. Press u to get that back."
+  if item is :spot(i) {
+    typed = design.spots[i]
+    if design.spots.any(spot => spot.point() == typed.point() and spot.height != typed.height) {
+      @notice = "This replaces the height that was there. Press u to get that back."
+    }
+
+    item = :spot(editing.drop_older_heights(edit design, i))
   }
 
   @document.change_to(design, item)
