@@ -73,6 +73,50 @@ test "without a file it says that nothing is saved, and Ctrl-C isn't a success" 
   })
 }
 
+// Returns what was written once the full screen had been left.
+fn parting_output(program: HostProcess) -> Text {
+  program.terminal_output().split_text("\x1b[?1049l").last() else ""
+}
+
+fn printed_plan(program: HostProcess) -> Text? {
+  output = parting_output(program)
+  output[try output.find('{')..=try output.find_last('}')]
+}
+
+test "without a file, it warns from the start, and prints the plan at the end" with scenarios {
+  scenarios.run(main, autostart: false, () => {
+    (key, exit_code) = each(("q", 0), ("\x03", 130))
+    first = started("")
+    for text in ["isn't being saved", "Enter the door (d)", "Then have a ramp suggested (s)"] {
+      expect screen(first).contains(text)
+    }
+
+    press(first, "lr", "FAILS: 2 problems")
+    for text in ["isn't being saved", "Run 2 slopes 1:6.66", "Run 2 needs a landing below it."] {
+      expect screen(first).contains(text)
+    }
+
+    first.type_text(key)
+    expect first.wait_for_exit(1s) == exit_code and parting_output(first).contains("To keep it")
+    write_file("plan.json", printed_plan(first) else panic("a plan is printed"))
+    expect saved() == Plan { pieces: [samples.landing(2400), samples.run(3000)] }
+    second = started("plan.json")
+    press(second, "", "FAILS: 2 problems")
+    second.signal(:kill)
+  })
+}
+
+test "nothing is printed if the plan is as it started, or has a file" with scenarios {
+  scenarios.run(main, autostart: false, () => {
+    (arguments, keys) = each(("", ""), ("--example", ""), ("--example", "xu"), ("plan.json", "lr"))
+    program = started(arguments)
+    expect screen(program).contains("isn't being saved") == (arguments != "plan.json")
+    program.type_text("{keys}q")
+    expect program.wait_for_exit(1s) == 0 and not parting_output(program).contains("plan")
+    expect printed_plan(program) is none
+  })
+}
+
 test "two copies on one file don't overwrite each other" with scenarios {
   scenarios.run(main, autostart: false, () => {
     (first, second) = (started("plan.json"), started("plan.json"))
