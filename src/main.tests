@@ -117,6 +117,28 @@ test "nothing is printed if the plan is as it started, or has a file" with scena
   })
 }
 
+const edits: [Str] = ["l", "r", "x", "u", "U", "w", "n", "\t", "d600\r", "g-80\r", "o\r", "p", "pp"]
+
+test "without a file, any change that a file would have kept is printed" (
+  choices: List<u8>,
+  is_example: Bool,
+  is_interrupted: Bool,
+) with scenarios {
+  scenarios.run(main, autostart: false, () => {
+    (option, start) = if is_example { ("--example", example.clinic()) } else { ("", Plan {}) }
+    (unsaved, with_file) = (started(option), started("plan.json {option}"))
+    keys = choices.first_items(8).map(choice => edits[choice % edits.size]).join("")
+    for program in [unsaved, with_file] {
+      program.type_text(keys + if is_interrupted { "\x03" } else { "q" })
+      expect program.wait_for_exit(2s) == if is_interrupted { 130 } else { 0 }
+    }
+
+    kept = saved() else panic("the file has a plan")
+    printed = printed_plan(unsaved).map(text => json.decode_saved<Plan>(text))
+    expect printed == if kept == start { none } else { some(kept) }
+  })
+}
+
 test "two copies on one file don't overwrite each other" with scenarios {
   scenarios.run(main, autostart: false, () => {
     (first, second) = (started("plan.json"), started("plan.json"))

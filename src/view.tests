@@ -215,3 +215,24 @@ test "a height that's entered again unchanged replaces nothing, and isn't a step
   undone = screen_after(straight(), changed + "u")
   expect undone.contains("-80 at 1950,11200") and undone.contains("900 wide at 500")
 }
+
+test "whatever is pressed, the warning shows without a file, and hides no message" (
+  design: Plan,
+  choices: List<u8>,
+) {
+  var unsaved = App.new(design), session = ui.Session.new((80, 24))
+  for choice in choices.first_items(20) {
+    screen = render(edit session, edit unsaved)
+    if unsaved.page is :drawing {
+      var with_file = App { ..unsaved, saving: :automatic }, other = ui.Session.new((80, 24))
+      usual = render(edit other, edit with_file)
+      expect screen.contains(no_file) and not usual.contains(no_file)
+      expect usual.lines()[21..].all(line => screen.contains(line))
+    }
+
+    events = session.active_events()
+    session.send_event(events[choice % events.size])
+    _ = render(edit session, edit unsaved)
+    if session.has_quit() { return }
+  }
+}
