@@ -1,6 +1,7 @@
 // ramp [FILE] [--example]
 //
-// Plans a wheelchair ramp on the terminal, and saves the plan in FILE as it changes.
+// Plans a wheelchair ramp on the terminal, and saves the plan in FILE as it changes. With no FILE,
+// a plan that has changed is printed at the end.
 import cli
 import io
 import screen_io { ScreenIo }
@@ -71,6 +72,7 @@ fn main() -> u8 {
     return io.report(1, "ramp: can't read the plan: {e}")
   }
 
+  first_plan = copy state.app.document.plan
   ending = run_on_screen(edit state) catch e {
     return io.report(1, "ramp: can't use the terminal: {e}")
   }
@@ -78,6 +80,11 @@ fn main() -> u8 {
   save_changes(edit state) catch e {
     Console.print(storage.to_json(state.app.document.plan))
     return io.report(1, "ramp: can't save the plan, so it's printed above: {e}")
+  }
+
+  if state.file is none and state.app.document.plan != first_plan {
+    Console.print(storage.to_json(state.app.document.plan))
+    Log.line("ramp: the plan above isn't saved. To keep it, copy it into a file and open that.")
   }
 
   match ending {

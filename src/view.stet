@@ -102,6 +102,7 @@ fn drawing(edit state: App) {
 
   ui.canvas(height: :percent(30), (edit frame) => side_view.draw(edit frame, state.document))
   messages(state)
+  if state.saving is :off { ui.label(no_file, style: faint) }
   if state.search is not none { return search_line(edit state) }
 
   line_of_keys()
@@ -195,7 +196,6 @@ fn messages(state: App) {
 
   if state.document.plan.pieces.is_empty() { lines.append(first_steps.map(text => Run { text })) }
   lines.append(problem_lines(state.document).map(text => Run { text, style: bad }))
-  if state.saving is :off { lines.push(Run { text: no_file, style: faint }) }
 
   ui.column(height: :fixed(message_rows), () => {
     for line in lines.first_items(message_rows) { ui.label(line.text, style: line.style) }

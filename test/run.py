@@ -15,12 +15,14 @@ UP, DOWN, RIGHT, END, ESC = "\x1b[A", "\x1b[B", "\x1b[C", "\x1b[F", "\x1b"
 
 
 class Planner:
-    def __init__(self, *arguments):
+    def __init__(self, *arguments, stderr=None):
         self.keyboard, self.terminal = pty.openpty()
         fcntl.ioctl(self.terminal, termios.TIOCSWINSZ, struct.pack("4H", 24, 80, 0, 0))
         self.mode = termios.tcgetattr(self.terminal)
         command = [os.environ["PROGRAM"], *arguments]
-        self.process = subprocess.Popen(command, stdin=self.terminal, stdout=self.terminal)
+        self.process = subprocess.Popen(
+            command, stdin=self.terminal, stdout=self.terminal, stderr=stderr
+        )
         self.press("", "Climb")
 
     def read(self):
@@ -39,8 +41,9 @@ class Planner:
 
     def wait(self):
         """Returns the exit status, having checked that the terminal was put back."""
-        while self.process.poll() is None:
-            self.read()
+        self.last_output = b""
+        while self.process.poll() is None or select.select([self.keyboard], [], [], 0)[0]:
+            self.last_output += self.read()
         assert termios.tcgetattr(self.terminal) == self.mode
         return self.process.returncode
 
@@ -68,6 +71,21 @@ def stops_at_a_signal():
     planner = Planner("--example")
     planner.process.terminate()
     assert planner.wait() == -signal.SIGTERM
+
+
+def prints_a_plan_that_has_no_file():
+    for key, status in [(b"q", 0), (b"\x03", 130), (None, -signal.SIGTERM)]:
+        planner = Planner(stderr=subprocess.PIPE)
+        planner.press("d600\r", "600")
+        if key:
+            os.write(planner.keyboard, key)
+        else:
+            planner.process.terminate()
+        assert planner.wait() == status
+        printed = planner.last_output[planner.last_output.index(b"{") :]
+        assert json.loads(printed)["door"]["height"] == 600
+        [advice] = planner.process.stderr.read().splitlines()
+        assert b"To keep it" in advice, advice
 
 
 def answers_quickly_with_200_heights():
@@ -226,6 +244,7 @@ def stops_the_largest_search():
 
 draws_the_ramp_in_the_readme()
 stops_at_a_signal()
+prints_a_plan_that_has_no_file()
 answers_quickly_with_200_heights()
 copes_with_the_largest_figures()
 suggests_within_two_seconds()
