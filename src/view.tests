@@ -1,5 +1,6 @@
 // A Session runs the view with no terminal.
 import clock { FakeClock }
+import ./figures
 import ./plan { Plan }
 import ./samples { in_whole_inches, straight, switchback }
 
@@ -235,4 +236,22 @@ test "whatever is pressed, the warning shows without a file, and hides no messag
     _ = render(edit session, edit unsaved)
     if session.has_quit() { return }
   }
+}
+
+// The warning takes a row from the drawing, so this is tried both with a file and without.
+fn new_plan_after(keys: Str) -> Text {
+  var state = App { ..App.new(Plan {}), saving: each(app.Saving.off, :automatic) }
+  var session = ui.Session.new((80, 24))
+  session.send_keys(keys)
+  render(edit session, edit state)
+}
+
+test "a landing's number doesn't run into the height at its foot" {
+  screen = new_plan_after("y20000\rd600\rlrtttt\r8000\rflg-80\r")
+  expect figures.heights_in(screen) == ["-80"] and screen.contains("░5")
+}
+
+test "heights that are close together don't cut each other short" {
+  screen = new_plan_after("g-120\t5000\t3000\rg-150\t6000\t3000\r")
+  expect figures.heights_in(screen) == ["-120", "-150"]
 }
