@@ -255,3 +255,16 @@ test "heights that are close together don't cut each other short" {
   screen = new_plan_after("g-120\t5000\t3000\rg-150\t6000\t3000\r")
   expect figures.heights_in(screen) == ["-120", "-150"]
 }
+
+test "a form doesn't cut a height short" {
+  columns = each(80, 81, 200)
+  spots: List<plan.Spot> = [plan.Spot { x: 400 * each(0..=100), y: 7000, height: -88_888 }]
+  var state = App.new(Plan { yard: plan.Yard { width: 40_000 }, spots })
+  var session = ui.Session.new((columns, 24))
+  session.send_keys("i")
+  for figure in figures.all_in(render(edit session, edit state)) {
+    if figure.column < columns - list_width and figure.text.trim_chars(ascii_set("-8")).is_empty() {
+      expect figure.text == "-88888"
+    }
+  }
+}
