@@ -18,6 +18,7 @@
 12. No figure in inches, but the handrails' total, is a whole eighth from its value in millimetres.
 13. My ramp passes only if I can get from the doorway to a turning square with the door open, and across every landing at my least width.
 14. A message that tells me to press `u` is true, and I never lose a plan unwarned.
+15. Every ground height that the drawing shows is the one that I entered there.
 
 ## Other rules
 - The building is a straight wall along the top of a rectangular yard. Obstacles are rectangles, and the ramp turns only by right angles.
@@ -53,5 +54,6 @@
 - `s` selects the last kept landing. My ramp counts as one of the suggestions if it has the same runs and landings in the same places, however I drew it.
 - If `s` finds nothing, it changes nothing. If kept pieces are outside the yard or overlap something, it gives the first such problem from the door down. Otherwise it says that none was found, even if a kept piece is at fault in another way, or the landing at the door would be over 100 m.
 - While a search is shown as working, keys do nothing, except that Esc cancels it, and `q` and Ctrl-C quit.
+- A height's figure is drawn whole, to the right of its dot or else to the left, with a clear cell between it and any other dot, figure or label. If there's no room, it's left out, and the selected height and then the latest get the first choice. Heights in one cell share a dot. A dot that would touch a piece's label or the scale's caption moves up or left by a cell, or else is left out. While a form is open, no figure is drawn across a column that has one of its sides.
 - Lengths go up to 100 m, heights to 10 km either way, slopes from 1:1 to 1:1000, and the post spacing down to 100 mm. A figure outside those is refused.
 - Nothing is saved unless a file is named. Without one, the main screen has a line of its own that says so, and a plan that differs from the first is printed at the end, after a signal too. That leaves the exit code alone. A file that isn't a plan, or that another program has changed, is never overwritten. If the last save fails, the plan is printed and the exit code is 1.

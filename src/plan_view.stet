@@ -5,6 +5,7 @@ import ./document { Document }
 import ./geometry { Heading, Point, Rect }
 import ./plan { Plan }
 import ./review
+import ./survey_view { Mark }
 import ./turning
 
 const faint = Style { dim: true }
@@ -40,17 +41,20 @@ fn Scale.middle_of_cell(self, column: Int, row: Int) -> Point {
   }
 }
 
-pub fn draw(edit frame: Frame, current: Document, zoom: Zoom) {
+// `cuts` are the columns in which the side of something will be drawn over it.
+pub fn draw(edit frame: Frame, current: Document, zoom: Zoom, cuts: [Int] = []) {
   if frame.columns < 3 or frame.rows < 3 { return }
 
   scale = scale_for(frame, current, zoom)
   draw_yard(edit frame, scale, current)
-  frame.put(2, frame.rows - 1, " 1 column = {scale.column_width} mm ", faint)
+  var labels = Set<Point>()
+  caption = " 1 column = {scale.column_width} mm "
+  put_label(edit frame, edit labels, Point { x: 2, y: frame.rows - 1 }, caption, faint)
   for i in 0..current.plan.pieces.size { draw_deck(edit frame, scale, current, i) }
   for i in 0..current.plan.obstacles.size { draw_obstacle(edit frame, scale, current, i) }
   draw_door(edit frame, scale, current)
-  for i in 0..current.plan.spots.size { draw_spot(edit frame, scale, current, i) }
-  for i in 0..current.plan.pieces.size { label_deck(edit frame, scale, current, i) }
+  for i in 0..current.plan.pieces.size { label_deck(edit frame, edit labels, scale, current, i) }
+  survey_view.draw(edit frame, height_marks(scale, current), labels, cuts)
 }
 
 // Fits the yard and the ramp inside a margin of one cell, or zooms in on the selected item.
@@ -91,9 +95,16 @@ fn fill(edit frame: Frame, cells: Rect, glyph: Str, style: Style) {
   for row in shown.north..shown.south { frame.put(shown.west, row, line, style) }
 }
 
-fn put_centered(edit frame: Frame, cells: Rect, text: Str, style: Style) {
-  column = (cells.west + cells.east - text.char_count()).floor_div(2)
-  frame.put(column, (cells.north + cells.south - 1).floor_div(2), text, style)
+// Adds its cells to `labels`, so that the heights can keep clear of them.
+fn put_label(edit frame: Frame, edit labels: Set<Point>, start: Point, text: Str, style: Style) {
+  frame.put(start.x, start.y, text, style)
+  for i in 0..text.char_count() { labels.add(Point { ..start, x: start.x + i }) }
+}
+
+fn put_centered(edit frame: Frame, edit labels: Set<Point>, cells: Rect, text: Str, style: Style) {
+  x = (cells.west + cells.east - text.char_count()).floor_div(2)
+  y = (cells.north + cells.south - 1).floor_div(2)
+  put_label(edit frame, edit labels, Point { x, y }, text, style)
 }
 
 fn draw_yard(edit frame: Frame, scale: Scale, current: Document) {
@@ -137,21 +148,29 @@ pub fn deck_color(current: Document, i: Size) -> Color {
 }
 
 // A landing where a wheelchair has to turn is marked as having the room, or as tight.
-fn label_deck(edit frame: Frame, scale: Scale, current: Document, i: Size) {
+fn label_deck(
+  edit frame: Frame,
+  edit labels: Set<Point>,
+  scale: Scale,
+  current: Document,
+  i: Size,
+) {
   decks = current.review.ramp.decks
   cells = scale.cells(decks[i].place.area)
   number = if current.selected == :piece(i) { "[{i + 1}]" } else { "{i + 1}" }
   if current.review.problems[i].any(found => found is :tight_turn(_) | :shut_off_by_door(_)) {
-    return put_centered(edit frame, cells, "{number}TIGHT", warning)
+    return put_centered(edit frame, edit labels, cells, "{number}TIGHT", warning)
   }
 
   is_turn = decks[i].piece.kind is :landing
     and review.needs_turning_room(current.plan, current.review.ramp.terrain, decks, i)
   style = Style { color: deck_color(current, i), reverse: true, bold: true }
-  if not is_turn { return put_centered(edit frame, cells, number, style) }
+  if not is_turn {
+    return put_centered(edit frame, edit labels, cells, number, style)
+  }
 
   room = if i == 0 { floor_to_mark(current.plan, decks[i].place.area) } else { decks[i].place.area }
-  put_centered(edit frame, scale.cells(room), "{number}↻", style)
+  put_centered(edit frame, edit labels, scale.cells(room), "{number}↻", style)
 }
 
 // The middle of the landing at the door may be behind the open door, where no square counts.
@@ -180,15 +199,19 @@ fn draw_door(edit frame: Frame, scale: Scale, current: Document) {
   }
 }
 
-fn draw_spot(edit frame: Frame, scale: Scale, current: Document, i: Size) {
-  spot = current.plan.spots[i]
-  (column, row) = (scale.column(spot.x), scale.row(spot.y))
-  is_selected = current.selected == :spot(i)
-  style = Style { color: if is_selected { :yellow } else { :usual }, reverse: is_selected }
-  height = "{spot.height}"
-  if column + height.size < frame.columns {
-    frame.put(column, row, "•{height}", style)
-  } else {
-    frame.put(column - height.size, row, "{height}•", style)
+// The selected height comes first, and then the latest.
+fn height_marks(scale: Scale, current: Document) -> List<Mark> {
+  var marks = List<Mark>()
+  for i, spot in reverse current.plan.spots {
+    is_selected = current.selected == :spot(i)
+    mark = Mark {
+      cell: Point { x: scale.column(spot.x), y: scale.row(spot.y) },
+      height: spot.height,
+      style: Style { color: if is_selected { :yellow } else { :usual }, reverse: is_selected },
+    }
+
+    marks.insert(if is_selected { 0 } else { marks.size }, mark)
   }
+
+  marks
 }

@@ -11,6 +11,7 @@ import ./side_view
 import ./wording
 
 const list_width = 33
+const form_width = 60
 const message_rows = 2
 
 // A search lets the screen and the keys have their turn this often.
@@ -96,7 +97,7 @@ fn reader(name: Str, lines: [Text], own_keys: Str = "") -> Bool {
 fn drawing(edit state: App) {
   heading(state.document)
   ui.row(gap: 1, () => {
-    ui.canvas((edit frame) => plan_view.draw(edit frame, state.document, state.zoom))
+    ui.canvas((edit frame) => draw_plan(edit frame, state))
     ui.canvas(width: :fixed(list_width), (edit frame) => draw_items(edit frame, state.document))
   })
 
@@ -108,6 +109,13 @@ fn drawing(edit state: App) {
   line_of_keys()
   handle_keys(edit state)
   if state.draft is not none { form_dialog(edit state) }
+}
+
+// An open form is centred on the screen, and its sides could hide part of a height.
+fn draw_plan(edit frame: Frame, state: App) {
+  left = (frame.columns + 1 + list_width - form_width) / 2
+  cuts: List<Int> = if state.draft is none { [] } else { [left, left + form_width - 1] }
+  plan_view.draw(edit frame, state.document, state.zoom, cuts)
 }
 
 // There's only room for single spaces, so the keys are told from their names by being brighter.
@@ -212,7 +220,7 @@ fn problem_lines(current: Document) -> List<Text> {
 
 fn form_dialog(edit state: App) {
   draft = state.draft else return
-  ui.dialog("form", wording.name(draft.plan, draft.form.item), width: :fixed(60), () => {
+  ui.dialog("form", wording.name(draft.plan, draft.form.item), width: :fixed(form_width), () => {
     for i, field in draft.form.fields { field_row(draft.form, i, field) }
     ui.text(draft.form.complaint, style: bad)
     ui.label("↑↓ field  Enter keep  Esc cancel", style: faint)
