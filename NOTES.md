@@ -1,7 +1,7 @@
 # Notes
 
 ## Open questions
-- **Should the list in inches leave room for rounding between posts?** The posts are the same in both units, and keep to rule 6. But their places are given to the nearest eighth, so two at the full spacing can read as further apart than it, by less than an eighth: at 1500 mm, some read 59 1/8, which is 1501.8. Along a long rail at that spacing, no rounding avoids it without breaking rule 12 or adding posts, so the places are left at the nearest eighth. It can't happen with a spacing that's an exact number of eighths, such as 1524, or 1397 for 55 in.
+- **May a step sideways be spread over several short landings?** Each can then be crossed straight, so the rule for one landing would let through a way of any width. For rule 13, the planner asks that together they're the least width long. It doesn't ask that of any one of them.
 
 ## Rules that must always hold
 1. The rises of my runs add up exactly to the height between the ground at the ramp's foot and the door, in either unit.
@@ -9,7 +9,7 @@
 3. Space that the door sweeps never counts as turning room, however far it opens.
 4. Landings are level, and there's no step anywhere between the door and the ground at the middle of the foot.
 5. If the climb can be shared so that no run is too steep or rises too far, it is.
-6. No handrail is listed shorter than the edge that it guards, in either unit, and no two posts are further apart than I allowed.
+6. No handrail is listed shorter than the edge that it guards, in either unit, and no two posts, as planned in millimetres, are further apart than I allowed.
 7. Between heights measured on one even slope, the ground is that slope, to the nearest millimetre.
 8. My ramp passes only if the lip is within my limit along its whole far end, and I can roll off the middle of that end, within my limits, onto a clear square in my yard.
 9. Every suggestion passes, with my site and limits untouched, and the kept pieces in their size and place.
@@ -47,7 +47,7 @@
 - Widths are clear widths. Rails and posts are given no thickness.
 - Runs have a handrail on both sides. Landings have one on every edge but the wall, the joints and the way out. Lengths follow the slope and are rounded up, with nothing added for bends or extensions.
 - Posts stand at the ends of each rail and evenly between them, and their spacing is measured on the level. A post's height is from the ground to the handrail, with nothing added for a footing.
-- In inches, a handrail's length is rounded up to an eighth, for rule 6. The climb, the rises and a post's heights above the ground are each the difference of two heights that were taken to the nearest eighth, so that they add up, for rules 1 and 4. Equal rises may then be listed an eighth apart. Every other figure is the nearest eighth, but the total, which is the sum of the lengths listed.
+- In inches, a handrail's length is rounded up to an eighth, for rule 6. The climb, the rises and a post's heights above the ground are each the difference of two heights that were taken to the nearest eighth, so that they add up, for rules 1 and 4. Equal rises may then be listed an eighth apart. Every other figure is the nearest eighth, but the total, which is the sum of the lengths listed. That includes the posts' places, even where two then read as further apart than the spacing.
 - A figure in inches is whole inches, a space and a fraction in its lowest terms, without a part that's zero, as in `-7 1/8` and `3/8`. Zero is `0`. If a figure is too wide for its column, that table's columns are spaced afresh to fit the page.
 - Suggestions of equal area are ranked by fewer runs; then by the ways of leaving, compared from the top, in the order straight, right, back right, back left, left; then the near end; then the shorter longest new run; and then longer runs higher up.
 - Two suggestions have the same shape if their first new runs leave the same way, from either end, and their later turns are the same, not counting straight.
