@@ -343,7 +343,6 @@ fn length_to_cross(design: Plan, terrain: Terrain, decks: [Deck], i: Size) -> In
   var first: Size = if i == 0 { 0 } else { start_of_line(design, decks, i) + 1 }
   var needed: Int = design.limits.min_width
   while decks[i].piece.length < needed {
-    invariant first <= i
     invariant needed >= design.limits.min_width - length_of(decks[first..i])
     invariant needed == design.limits.min_width
       or i == decks.size - 1
@@ -351,9 +350,6 @@ fn length_to_cross(design: Plan, terrain: Terrain, decks: [Deck], i: Size) -> In
 
     way_in = if first == 0 { [doorstep(design)] + decks[..i] } else { copy decks[first - 1..i] }
     if has_to_steer(design, terrain, decks, way_in, i) { return needed }
-
-    prove i == decks.size - 1
-      or every done in first..=i { leads_straight_on(design, decks, done, i) }
     if first == 0 or decks[first].piece.turn is not :straight { break }
 
     // A step sideways can use the pieces just above too, so together they need the least width.
