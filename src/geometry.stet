@@ -81,8 +81,7 @@ pub spec fn are_in_line(a: Rect, b: Rect, heading: Heading, width: Int) -> Bool 
   }
 }
 
-// Returns this one, moved sideways by the least that puts all of the narrower in line with the
-// other.
+// Returns this one, moved sideways by the least that puts the narrower in line with the broader.
 pub fn Rect.lined_up_with(self, other: Rect, heading: Heading) -> Rect {
   if heading is :north | :south {
     dx = nearest_to_zero(other.west - @west, other.east - @east)
