@@ -138,3 +138,11 @@ test "a height on its own is drawn in full, wherever it is in the yard" {
   current = Document.new(Plan { ..small_yard(), pieces: [], spots: [spot] })
   expect figures.heights_in(drawing(current)) == ["-120"]
 }
+
+test "of the heights that share a dot, the selected one is drawn, or else the latest" {
+  (item, shown) = each((editing.Item.spot(0), "11"), (editing.Item.door, "22"))
+  spots = [Spot { x: 6000, y: 600, height: 11 }, Spot { x: 6010, y: 600, height: 22 }]
+  var current = Document.new(Plan { ..small_yard(), spots })
+  current.select(item)
+  expect figures.heights_in(drawing(current)) == ["{shown}"]
+}
