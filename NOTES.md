@@ -1,8 +1,5 @@
 # Notes
 
-## Open questions
-- **May a step sideways be spread over several short landings?** Each can then be crossed straight, so the rule for one landing would let through a way of any width. For rule 13, the planner asks that together they're the least width long. It doesn't ask that of any one of them.
-
 ## Rules that must always hold
 1. The rises of my runs add up exactly to the height between the ground at the ramp's foot and the door, in either unit.
 2. My ramp passes only if every run and landing meets the limits that I entered.
@@ -31,7 +28,7 @@
 - A ramp starts with a landing that spans the door, and has a landing between runs and at the bottom. A yard with no ramp doesn't pass.
 - Turning room is needed at the door, on any landing that the door sweeps, where the ramp changes direction, and where no straight way of the least width crosses a landing. That way has to go on in the same line across any landings just above that have no turning room. Turning room is a square, and has to lie on one landing.
 - A landing that can't be crossed in such a straight line has to be at least the least width long. At the door, the line starts at the doorway, and need be no wider than it. On the last landing, it ends at the nearest square that's in line, which has to be clear.
-- A step sideways may be spread over several pieces in a row, where each landing alone is crossed straight. Together they have to be the least width long, and the last landing of them is told the length that would make that up.
+- A step sideways may be spread over several pieces in a row, where each landing alone is crossed straight. Together they have to be the least width long, though no one of them need be, and the last landing of them is told the length that would make that up.
 - A landing that's left by its side has to be as long as the shortest landing in both directions.
 - A door that opens outward sweeps a quarter circle about its hinge. One that folds back sweeps the whole half circle in front of the wall, and a landing that's added at it is made wide enough for that. Double doors count as one leaf.
 - At a door that opens outward and stops at a right angle, a square that's wholly on the far side of the hinge from the doorway counts only if the landing's length is at least the door's width plus the least width. A run may leave behind the door all the same. A tight turn blames the open door only if a square behind it is large enough, and otherwise gives the largest square that counts. Where the door shuts off some of the landing, its number and `↻` are drawn on the square that counts.
