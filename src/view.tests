@@ -1,27 +1,11 @@
-// A Session runs the view with no terminal.
 import clock { FakeClock }
 import ./figures
 import ./plan { Plan }
 import ./samples { in_whole_inches, straight, switchback }
-
-const right = "\x1b[C"
-const left = "\x1b[D"
-const shift_left = "\x1b[1;2D"
-const ctrl_right = "\x1b[1;5C"
-const back_tab = "\x1b[Z"
+import ./screens { Screen, back_tab, ctrl_right, left, right, screen_after, shift_left }
 
 // Each look at the clock takes a millisecond, so a search is spread over many frames.
 with Clock = FakeClock { step: 1 }
-
-fn render(edit session: ui.Session, edit state: App) -> Text {
-  session.render((edit provider) => with ui.View = edit provider { show(edit state) }).text()
-}
-
-fn screen_after(design: Plan, keys: Str) -> Text {
-  var state = App.new(design), session = ui.Session.new((80, 24))
-  session.send_keys(keys)
-  render(edit session, edit state)
-}
 
 test "an empty yard says how to start" {
   screen = screen_after(Plan {}, "")
@@ -41,9 +25,8 @@ test "a ramp is drawn with single keys, and passes once it's long enough" {
 }
 
 fn verdict_color(design: Plan) -> tui.Color {
-  var state = App.new(design), session = ui.Session.new((80, 24))
-  frame = session.render((edit provider) => with ui.View = edit provider { show(edit state) })
-  frame.runs()[0][0].style.color
+  var screen = Screen.of(design)
+  screen.frame().runs()[0][0].style.color
 }
 
 test "the verdict is green only for a ramp that passes" {
@@ -135,13 +118,30 @@ test "no keys break the screen, whatever its size" (
   choices: List<u8>,
   size: (u8, u8),
 ) {
-  var state = App.new(design), session = ui.Session.new((size.0 % 130, size.1 % 50))
-  _ = render(edit session, edit state)
+  var screen = Screen.of(design, (size.0 % 130, size.1 % 50))
+  _ = screen.frame()
   for choice in choices.first_items(20) {
-    events = session.active_events()
-    session.send_event(events[choice % events.size])
-    _ = render(edit session, edit state)
-    if session.has_quit() { return }
+    screen.press_any(choice)
+    if screen.session.has_quit() { return }
+  }
+}
+
+test "whatever is pressed, the warning shows without a file, and hides no message" (
+  design: Plan,
+  choices: List<u8>,
+) {
+  var unsaved = Screen.of(design)
+  for choice in choices.first_items(20) {
+    text = unsaved.text()
+    if unsaved.state.page is :drawing {
+      var with_file = Screen.new(App { ..unsaved.state, saving: :automatic })
+      usual = with_file.text()
+      expect text.contains(no_file) and not usual.contains(no_file)
+      expect usual.lines()[21..].all(line => text.contains(line))
+    }
+
+    unsaved.press_any(choice)
+    if unsaved.session.has_quit() { return }
   }
 }
 
@@ -155,52 +155,6 @@ test "a ground height that's entered again corrects the first" {
 test "entering a ground height twice doesn't change the climb" {
   once = "g0\t1000\rg-120\t5000\r"
   expect screen_after(switchback(), once + each("", "g0\t1000\r")).contains("Climb 510 mm")
-}
-
-// Presses s, and checks that the search shows that it's working.
-fn start_search(edit session: ui.Session, edit state: App) {
-  session.send_keys("s")
-  screen = render(edit session, edit state)
-  expect screen.contains("Searching for ramps") and screen.contains("Esc cancel  q quit")
-}
-
-test "a search goes on by itself, takes no edits, and then draws its first suggestion" {
-  var state = App.new(Plan { door: plan.Door { height: 100 } }), session = ui.Session.new((80, 24))
-  start_search(edit session, edit state)
-  session.send_keys("lrsd")
-  while render(edit session, edit state).contains("Searching") {
-    expect state.document.plan.pieces.is_empty() and state.draft is none
-    session.advance(1ms)
-  }
-
-  screen = render(edit session, edit state)
-  expect screen.contains("Suggestion 1 of 5") and screen.contains("PASSES")
-  expect screen.contains("Run 2      1200×1200 1:12") and screen.contains("s suggest")
-
-  session.send_keys("ss")
-  expect render(edit session, edit state).contains("Suggestion 3 of 5")
-}
-
-test "Esc cancels a search, and leaves the plan as it was" {
-  var state = App.new(switchback()), session = ui.Session.new((80, 24))
-  start_search(edit session, edit state)
-  session.send_keys("\x1b")
-  _ = render(edit session, edit state)
-  session.advance(1s)
-  screen = render(edit session, edit state)
-  expect screen.contains("The search was cancelled.") and not screen.contains("Searching")
-  expect state.document.plan == switchback() and not state.document.undo()
-
-  // What it had found by then isn't taken for the answer.
-  start_search(edit session, edit state)
-}
-
-test "q quits during a search" {
-  var state = App.new(switchback()), session = ui.Session.new((80, 24))
-  start_search(edit session, edit state)
-  session.send_keys("q")
-  _ = render(edit session, edit state)
-  expect session.has_quit() and state.document.plan == switchback()
 }
 
 test "a height that's entered again unchanged replaces nothing, and isn't a step to undo" {
@@ -217,33 +171,52 @@ test "a height that's entered again unchanged replaces nothing, and isn't a step
   expect undone.contains("-80 at 1950,11200") and undone.contains("900 wide at 500")
 }
 
-test "whatever is pressed, the warning shows without a file, and hides no message" (
-  design: Plan,
-  choices: List<u8>,
-) {
-  var unsaved = App.new(design), session = ui.Session.new((80, 24))
-  for choice in choices.first_items(20) {
-    screen = render(edit session, edit unsaved)
-    if unsaved.page is :drawing {
-      var with_file = App { ..unsaved, saving: :automatic }, other = ui.Session.new((80, 24))
-      usual = render(edit other, edit with_file)
-      expect screen.contains(no_file) and not usual.contains(no_file)
-      expect usual.lines()[21..].all(line => screen.contains(line))
-    }
+// Presses s, and checks that the search shows that it's working.
+fn start_search(edit screen: Screen) {
+  text = screen.press("s")
+  expect text.contains("Searching for ramps") and text.contains("Esc cancel  q quit")
+}
 
-    events = session.active_events()
-    session.send_event(events[choice % events.size])
-    _ = render(edit session, edit unsaved)
-    if session.has_quit() { return }
+test "a search goes on by itself, takes no edits, and then draws its first suggestion" {
+  var screen = Screen.of(Plan { door: plan.Door { height: 100 } })
+  start_search(edit screen)
+  screen.session.send_keys("lrsd")
+  while screen.text().contains("Searching") {
+    expect screen.state.document.plan.pieces.is_empty() and screen.state.draft is none
+    screen.session.advance(1ms)
   }
+
+  text = screen.text()
+  expect text.contains("Suggestion 1 of 5") and text.contains("PASSES")
+  expect text.contains("Run 2      1200×1200 1:12") and text.contains("s suggest")
+  expect screen.press("ss").contains("Suggestion 3 of 5")
+}
+
+test "Esc cancels a search, and leaves the plan as it was" {
+  var screen = Screen.of(switchback())
+  start_search(edit screen)
+  _ = screen.press("\x1b")
+  screen.session.advance(1s)
+  text = screen.text()
+  expect text.contains("The search was cancelled.") and not text.contains("Searching")
+  expect screen.state.document.plan == switchback() and not screen.state.document.undo()
+
+  // What it had found by then isn't taken for the answer.
+  start_search(edit screen)
+}
+
+test "q quits during a search" {
+  var screen = Screen.of(switchback())
+  start_search(edit screen)
+  _ = screen.press("q")
+  expect screen.session.has_quit() and screen.state.document.plan == switchback()
 }
 
 // The warning takes a row from the drawing, so this is tried both with a file and without.
 fn new_plan_after(keys: Str) -> Text {
-  var state = App { ..App.new(Plan {}), saving: each(app.Saving.off, :automatic) }
-  var session = ui.Session.new((80, 24))
-  session.send_keys(keys)
-  render(edit session, edit state)
+  var screen = Screen.of(Plan {})
+  screen.state.saving = each(app.Saving.off, :automatic)
+  screen.press(keys)
 }
 
 test "a landing's number doesn't run into the height at its foot" {
@@ -259,10 +232,8 @@ test "heights that are close together don't cut each other short" {
 test "a form doesn't cut a height short" {
   columns = each(80, 81, 200)
   spots: List<plan.Spot> = [plan.Spot { x: 400 * each(0..=100), y: 7000, height: -88_888 }]
-  var state = App.new(Plan { yard: plan.Yard { width: 40_000 }, spots })
-  var session = ui.Session.new((columns, 24))
-  session.send_keys("i")
-  for figure in figures.all_in(render(edit session, edit state)) {
+  var screen = Screen.of(Plan { yard: plan.Yard { width: 40_000 }, spots }, (columns, 24))
+  for figure in figures.all_in(screen.press("i")) {
     if figure.column < columns - list_width and figure.text.trim_chars(ascii_set("-8")).is_empty() {
       expect figure.text == "-88888"
     }
