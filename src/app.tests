@@ -269,6 +269,21 @@ test "if none is found, it says why and changes nothing" {
   expect state.document.plan == design and not state.document.undo()
 }
 
+test "a door too near a corner has no suggestion until its landing is placed by hand" {
+  var state = App.new(Plan { door: Door { x: 299 } })
+  expect suggest(edit state) == "Landing 1 goes outside the yard."
+  expect state.document.plan.pieces.is_empty()
+
+  state = App.new(Plan { door: Door { x: 300 } })
+  expect suggest(edit state) == "Suggestion 1 of 5"
+
+  state = App.new(Plan { door: Door { x: 200 } })
+  state.apply(:add_landing)
+  state.apply(:open(:piece(0)))
+  type_in(edit state, [2400, 1500, -100])
+  expect suggest(edit state) == "Suggestion 1 of 5" and state.document.review.passes()
+}
+
 test "kept pieces that overlap each other are the problem that's given" {
   design = Plan { pieces: [landing(2400), landing(), Piece { ..landing(), turn: :back_left }] }
   var state = with_selected(design, :piece(2))

@@ -69,6 +69,22 @@ test "a fold keeps the slope's length, and goes to the side that has room" {
   expect Review.of(design).problems[..4].all(found => found.is_empty())
 }
 
+test "a fold goes to the right if both sides leave as many problems" {
+  var design = Plan {
+    yard: Yard { width: 12_000, depth: 16_000 },
+    door: Door { x: 5000 },
+    pieces: [landing(2400), run(6000)],
+  }
+
+  expect fold(edit design, :piece(1)) == :piece(3)
+  expect design.pieces[1..]
+    == [run(3000), Piece { ..landing(1500, 2550), shift: 675 }, run(3000, :back_right)]
+
+  var other_side = copy design
+  mirror(edit other_side, :piece(2))
+  expect Review.of(other_side).problem_count() == Review.of(design).problem_count()
+}
+
 type Extent = Int where 1 <= it <= 2000
 data Sketch { turn: plan.Turn, length: Extent, width: Extent, shift: i8 }
 

@@ -500,6 +500,20 @@ test "a square behind the open door counts only if the way past the door has the
   expect messages(design) == []
 }
 
+test "a door on its right hinge shuts off a square to its right" {
+  (length, gap) = each((1500, 600), (2099, 1199))
+  var design = Plan {
+    door: Door { x: 1100, swing: :out_east_hinge },
+    pieces: [Piece { ..landing(length, 2400), shift: -750 }, run(5400, :left), landing(1500, 1200)],
+  }
+
+  expect messages(design)
+    == ["Landing 1 is a tight turn: the way past the open door is {gap}, and needs 1200."]
+
+  design.pieces[0].length = 2100
+  expect Review.of(design).passes()
+}
+
 test "the open door isn't blamed if the square behind it is too small as well" {
   var design = behind_the_door()
   design.limits.turning_room = 1501
@@ -570,4 +584,26 @@ test "so does one whose landing is drawn in two halves, though each has room to 
   expect messages(design) == ["Landing 4 is 700 long, and needs 800."]
   design.pieces[3].length = 800
   expect messages(design) == []
+}
+
+test "a step sideways may be spread over two landings and the run between them" {
+  var design = narrow_fold()
+  design.limits = Limits { min_width: 1500, min_landing: 400, turning_room: 400 }
+  design.pieces = [
+    landing(2400),
+    Piece { ..run(3000), width: 1500 },
+    Piece { ..landing(400, 3300), shift: 900 },
+    Piece { ..run(600), width: 3300 },
+    landing(400, 3300),
+    Piece { ..run(2400), width: 1500, shift: 900 },
+    landing(),
+  ]
+
+  for length in [400, 499] {
+    design.pieces[4].length = length
+    expect messages(design) == ["Landing 5 is {length} long, and needs 500."]
+  }
+
+  design.pieces[4].length = 500
+  expect Review.of(design).passes()
 }

@@ -1,7 +1,7 @@
 import clock { FakeClock }
 import ./figures
-import ./plan { Plan }
-import ./samples { in_whole_inches, straight, switchback }
+import ./plan { Piece, Plan, Spot }
+import ./samples { in_whole_inches, landing, run, straight, switchback }
 import ./screens { Screen, back_tab, ctrl_right, left, right, screen_after, shift_left }
 
 // Each look at the clock takes a millisecond, so a search is spread over many frames.
@@ -69,6 +69,51 @@ test "a figure can be pasted" {
 
 test "a key that can't act says why" {
   expect screen_after(switchback(), "f").contains("Select a run to fold.")
+}
+
+test "a key that can't act on the door or the yard says why, and leaves the plan alone" {
+  (keys, notice) = each(
+    ("x", "This can't be removed."),
+    ("w", "Select a run or a landing first."),
+    ("t", "Select a run or a landing first."),
+    ("m", "Select a run or a landing first."),
+    ("-", "It can't go any further."),
+    ("\t{right}", "Press Enter to change this."),
+  )
+
+  var screen = Screen.of(Plan {})
+  expect screen.press(keys).contains(notice) and screen.state.document.plan == Plan {}
+}
+
+test "the plan can be zoomed in on six times, and no more" {
+  var screen = Screen.of(Plan {})
+  for _ in 0..6 {
+    _ = screen.press("+")
+    expect screen.state.notice == ""
+  }
+
+  expect screen.press("+").contains("It can't go any further.")
+  expect screen.state.document.plan == Plan {}
+}
+
+test "the landing at the door can't be turned" {
+  expect screen_after(Plan {}, "lr{back_tab}t")
+    .contains("Only a piece that leaves a landing can turn.")
+}
+
+test "p lists the problems of a ramp that's unfinished, or that misses the door" {
+  run_alone = screen_after(Plan { pieces: [run(5400)] }, "p")
+  expect run_alone.contains("Run 1 needs a landing above it.")
+  expect run_alone.contains("Run 1 needs a landing below it.")
+  expect run_alone.contains("Run 1 is in the door's swing.")
+
+  expect screen_after(Plan { pieces: [landing(2400)] }, "p")
+    .contains("Landing 1 ends 450 from the ground, with no run to reach it.")
+
+  pieces = [Piece { ..landing(2400), shift: 301 }, run(5400, :left), landing(1500, 1200)]
+  shifted = screen_after(Plan { pieces }, "p")
+  expect shifted.contains("Landing 1 has a handrail in the door's swing.")
+  expect shifted.contains("Landing 1 has to lead straight out from the whole width of the door.")
 }
 
 test "p lists the handrails and posts, and scrolls to the last" {
@@ -171,6 +216,18 @@ test "a height that's entered again unchanged replaces nothing, and isn't a step
   expect undone.contains("-80 at 1950,11200") and undone.contains("900 wide at 500")
 }
 
+test "a height that's edited only replaces another if it's moved to that one's place" {
+  var screen = Screen.of(Plan {})
+  expect not screen.press("g-10\t1000\t1000\rg-20\t2000\t1000\r\r-30\r").contains("Press u")
+  expect screen.press("\r\t1000\r")
+    .contains("This replaces the height that was there. Press u to get that back.")
+  expect screen.state.document.plan.spots == [Spot { x: 1000, y: 1000, height: -30 }]
+
+  _ = screen.press("u")
+  expect screen.state.document.plan.spots
+    == [Spot { x: 1000, y: 1000, height: -10 }, Spot { x: 2000, y: 1000, height: -30 }]
+}
+
 // Presses s, and checks that the search shows that it's working.
 fn start_search(edit screen: Screen) {
   text = screen.press("s")
@@ -231,7 +288,7 @@ test "heights that are close together don't cut each other short" {
 
 test "a form doesn't cut a height short" {
   columns = each(80, 81, 200)
-  spots: List<plan.Spot> = [plan.Spot { x: 400 * each(0..=100), y: 7000, height: -88_888 }]
+  spots: List<Spot> = [Spot { x: 400 * each(0..=100), y: 7000, height: -88_888 }]
   var screen = Screen.of(Plan { yard: plan.Yard { width: 40_000 }, spots }, (columns, 24))
   for figure in figures.all_in(screen.press("i")) {
     if figure.column < columns - list_width and figure.text.trim_chars(ascii_set("-8")).is_empty() {
