@@ -3,6 +3,7 @@ import ./model
 import ./plan { Door, Kind, Obstacle, Piece, Spot, Swing, Turn, Yard }
 import ./rolling
 import ./samples { behind_the_door, landing, narrow_fold, run, straight, switchback }
+import ./tiny_plans
 import ./wording
 
 // Returns each problem with the position of its piece.
@@ -110,195 +111,6 @@ test "a landing that's left by either side has to be long enough both ways" {
   expect problems(design) == []
 }
 
-fn tiny_ramp() -> Plan {
-  Plan {
-    yard: Yard { width: 24, depth: 16 },
-    door: Door { x: 11, width: 3, height: 2 },
-    limits: Limits {
-      steepest: 2.5,
-      max_rise: 2,
-      max_run: 7,
-      min_width: 2,
-      min_landing: 2,
-      turning_room: 3,
-      max_dig: 0,
-    },
-    spots: [Spot { x: 12, y: 14, height: 0 }, Spot { x: 5, y: 5, height: 0 }],
-    obstacles: [Obstacle { x: 17, y: 8, width: 2, depth: 2 }],
-    pieces: [landing(6, 4), Piece { kind: :run, length: 5, width: 2 }, landing(3, 3)],
-  }
-}
-
-fn nearby(edit rng: random.Rng, value: Int, low: Int, high: Int) -> Int {
-  (value + rng.below(5) - 2).clamp(low, high)
-}
-
-fn change_piece(edit rng: random.Rng, edit piece: Piece) {
-  match rng.below(4) {
-    0 => piece.length = nearby(edit rng, piece.length, 1, 9)
-    1 => piece.width = nearby(edit rng, piece.width, 1, 8)
-    2 => piece.shift = nearby(edit rng, piece.shift, -4, 4)
-    else => (piece.turn, piece.shift) = (Turn.all[rng.below(5)], 0)
-  }
-}
-
-fn change_limit(edit rng: random.Rng, edit limits: Limits) {
-  match rng.below(7) {
-    0 => limits.steepest = plan.Hundredths.units(100 + 25 * rng.below(12))
-    1 => limits.max_rise = 1 + rng.below(3)
-    2 => limits.max_run = 3 + rng.below(6)
-    3 => limits.min_width = 1 + rng.below(3)
-    4 => limits.min_landing = 1 + rng.below(4)
-    5 => limits.turning_room = 2 + rng.below(3)
-    else => limits.max_dig = rng.below(2)
-  }
-}
-
-fn change(edit rng: random.Rng, edit design: Plan) {
-  at = rng.below(design.pieces.size)
-  (x, y) = (rng.below(24), rng.below(16))
-  piece = Piece { kind: Kind.all[rng.below(2)], length: 1 + rng.below(5), width: 2 + rng.below(4) }
-  match rng.below(20) {
-    0 => design.door.x = nearby(edit rng, design.door.x, 0, 20)
-    1 => design.door = Door {
-      ..design.door,
-      width: 1 + rng.below(5),
-      swing: Swing.all[rng.below(5)],
-    }
-    2 => design.door.height = nearby(edit rng, design.door.height, -3, 5)
-    3 => design.spots[rng.below(2)] = Spot { x, y, height: rng.below(4) - 1 }
-    4 => design.obstacles[0] = Obstacle { x, y, width: 1 + rng.below(3), depth: 1 + rng.below(3) }
-    5 | 6 => change_limit(edit rng, edit design.limits)
-    7 | 8 => design.pieces.insert(at + rng.below(2), piece)
-    9 => if design.pieces.size > 1 { _ = design.pieces.remove(at) }
-    else => change_piece(edit rng, edit design.pieces[at])
-  }
-}
-
-// Random plans hardly ever pass, so this wanders among those that do, and tries their neighbours.
-test "a ramp passes exactly when the plain model says so" (seed: u64) {
-  var rng = random.new(seed), good = tiny_ramp(), passed = 0
-  for _ in 0..300 {
-    var design = copy good
-    for _ in 0..=rng.below(2) { change(edit rng, edit design) }
-    is_good = model.passes(design)
-    expect (design, Review.of(design).passes()) == (design, is_good)
-    if is_good { (good, passed) = (design, passed + 1) }
-  }
-
-  expect 0 < passed < 300
-}
-
-test "a row of landings passes exactly when the plain model says so" (seed: u64) {
-  var rng = random.new(seed)
-  for _ in 0..50 {
-    var design = Plan { ..tiny_ramp(), yard: Yard { width: 24, depth: 30 }, spots: [] }
-    design.pieces.truncate(2)
-    for _ in 0..=rng.below(4) {
-      design.pieces.push(Piece {
-        ..landing(2 + rng.below(2), 2 + rng.below(5)),
-        shift: rng.below(3) - 1,
-      })
-    }
-
-    foot = layout.lay_out(design).foot
-    design.obstacles = [Obstacle { x: 9 + rng.below(7), y: foot.y, width: 1, depth: 1 }]
-    expect (design, Review.of(design).passes()) == (design, model.passes(design))
-  }
-}
-
-test "landings in a door's swing pass exactly when the plain model says so" (seed: u64) {
-  var rng = random.new(seed)
-  for _ in 0..50 {
-    var design = Plan { ..tiny_ramp(), spots: [], obstacles: [], pieces: [] }
-    design.door = Door { x: 10, width: 2 + rng.below(4), height: 0, swing: Swing.all[rng.below(4)] }
-    design.limits.turning_room = 2
-    for _ in 0..=rng.below(3) {
-      design.pieces.push(Piece {
-        ..landing(2 + rng.below(3), 4 + rng.below(7)),
-        shift: rng.below(5) - 2,
-      })
-    }
-
-    expect (design, Review.of(design).passes()) == (design, model.passes(design))
-  }
-}
-
-test "a landing at any door passes exactly when the plain model says so" (seed: u64) {
-  var rng = random.new(seed)
-  for _ in 0..100 {
-    var design = Plan { ..tiny_ramp(), spots: [], obstacles: [] }
-    design.door = Door { x: 10, width: 1 + rng.below(4), height: 0, swing: Swing.all[rng.below(5)] }
-    (design.limits.min_width, design.limits.turning_room) = (1 + rng.below(4), 1 + rng.below(4))
-    design.pieces = [
-      Piece { ..landing(2 + rng.below(6), 3 + rng.below(6)), shift: rng.below(7) - 3 },
-    ]
-    expect (design, Review.of(design).passes()) == (design, model.passes(design))
-  }
-}
-
-// The least width is above the other limits, and most landings are shorter than it.
-fn with_short_landings(edit rng: random.Rng) -> Plan {
-  width = 3 + rng.below(2)
-  var design = Plan {
-    yard: Yard { width: 40, depth: 30 },
-    door: Door { x: 18, width: 1 + rng.below(5), height: 0, swing: :inward },
-    limits: Limits { min_width: width, min_landing: 1, turning_room: 1 + rng.below(2) },
-  }
-
-  for _ in 0..=rng.below(3) {
-    leaves_landing = not design.pieces.is_empty()
-    turn = if leaves_landing and rng.below(4) == 0 { Turn.all[rng.below(5)] } else { Turn.straight }
-    var next = Piece { ..landing(1 + rng.below(width + 1), width + rng.below(7)), turn }
-    if leaves_landing and rng.below(2) == 0 {
-      shift = rng.below(5) - 2
-      design.pieces.push(Piece {
-        ..run(1 + rng.below(3), turn),
-        width: width + rng.below(2),
-        shift,
-      })
-
-      next.turn = :straight
-    }
-
-    design.pieces.push(Piece { ..next, shift: rng.below(5) - 2 })
-  }
-
-  // Two more in a row leave room to step sideways between the pieces at their ends.
-  if rng.below(2) == 0 {
-    at = rng.below(design.pieces.size + 1)
-    for _ in 0..2 {
-      design.pieces.insert(at, landing(1 + rng.below(2), width + 6))
-    }
-  }
-
-  foot = layout.lay_out(design).foot
-  (x, y) = ((foot.x + rng.below(9) - 4).abs(), (foot.y + rng.below(3)).abs())
-  design.obstacles.push(Obstacle { x, y, width: 1, depth: 1 })
-  design
-}
-
-test "a square of the least width can roll all the way down a ramp that passes" (seed: u64) {
-  var rng = random.new(seed), passed = 0
-  for _ in 0..300 {
-    design = with_short_landings(edit rng)
-    if not Review.of(design).passes() { continue }
-
-    expect (design, rolling.can_get_through(design)) == (design, true)
-    passed += 1
-  }
-
-  expect passed > 0
-}
-
-test "short landings pass exactly when the plain model says so" (seed: u64) {
-  var rng = random.new(seed)
-  for _ in 0..100 {
-    design = with_short_landings(edit rng)
-    expect (design, Review.of(design).passes()) == (design, model.passes(design))
-  }
-}
-
 test "the last landing needs turning room if the way out is to one side of an obstacle" {
   (side, turn) = (each(1, -1), each(Turn.straight, Turn.left))
   var design = Plan {
@@ -403,26 +215,6 @@ test "a narrow drain that crosses the far end is found, though it was measured e
   section = [(1280, 0), (1300, -60), (1320, 0), (2700, 0)]
   design = straight(section.map(((x, height)) => (x, 9000, height)))
   expect problems(design) == [(2, :lip(60))]
-}
-
-test "a ramp that ends on rough ground passes exactly when the plain model says so" (seed: u64) {
-  var rng = random.new(seed)
-  for _ in 0..50 {
-    var design = Plan { ..tiny_ramp(), spots: [], obstacles: [] }
-    design.yard = Yard { width: 22 + rng.below(8), depth: 14 + rng.below(8) }
-    design.limits = Limits { ..design.limits, max_dig: 9, max_lip: rng.below(3) }
-    design.pieces[1].turn = [Turn.straight, :left, :right][rng.below(3)]
-    design.pieces[2] = Piece { ..landing(2, 2 + rng.below(5)), shift: rng.below(5) - 2 }
-
-    foot = layout.lay_out(design).foot
-    design.spots.push(Spot { x: foot.x, y: foot.y, height: 0 })
-    for _ in 0..rng.below(5) {
-      (x, y) = (foot.x + rng.below(7) - 3, foot.y + rng.below(7) - 3)
-      design.spots.push(Spot { x: x.abs(), y: y.abs(), height: rng.below(7) - 3 })
-    }
-
-    expect (design, Review.of(design).passes()) == (design, model.passes(design))
-  }
 }
 
 test "the way out may touch the yard's edge, but not cross it" {
@@ -606,4 +398,61 @@ test "a step sideways may be spread over two landings and the run between them" 
 
   design.pieces[4].length = 500
   expect Review.of(design).passes()
+}
+
+// Expects the verdict to be the plain model's, and returns whether it's a pass.
+fn agreed_verdict(design: Plan) -> Bool {
+  is_good = model.passes(design)
+  expect (design, Review.of(design).passes()) == (design, is_good)
+  is_good
+}
+
+fn compare_with_model(seed: u64, count: Int, generate: fn(edit random.Rng) -> Plan) {
+  var rng = random.new(seed)
+  for _ in 0..count { _ = agreed_verdict(generate(edit rng)) }
+}
+
+// Random plans hardly ever pass, so this wanders among those that do, and tries their neighbours.
+test "a ramp passes exactly when the plain model says so" (seed: u64) {
+  var rng = random.new(seed), good = tiny_plans.tiny_ramp(), passed = 0
+  for _ in 0..300 {
+    var design = copy good
+    for _ in 0..=rng.below(2) { tiny_plans.change(edit rng, edit design) }
+    if agreed_verdict(design) { (good, passed) = (design, passed + 1) }
+  }
+
+  expect 0 < passed < 300
+}
+
+test "a row of landings passes exactly when the plain model says so" (seed: u64) {
+  compare_with_model(seed, 50, tiny_plans.with_row_of_landings)
+}
+
+test "landings in a door's swing pass exactly when the plain model says so" (seed: u64) {
+  compare_with_model(seed, 50, tiny_plans.with_landings_in_swing)
+}
+
+test "a landing at any door passes exactly when the plain model says so" (seed: u64) {
+  compare_with_model(seed, 100, tiny_plans.with_one_landing)
+}
+
+test "short landings pass exactly when the plain model says so" (seed: u64) {
+  compare_with_model(seed, 100, tiny_plans.with_short_landings)
+}
+
+test "a ramp that ends on rough ground passes exactly when the plain model says so" (seed: u64) {
+  compare_with_model(seed, 50, tiny_plans.with_rough_ground)
+}
+
+test "a square of the least width can roll all the way down a ramp that passes" (seed: u64) {
+  var rng = random.new(seed), passed = 0
+  for _ in 0..300 {
+    design = tiny_plans.with_short_landings(edit rng)
+    if not Review.of(design).passes() { continue }
+
+    expect (design, rolling.can_get_through(design)) == (design, true)
+    passed += 1
+  }
+
+  expect passed > 0
 }
