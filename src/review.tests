@@ -161,7 +161,7 @@ test "a step sideways is still a turn if its landing is drawn in two halves" {
   expect problems(design) == []
 }
 
-test "so is a way out to one side of an obstacle" {
+test "a step sideways to the way out is still a turn if the last landing is drawn in two halves" {
   design = Plan {
     door: Door { x: 4000, height: 100 },
     limits: Limits { min_landing: 700 },
@@ -205,7 +205,7 @@ test "the ground under each wheel has to be within the greatest lip" {
   expect problems(with_corner_at(200)).has((2, :lip(200)))
 }
 
-test "so does the ground at the corner of a wide landing" {
+test "the ground at the corner of a wide landing has to be within the greatest lip" {
   var design = straight([(5450, 11_200, 0), (7000, 11_200, 0), (8450, 11_200, -900)])
   (design.door.x, design.pieces[2].width) = (5000, 6000)
   expect problems(design) == [(2, :lip(900))]
@@ -237,7 +237,7 @@ test "a hollow in the middle of the way out is found, though its edges are level
     == [(2, :no_way_out(:too_steep))]
 }
 
-test "so is a narrow drain that crosses it, and was measured elsewhere" {
+test "a narrow drain that crosses the way out is found, though it was measured elsewhere" {
   design = straight([(0, 11_700, 0), (0, 11_800, -150), (0, 11_900, 0)])
   expect problems(design) == [(2, :no_way_out(:too_steep))]
 }
@@ -271,7 +271,7 @@ test "the floor behind the hinge of a door that folds back isn't turning room" {
   expect problems(design) == []
 }
 
-test "nor can it fold back through a handrail" {
+test "the door can't fold back through a handrail" {
   door = Door { swing: each(Swing.back_west_hinge, Swing.back_east_hinge) }
   expect problems(Plan { ..straight(), door }) == [(0, :door_hits_rail)]
 }
@@ -344,7 +344,7 @@ fn straight_through() -> Plan {
   design
 }
 
-test "a landing that's crossed straight doesn't" {
+test "a landing that's crossed straight may be shorter than the least width" {
   var design = straight_through()
   expect messages(design) == []
   (design.door.swing, design.pieces[0].length) = (:out_west_hinge, 2400)
@@ -360,7 +360,7 @@ test "at the door, the straight line starts at the doorway, and need be no wider
   expect messages(design) == ["Landing 1 is 1200 long, and needs 1500."]
 }
 
-test "a step sideways to the way out takes the least width too" {
+test "a last landing has to be the least width long if the way out is a step sideways" {
   var design = straight_through()
   design.pieces[4] = Piece { ..landing(1200, 4500), shift: 1500 }
   expect messages(design) == []
@@ -368,7 +368,7 @@ test "a step sideways to the way out takes the least width too" {
   expect messages(design) == ["Landing 5 is 1200 long, and needs 1500."]
 }
 
-test "so does one whose landing is drawn in two halves, though each has room to turn" {
+test "a step sideways over two landings takes the least width, though each has room to turn" {
   var design = narrow_fold()
   design.limits = Limits { ..design.limits, min_landing: 700, turning_room: 700 }
   (design.pieces[2].length, design.pieces[3].turn, design.pieces[3].shift) = (700, :straight, 900)

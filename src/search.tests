@@ -88,7 +88,9 @@ test "the suggestions are those of a plain model that tries every ramp" (seed: u
 }
 
 // The kept landings may be too short to fold on, or to get past the open door.
-test "so are those below short landings that were drawn by hand" (seed: u64) {
+test "the suggestions below a short landing that was drawn by hand are the plain model's" (
+  seed: u64,
+) {
   set_time_limit(300s)
   var rng = random.new(seed)
   var kept = Plan { ..small_site(edit rng), spots: [], obstacles: [] }
@@ -106,7 +108,7 @@ test "so are those below short landings that were drawn by hand" (seed: u64) {
 }
 
 // These are too narrow for the corners of a piece or of a way out to find.
-test "so are those among drains and ridges" (seed: u64) {
+test "the suggestions among drains and ridges are the plain model's" (seed: u64) {
   set_time_limit(300s)
   var rng = random.new(seed)
   var kept = Plan { ..small_site(edit rng), spots: [] }

@@ -33,7 +33,7 @@ test "crowded points are joined as they should be" (places: List<(Station, Stati
   expect_delaunay(in_order(places.map(((x, y)) => Point { x: x * scale, y: y * scale })))
 }
 
-test "so are scattered ones" (places: List<(Distance, Distance)>) {
+test "scattered points are joined as they should be" (places: List<(Distance, Distance)>) {
   expect_delaunay(in_order(places.map(((x, y)) => Point { x, y })))
 }
 
