@@ -1,14 +1,10 @@
 import ./layout
 import ./plan { Yard }
-import ./samples { landing, run, switchback }
+import ./samples { landing, switchback, with_post_at }
 
 fn clashes(design: Plan, i: Size) -> List<Problem> {
   ramp = layout.lay_out(design)
   clashes_of(design, ramp.terrain, ramp.decks, i)
-}
-
-fn with_post_at(x: u16, y: u16) -> Plan {
-  Plan { ..switchback(), obstacles: [Obstacle { x, y, width: 100, depth: 100 }] }
 }
 
 test "a ramp may touch the yard's edge, but not cross it" {
@@ -67,17 +63,4 @@ test "a bank that comes over an edge is found, though the corners are clear" {
   }
 
   expect clashes(design, 1).any(found => found is :buried(_))
-}
-
-test "the way out has to be clear of obstacles, the ramp and the building" {
-  expect clashes(with_post_at(1700, 3000), 4) == []
-  expect clashes(with_post_at(1701, 3000), 4) == [:no_way_out(:blocked)]
-
-  var design = Plan { pieces: [landing(2400), run(5400, :left), landing(), landing(1000)] }
-  design.pieces[3].turn = :left
-  expect clashes(design, 3) == [:no_way_out(:blocked)]
-
-  design = switchback()
-  design.pieces[4].shift = 101
-  expect clashes(design, 4).has(:no_way_out(:blocked))
 }

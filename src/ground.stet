@@ -3,6 +3,9 @@ import ./geometry { Point, Rect, twice_area }
 import ./plan { Spot }
 import ./triangulation
 
+// The verdict tries the ground at least this often along an edge, in millimetres.
+pub const sample_gap = 250
+
 // A measured place. Its height is `total / count`, which is kept exact.
 data Mark { point: Point, total: Int, count: Int }
 

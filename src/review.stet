@@ -7,6 +7,7 @@ import ./plan { Limits, Piece, Plan }
 import ./problem { Problem }
 import ./rails
 import ./turning
+import ./way_out
 
 // `problems` has a list for each deck.
 pub type Review { pub readonly ramp: Layout, pub readonly problems: List<List<Problem>> }
@@ -39,7 +40,7 @@ pub fn Review.of(design: Plan) -> Review {
   // No wheel meets more than the greatest lip, wherever it leaves the far end.
   claim if result.passes() {
     result.ramp.decks.last() is some(last)
-      and clashes.is_within_lip(last, result.ramp.terrain, design.limits.max_lip)
+      and way_out.is_within_lip(last, result.ramp.terrain, design.limits.max_lip)
   }
 
   // There's no step where one piece meets the next.
@@ -115,7 +116,7 @@ spec fn needs_no_sidestep(design: Plan, terrain: Terrain, decks: [Deck]) -> Bool
   })
     and decks.last() is some(last)
     and any exit: Rect {
-      clashes.is_way_out(exit, design, terrain, decks, last) and every from in 0..decks.size {
+      way_out.is_way_out(exit, design, terrain, decks, last) and every from in 0..decks.size {
         if is_cramped_between(design, decks, from, decks.size) {
           geometry.are_in_line(exit, decks[from].place.area, last.place.heading, width)
         }
@@ -184,6 +185,8 @@ spec fn meets_limits(design: Plan, terrain: Terrain, decks: [Deck], i: Int) -> B
     and decks[i].piece.width >= design.limits.min_width
     and is_joined(design, decks, i)
     and clashes.fits_site(design, terrain, decks, i)
+    and (i < decks.size - 1 or way_out.is_within_lip(decks[i], terrain, design.limits.max_lip))
+    and (i < decks.size - 1 or way_out.has_way_out(design, terrain, decks, decks[i]))
     and match decks[i].piece.kind {
       :run => is_good_run(design, decks, i)
       :landing => is_good_landing(design, terrain, decks, i)
@@ -225,7 +228,7 @@ spec fn is_crossed_without_turning(design: Plan, terrain: Terrain, decks: [Deck]
   any start in 0..i {
     is_start_of_line(design, decks, start, i)
       and if i == decks.size - 1 {
-        clashes.has_straight_way_out(design, terrain, decks, decks[start..i], decks[i])
+        way_out.has_straight_way_out(design, terrain, decks, decks[start..i], decks[i])
       } else {
         decks[i + 1].piece.turn is :straight and every j in start..i {
           is_ahead_of(decks[j], decks[i + 1], decks[i].place.heading, design.limits)
@@ -286,7 +289,12 @@ fn problems_of(design: Plan, terrain: Terrain, decks: [Deck], i: Size) -> List<P
 
   if decks[i].piece.width < design.limits.min_width { found.push(:too_narrow) }
   if joint_problem(design, decks, i) is some(joint) { found.push(joint) }
-  found + clashes.clashes_of(design, terrain, decks, i)
+  found.append(clashes.clashes_of(design, terrain, decks, i))
+  if i == decks.size - 1 {
+    found.append(way_out.problems_of(design, terrain, decks, decks[i]))
+  }
+
+  found
 }
 
 fn run_problems(design: Plan, decks: [Deck], i: Size) -> List<Problem> {
@@ -399,8 +407,8 @@ fn has_to_steer(design: Plan, terrain: Terrain, decks: [Deck], way_in: [Deck], i
   require i < decks.size
 
   place = decks[i].place
-  below = decks.get(i + 1)
-    else return clashes.is_exit_to_one_side(design, terrain, decks, way_in, decks[i])
+  below =
+    decks.get(i + 1) else return way_out.is_to_one_side(design, terrain, decks, way_in, decks[i])
   below.piece.turn is not :straight
     or way_in.any(
       above => above.place.area.common_breadth(below.place.area, place.heading)
@@ -507,7 +515,7 @@ proof fn good_decks_need_no_sidestep(design: Plan, terrain: Terrain, decks: [Dec
     prove is_crossed_without_turning(design, terrain, decks, last)
     prove every start in 0..last {
       if is_start_of_line(design, decks, start, last) {
-        clashes.is_straight(decks[start..last], decks[last].place, design.limits.min_width)
+        way_out.is_straight(decks[start..last], decks[last].place, design.limits.min_width)
           and every from in 0..last {
             if is_cramped_between(design, decks, from, decks.size) { start <= from }
           }
@@ -524,7 +532,7 @@ proof fn line_is_straight(design: Plan, terrain: Terrain, decks: [Deck], start: 
   require layout.is_chain(decks) and is_start_of_line(design, decks, start, i)
   require every j in 0..decks.size { meets_limits(design, terrain, decks, j) }
 
-  claim clashes.is_straight(decks[start..i], decks[i].place, design.limits.min_width)
+  claim way_out.is_straight(decks[start..i], decks[i].place, design.limits.min_width)
 
   prove every to in start + 1..=i {
     every from in start..to {

@@ -4,14 +4,7 @@ import ./plan { Door, Kind, Obstacle, Piece, Spot, Swing, Turn, Yard }
 import ./rolling
 import ./samples { behind_the_door, landing, narrow_fold, run, straight, switchback }
 import ./tiny_plans
-import ./wording
-
-// Returns each problem with the position of its piece.
-fn problems(design: Plan) -> List<(Int, Problem)> {
-  var all = List<(Int, Problem)>()
-  for i, found in Review.of(design).problems { all.append(found.map(each => (Int(i), each))) }
-  all
-}
+import ./verdicts { messages, problems }
 
 fn under(limits: Limits) -> List<(Int, Problem)> { problems(Plan { ..switchback(), limits }) }
 
@@ -189,59 +182,6 @@ test "the door can't swing into a handrail" {
   expect problems(design) == []
 }
 
-fn with_corner_at(height: Int) -> Plan {
-  straight([(1950, 11_200, 0), (2700, 11_200, 0), (1200, 11_200, height)])
-}
-
-test "the ground under each wheel has to be within the greatest lip" {
-  sign = each(1, -1)
-  for height in [20, 21, 200] {
-    expect Review.of(with_corner_at(sign * height)).ramp.climb == 450
-  }
-
-  expect problems(with_corner_at(sign * 20)) == []
-  expect problems(with_corner_at(sign * 21)) == [(2, :lip(21))]
-  expect problems(with_corner_at(-200)) == [(2, :lip(200)), (2, :no_way_out(:too_steep))]
-  expect problems(with_corner_at(200)).has((2, :lip(200)))
-}
-
-test "the ground at the corner of a wide landing has to be within the greatest lip" {
-  var design = straight([(5450, 11_200, 0), (7000, 11_200, 0), (8450, 11_200, -900)])
-  (design.door.x, design.pieces[2].width) = (5000, 6000)
-  expect problems(design) == [(2, :lip(900))]
-}
-
-test "a narrow drain that crosses the far end is found, though it was measured elsewhere" {
-  section = [(1280, 0), (1300, -60), (1320, 0), (2700, 0)]
-  design = straight(section.map(((x, height)) => (x, 9000, height)))
-  expect problems(design) == [(2, :lip(60))]
-}
-
-test "the way out may touch the yard's edge, but not cross it" {
-  expect problems(Plan { ..straight(), yard: Yard { depth: 12_400 } }) == []
-  expect problems(Plan { ..straight(), yard: Yard { depth: each(12_399, 11_200) } })
-    == [(2, :no_way_out(:outside_yard))]
-}
-
-fn with_way_out_to(height: Int) -> Plan { straight([(1950, 11_200, 0), (1950, 12_400, height)]) }
-
-test "the way out may fall or rise by the lip and the steepest slope, and no more" {
-  expect problems(with_way_out_to(each(-120, 120))) == []
-  expect problems(with_way_out_to(each(-800, -121, 121))) == [(2, :no_way_out(:too_steep))]
-}
-
-test "a hollow in the middle of the way out is found, though its edges are level" {
-  corners = [(1350, 11_200, 0), (2550, 11_200, 0), (1350, 12_400, 0), (2550, 12_400, 0)]
-  expect problems(straight([(1950, 11_800, -70)][..] + corners[..])) == []
-  expect problems(straight([(1950, 11_800, -71)][..] + corners[..]))
-    == [(2, :no_way_out(:too_steep))]
-}
-
-test "a narrow drain that crosses the way out is found, though it was measured elsewhere" {
-  design = straight([(0, 11_700, 0), (0, 11_800, -150), (0, 11_900, 0)])
-  expect problems(design) == [(2, :no_way_out(:too_steep))]
-}
-
 test "the last landing needs turning room if the ground straight ahead is too steep" {
   var design =
     straight([(4350, 10_900, 0), (4350, 12_100, 0), (3150, 10_900, 0), (3150, 12_100, 0)])
@@ -274,11 +214,6 @@ test "the floor behind the hinge of a door that folds back isn't turning room" {
 test "the door can't fold back through a handrail" {
   door = Door { swing: each(Swing.back_west_hinge, Swing.back_east_hinge) }
   expect problems(Plan { ..straight(), door }) == [(0, :door_hits_rail)]
-}
-
-fn messages(design: Plan) -> List<Text> {
-  judged = Review.of(design)
-  List.filled_by(design.pieces.size, i => wording.problems_of(design, judged, i)).join([])
 }
 
 test "a square behind the open door counts only if the way past the door has the least width" {

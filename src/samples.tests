@@ -1,5 +1,5 @@
 // Plans and pieces that several modules' tests share.
-import ./plan { Door, Height, Length, Limits, Piece, Plan, Spot, Turn, Yard }
+import ./plan { Door, Height, Length, Limits, Obstacle, Piece, Plan, Spot, Turn, Yard }
 
 pub fn run(length: Length, turn: Turn = :straight) -> Piece {
   Piece { kind: :run, length, width: 1200, turn }
@@ -20,6 +20,11 @@ pub fn switchback() -> Plan {
       landing(1500, 1200),
     ],
   }
+}
+
+// The switchback, with a post 100 square in the yard.
+pub fn with_post_at(x: u16, y: u16) -> Plan {
+  Plan { ..switchback(), obstacles: [Obstacle { x, y, width: 100, depth: 100 }] }
 }
 
 // Goes straight out from the door, to a far end from 1200,11200 to 2700,11200. Each ground height

@@ -3,9 +3,10 @@
 import ./clashes
 import ./ground { Terrain }
 import ./layout { Deck, Place }
-import ./plan { Length, Piece, Plan }
+import ./plan { Length, Limits, Piece, Plan }
 import ./review { Review }
 import ./routes { Leg, length_step, shortest_run }
+import ./way_out
 
 pub type Sieve {
   kept: Plan,
@@ -63,28 +64,48 @@ pub fn Sieve.may_end_at(self, last: Place, lengths: [Length]) -> Bool {
 
   piece = Piece { kind: :landing, length: limits.min_landing, width: limits.min_width }
   deck = Deck { piece, place: last, top: level, rise: 0 }
-  not clashes.has_bad_corner_at_way_out(deck, limits, @terrain)
-    and not clashes.has_buried_corner(deck, limits, @terrain)
+  not has_bad_corner_at_way_out(deck, limits, @terrain)
+    and not has_buried_corner(deck, limits, @terrain)
     and not @dead_ends.has(last)
 }
 
 // Tries the whole ramp against the ground.
 pub fn Sieve.may_pass(edit self, added: [Piece]) -> Bool {
+  decks = @decks_with(added)
+  if decks.any(deck => has_buried_corner(deck, @kept.limits, @terrain)) { return false }
+
+  last = decks.size - 1
+  for i in 0..last {
+    if not clashes.clashes_of(@kept, @terrain, decks, i).is_empty() { return false }
+  }
+
+  at_foot = way_out.problems_of(@kept, @terrain, decks, decks[last])
+  if at_foot.any(problem => problem is :lip(_) | :no_way_out(:too_steep)) {
+    @dead_ends.add(decks[last].place)
+  }
+
+  at_foot.is_empty() and clashes.clashes_of(@kept, @terrain, decks, last).is_empty()
+}
+
+// Gives the decks that `lay_out` would, without making the terrain again for every ramp.
+fn Sieve.decks_with(self, added: [Piece]) -> List<Deck> {
+  // Placing the pieces doesn't need the heights or the obstacles, so those aren't copied.
   var bare = Plan { door: @kept.door, limits: @kept.limits, pieces: copy @kept.pieces }
   bare.pieces.extend(added)
   places = layout.place_all(bare)
   climb = bare.door.height - @terrain.height_at(places[places.size - 1].far_end())
-  decks = layout.decks_of(bare, places, climb)
-  if decks.any(deck => clashes.has_buried_corner(deck, bare.limits, @terrain)) { return false }
+  layout.decks_of(bare, places, climb)
+}
 
-  for i, deck in decks {
-    found = clashes.clashes_of(@kept, @terrain, decks, i)
-    if found.any(problem => problem is :lip(_) | :no_way_out(:too_steep)) {
-      @dead_ends.add(deck.place)
-    }
+// The verdict tries the corners among many other places.
+fn has_buried_corner(deck: Deck, limits: Limits, terrain: Terrain) -> Bool {
+  deck.place.area.corners()
+    .any(corner => terrain.height_at(corner) - deck.height_at(corner) > limits.max_dig)
+}
 
-    if not found.is_empty() { return false }
-  }
-
-  true
+// The near corners of the way out are on the far end, and so they try the lip too.
+fn has_bad_corner_at_way_out(last: Deck, limits: Limits, terrain: Terrain) -> Bool {
+  way_out.square_beyond(last.place, limits.min_width)
+    .corners()
+    .any(corner => way_out.excess_at(corner, limits, terrain, last) > 0)
 }
