@@ -3,8 +3,6 @@ import extra/tui { Color, Frame, Style }
 import ./app { Zoom }
 import ./document { Document }
 import ./geometry { Heading, Point, Rect }
-import ./plan { Plan }
-import ./review
 import ./survey_view { Mark }
 import ./turning
 
@@ -155,28 +153,16 @@ fn label_deck(
   current: Document,
   i: Size,
 ) {
-  decks = current.review.ramp.decks
-  cells = scale.cells(decks[i].place.area)
   number = if current.selected == :piece(i) { "[{i + 1}]" } else { "{i + 1}" }
-  if current.review.problems[i].any(found => found is :tight_turn(_) | :shut_off_by_door(_)) {
-    return put_centered(edit frame, edit labels, cells, "{number}TIGHT", warning)
+  whole = current.review.ramp.decks[i].place.area
+  usual = Style { color: deck_color(current, i), reverse: true, bold: true }
+  (area, text, style) = match current.review.turns[i] {
+    none => (whole, number, usual)
+    some(:enough(floor)) => (floor, "{number}↻", usual)
+    some(:tight(_)) => (whole, "{number}TIGHT", warning)
   }
 
-  is_turn = decks[i].piece.kind is :landing
-    and review.needs_turning_room(current.plan, current.review.ramp.terrain, decks, i)
-  style = Style { color: deck_color(current, i), reverse: true, bold: true }
-  if not is_turn {
-    return put_centered(edit frame, edit labels, cells, number, style)
-  }
-
-  room = if i == 0 { floor_to_mark(current.plan, decks[i].place.area) } else { decks[i].place.area }
-  put_centered(edit frame, edit labels, scale.cells(room), "{number}↻", style)
-}
-
-// The middle of the landing at the door may be behind the open door, where no square counts.
-fn floor_to_mark(design: Plan, landing: Rect) -> Rect {
-  if not turning.shuts_off_floor(design.door, landing, design.limits.min_width) { return landing }
-  review.room_at_door(design, landing) else panic("a landing that isn't tight has a square")
+  put_centered(edit frame, edit labels, scale.cells(area), text, style)
 }
 
 fn draw_door(edit frame: Frame, scale: Scale, current: Document) {

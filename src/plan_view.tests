@@ -1,7 +1,7 @@
 import random
 import ./editing
 import ./figures
-import ./plan { Obstacle, Spot, Yard }
+import ./plan { Obstacle, Plan, Spot, Yard }
 import ./samples { behind_the_door, switchback }
 
 fn drawing(current: Document, zoom: Zoom = 0) -> Text {

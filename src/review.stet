@@ -6,12 +6,17 @@ import ./layout { Deck, Layout }
 import ./plan { Limits, Piece, Plan }
 import ./problem { Problem }
 import ./rails
-import ./turning
+import ./turning { Room }
 import ./way_out
 
-// `problems` has a list for each deck.
-pub type Review { pub readonly ramp: Layout, pub readonly problems: List<List<Problem>> }
+// `problems` has a list for each deck, and `turns` has the room on each where a wheelchair turns.
+pub type Review {
+  pub readonly ramp: Layout,
+  pub readonly problems: List<List<Problem>>,
+  pub readonly turns: List<Room?>,
+}
   claim @problems.size == @ramp.decks.size
+  claim @turns.size == @ramp.decks.size
 
 pub fn Review.passes(self) -> Bool {
   not @problems.is_empty() and @problems.all(found => found.is_empty())
@@ -62,7 +67,7 @@ pub fn Review.of(design: Plan) -> Review {
 
   // The open door doesn't shut anyone off from the turning square.
   claim if result.passes() {
-    result.ramp.decks.first() is some(first) and can_turn_at_door(design, first.place.area)
+    result.ramp.decks.first() is some(first) and turning.can_turn_at_door(design, first.place.area)
   }
 
   // The way across a landing has the least width, whichever way it goes.
@@ -71,15 +76,16 @@ pub fn Review.of(design: Plan) -> Review {
   }
 
   ramp = layout.lay_out(design)
+  turns = List.filled_by(ramp.decks.size, i => turn_on(design, ramp.terrain, ramp.decks, i))
   var problems =
-    List.filled_by(ramp.decks.size, i => problems_of(design, ramp.terrain, ramp.decks, i))
+    List.filled_by(ramp.decks.size, i => problems_of(design, ramp.terrain, ramp.decks, i, turns[i]))
   if edit problems.last() is some(last) and ramp.climb != 0 and not layout.has_run(design.pieces) {
     // Until there's a run to reach the ground, a lip or a steep way out would only say the same.
     last.retain(found => found is not :lip(_) | :no_way_out(:too_steep))
     last.push(:ends_off_ground)
   }
 
-  judged = Review { ramp, problems }
+  judged = Review { ramp, problems, turns }
   prove if judged.passes() {
     needs_no_sidestep(design, judged.ramp.terrain, judged.ramp.decks)
   } by {
@@ -129,22 +135,7 @@ spec fn is_cramped_between(design: Plan, decks: [Deck], from: Int, to: Int) -> B
 }
 
 spec fn is_cramped(design: Plan, deck: Deck) -> Bool {
-  deck.piece.kind is :landing and not has_turning_room(design, deck.place.area)
-}
-
-spec fn has_turning_room(design: Plan, area: Rect) -> Bool {
-  turning.largest_room(area, design.door) returns _
-    and turning.largest_room(area, design.door) is some(square)
-    and turning.is_turning_room(square, area, design.door)
-    and square.east - square.west >= design.limits.turning_room
-}
-
-spec fn can_turn_at_door(design: Plan, landing: Rect) -> Bool {
-  any square: Rect {
-    turning.is_turning_room(square, landing, design.door)
-      and square.east - square.west >= design.limits.turning_room
-      and turning.is_in_reach(square, landing, design.door, design.limits.min_width)
-  }
+  deck.piece.kind is :landing and not turning.has_turning_room(design, deck.place.area)
 }
 
 // A landing that's shorter than the least width leads straight on. What it leads to is in line with
@@ -207,14 +198,22 @@ spec fn is_good_run(design: Plan, decks: [Deck], i: Int) -> Bool {
 spec fn is_good_landing(design: Plan, terrain: Terrain, decks: [Deck], i: Int) -> Bool {
   if not 0 <= i < decks.size { return false }
 
-  Deck { piece, place, .. } = decks[i]
+  piece = decks[i].piece
   is_left_by_side = i + 1 < decks.size and decks[i + 1].piece.turn is :left | :right
   piece.length >= design.limits.min_landing
     and (piece.width >= design.limits.min_landing or not is_left_by_side)
     and (not layout.is_chain(decks) or rails.lets_door_open(decks, i, design.door))
     and has_way_across(design, decks, i)
-    and (i > 0 or can_turn_at_door(design, place.area))
-    and (has_turning_room(design, place.area)
+    and has_room_if_needed(design, terrain, decks, i)
+}
+
+spec fn has_room_if_needed(design: Plan, terrain: Terrain, decks: [Deck], i: Int) -> Bool {
+  if not 0 <= i < decks.size { return false }
+  if decks[i].piece.kind is :run { return true }
+
+  area = decks[i].place.area
+  (i > 0 or turning.can_turn_at_door(design, area))
+    and (turning.has_turning_room(design, area)
       or is_crossed_without_turning(design, terrain, decks, i))
 }
 
@@ -277,14 +276,21 @@ spec fn is_joined(design: Plan, decks: [Deck], i: Int) -> Bool {
     and geometry.are_in_line(above.place.area, place.area, place.heading, width)
 }
 
-fn problems_of(design: Plan, terrain: Terrain, decks: [Deck], i: Size) -> List<Problem> {
+fn problems_of(
+  design: Plan,
+  terrain: Terrain,
+  decks: [Deck],
+  i: Size,
+  turn: Room?,
+) -> List<Problem> {
   require i < decks.size
+  proved require turn is some(:tight(_)) or has_room_if_needed(design, terrain, decks, i)
 
   claim if result.is_empty() { meets_limits(design, terrain, decks, i) }
 
   var found = match decks[i].piece.kind {
     :run => run_problems(design, decks, i)
-    :landing => landing_problems(design, terrain, decks, i)
+    :landing => landing_problems(design, terrain, decks, i, turn)
   }
 
   if decks[i].piece.width < design.limits.min_width { found.push(:too_narrow) }
@@ -314,13 +320,20 @@ fn run_problems(design: Plan, decks: [Deck], i: Size) -> List<Problem> {
   found
 }
 
-fn landing_problems(design: Plan, terrain: Terrain, decks: [Deck], i: Size) -> List<Problem> {
+fn landing_problems(
+  design: Plan,
+  terrain: Terrain,
+  decks: [Deck],
+  i: Size,
+  turn: Room?,
+) -> List<Problem> {
   require i < decks.size
+  proved require turn is some(:tight(_)) or has_room_if_needed(design, terrain, decks, i)
 
   claim if result.is_empty() { is_good_landing(design, terrain, decks, i) }
 
   // A piece that leaves from the side has the landing's width in line with it.
-  Deck { piece, place, .. } = decks[i]
+  piece = decks[i].piece
   is_corner = decks.get(i + 1) is some(below) and below.piece.turn is :left | :right
   length = if is_corner { min(piece.length, piece.width) } else { piece.length }
 
@@ -333,10 +346,7 @@ fn landing_problems(design: Plan, terrain: Terrain, decks: [Deck], i: Size) -> L
   }
 
   if rails.has_rail_in_swing(decks, i, design.door) { found.push(:door_hits_rail) }
-  if needs_turning_room(design, terrain, decks, i) {
-    if turning_problem(design, place.area, is_at_door: i == 0) is some(tight) { found.push(tight) }
-  }
-
+  if turn is some(:tight(why)) { found.push(why) }
   found
 }
 
@@ -374,32 +384,21 @@ fn doorstep(design: Plan) -> Deck {
   Deck { piece, place: layout.doorway(design), top: design.door.height, rise: 0 }
 }
 
-fn turning_problem(design: Plan, landing: Rect, is_at_door: Bool) -> Problem? {
-  claim if result is none { has_turning_room(design, landing) }
-  claim if result is none and is_at_door { can_turn_at_door(design, landing) }
-
-  room = room_on(design, landing)
-  in_reach = if is_at_door { room_at_door(design, landing)?.breadth(:north) else 0 } else { room }
-  if room < design.limits.turning_room { return :tight_turn(in_reach) }
-  if in_reach >= design.limits.turning_room { return none }
-  :shut_off_by_door(turning.way_past(design.door, landing))
-}
-
-// Returns the largest square that can be reached from the doorway while the door is open.
-pub fn room_at_door(design: Plan, landing: Rect) -> Rect? {
-  turning.largest_room(landing, design.door, design.limits.min_width)
-}
-
 // A wheelchair turns at the door, wherever it has to dodge the door, where the ramp changes
-// direction, and where the way across a landing isn't a straight line.
-pub fn needs_turning_room(design: Plan, terrain: Terrain, decks: [Deck], i: Size) -> Bool {
+// direction, and where the way across a landing isn't a straight line. Returns the room that it has
+// on this deck, or none if it needn't turn there.
+fn turn_on(design: Plan, terrain: Terrain, decks: [Deck], i: Size) -> Room? {
   require i < decks.size
 
-  claim result or is_crossed_without_turning(design, terrain, decks, i)
+  claim result is some(:tight(_)) or has_room_if_needed(design, terrain, decks, i)
 
-  i == 0
-    or turning.sweeps(design.door, decks[i].place.area)
+  area = decks[i].place.area
+  if decks[i].piece.kind is :run { return none }
+  if i == 0 { return turning.room_at_door(design, area) }
+
+  has_to_turn = turning.sweeps(design.door, area)
     or has_to_steer(design, terrain, decks, decks[start_of_line(design, decks, i)..i], i)
+  if has_to_turn { turning.room_on(design, area) } else { none }
 }
 
 // Returns whether what follows a landing is out of line with any of the way in.
@@ -427,15 +426,11 @@ fn start_of_line(design: Plan, decks: [Deck], i: Size) -> Size {
   while start > 0
       and decks[start].piece.kind is :landing
       and decks[start + 1].piece.turn is :straight
-      and room_on(design, decks[start].place.area) < design.limits.turning_room {
+      and turning.room_on(design, decks[start].place.area) is :tight(_) {
     start -= 1
   }
 
   start
-}
-
-fn room_on(design: Plan, landing: Rect) -> Int {
-  turning.largest_room(landing, design.door)?.breadth(:north) else 0
 }
 
 fn joint_problem(design: Plan, decks: [Deck], i: Size) -> Problem? {
