@@ -1,9 +1,10 @@
 // Judges a ramp against the limits that were entered.
 import ./clashes
-import ./geometry { Heading, Point, Rect }
+import ./crossing
+import ./geometry { Point, Rect }
 import ./ground { Terrain }
 import ./layout { Deck, Layout }
-import ./plan { Limits, Piece, Plan }
+import ./plan { Limits, Plan }
 import ./problem { Problem }
 import ./rails
 import ./turning { Room }
@@ -72,11 +73,12 @@ pub fn Review.of(design: Plan) -> Review {
 
   // The way across a landing has the least width, whichever way it goes.
   claim if result.passes() {
-    every i in 0..result.ramp.decks.size { has_way_across(design, result.ramp.decks, i) }
+    every i in 0..result.ramp.decks.size { crossing.has_way_across(design, result.ramp.decks, i) }
   }
 
   ramp = layout.lay_out(design)
-  turns = List.filled_by(ramp.decks.size, i => turn_on(design, ramp.terrain, ramp.decks, i))
+  turns =
+    List.filled_by(ramp.decks.size, i => crossing.turn_on(design, ramp.terrain, ramp.decks, i))
   var problems =
     List.filled_by(ramp.decks.size, i => problems_of(design, ramp.terrain, ramp.decks, i, turns[i]))
   if edit problems.last() is some(last) and ramp.climb != 0 and not layout.has_run(design.pieces) {
@@ -110,7 +112,7 @@ spec fn needs_no_sidestep(design: Plan, terrain: Terrain, decks: [Deck]) -> Bool
   width = design.limits.min_width
   (every to in 0..decks.size {
     every from in 0..to {
-      if is_cramped_between(design, decks, from, to) {
+      if crossing.is_cramped_between(design, decks, from, to) {
         geometry.are_in_line(
           decks[from].place.area,
           decks[to].place.area,
@@ -123,51 +125,10 @@ spec fn needs_no_sidestep(design: Plan, terrain: Terrain, decks: [Deck]) -> Bool
     and decks.last() is some(last)
     and any exit: Rect {
       way_out.is_way_out(exit, design, terrain, decks, last) and every from in 0..decks.size {
-        if is_cramped_between(design, decks, from, decks.size) {
+        if crossing.is_cramped_between(design, decks, from, decks.size) {
           geometry.are_in_line(exit, decks[from].place.area, last.place.heading, width)
         }
       }
-    }
-}
-
-spec fn is_cramped_between(design: Plan, decks: [Deck], from: Int, to: Int) -> Bool {
-  0 <= from < to <= decks.size and every i in from + 1..to { is_cramped(design, decks[i]) }
-}
-
-spec fn is_cramped(design: Plan, deck: Deck) -> Bool {
-  deck.piece.kind is :landing and not turning.has_turning_room(design, deck.place.area)
-}
-
-// A landing that's shorter than the least width leads straight on. What it leads to is in line with
-// the doorway and each piece above, if there's less than the least width between them.
-spec fn has_way_across(design: Plan, decks: [Deck], i: Int) -> Bool {
-  if not 0 <= i < decks.size - 1 { return true }
-
-  width = design.limits.min_width
-  decks[i].piece.kind is :run or decks[i].piece.length >= width or every first in 0..=i {
-    if is_short_row(decks, first, i, width) { leads_straight_on(design, decks, first, i) }
-  }
-}
-
-spec fn is_short_row(decks: [Deck], first: Int, last: Int, width: Int) -> Bool {
-  0 <= first <= last < decks.size
-    and (every j in first + 1..=last { decks[j].piece.turn is :straight })
-    and length_of(decks[first..last]) + decks[last].piece.length < width
-}
-
-spec fn length_of(row: [Deck]) -> Int { row.sum(deck => Int(deck.piece.length)) }
-
-// What's below these decks is in line with what's above them, for as much as both are wide.
-spec fn leads_straight_on(design: Plan, decks: [Deck], first: Int, last: Int) -> Bool {
-  if not 0 <= first <= last < decks.size - 1 { return false }
-
-  (below, heading) = (decks[last + 1], decks[last].place.heading)
-  below.piece.turn is :straight
-    and if first == 0 {
-      width = min(design.limits.min_width, min(design.door.width, below.piece.width))
-      geometry.are_in_line(design.door.threshold(), below.place.area, heading, width)
-    } else {
-      is_ahead_of(decks[first - 1], below, heading, design.limits)
     }
 }
 
@@ -203,51 +164,8 @@ spec fn is_good_landing(design: Plan, terrain: Terrain, decks: [Deck], i: Int) -
   piece.length >= design.limits.min_landing
     and (piece.width >= design.limits.min_landing or not is_left_by_side)
     and (not layout.is_chain(decks) or rails.lets_door_open(decks, i, design.door))
-    and has_way_across(design, decks, i)
-    and has_room_if_needed(design, terrain, decks, i)
-}
-
-spec fn has_room_if_needed(design: Plan, terrain: Terrain, decks: [Deck], i: Int) -> Bool {
-  if not 0 <= i < decks.size { return false }
-  if decks[i].piece.kind is :run { return true }
-
-  area = decks[i].place.area
-  (i > 0 or turning.can_turn_at_door(design, area))
-    and (turning.has_turning_room(design, area)
-      or is_crossed_without_turning(design, terrain, decks, i))
-}
-
-// The door doesn't reach the landing, and what follows it is in line with each piece since the last
-// chance to turn.
-spec fn is_crossed_without_turning(design: Plan, terrain: Terrain, decks: [Deck], i: Int) -> Bool {
-  if not 0 < i < decks.size or not turning.is_clear_of(design.door, decks[i].place.area) {
-    return false
-  }
-
-  any start in 0..i {
-    is_start_of_line(design, decks, start, i)
-      and if i == decks.size - 1 {
-        way_out.has_straight_way_out(design, terrain, decks, decks[start..i], decks[i])
-      } else {
-        decks[i + 1].piece.turn is :straight and every j in start..i {
-          is_ahead_of(decks[j], decks[i + 1], decks[i].place.heading, design.limits)
-        }
-      }
-  }
-}
-
-// The way between the two is as wide as the limit, provided that they are.
-spec fn is_ahead_of(above: Deck, below: Deck, heading: Heading, limits: Limits) -> Bool {
-  width = min(limits.min_width, min(above.piece.width, below.piece.width))
-  geometry.are_in_line(above.place.area, below.place.area, heading, width)
-}
-
-spec fn is_start_of_line(design: Plan, decks: [Deck], start: Int, i: Int) -> Bool {
-  0 <= start < i < decks.size
-    and is_cramped_between(design, decks, start, i)
-    and (start == 0
-      or not is_cramped(design, decks[start])
-      or decks[start + 1].piece.turn is not :straight)
+    and crossing.has_way_across(design, decks, i)
+    and crossing.has_room_if_needed(design, terrain, decks, i)
 }
 
 // The top piece leads straight out from the whole of the door. A run is entered and left only by
@@ -284,7 +202,7 @@ fn problems_of(
   turn: Room?,
 ) -> List<Problem> {
   require i < decks.size
-  proved require turn is some(:tight(_)) or has_room_if_needed(design, terrain, decks, i)
+  proved require turn is some(:tight(_)) or crossing.has_room_if_needed(design, terrain, decks, i)
 
   claim if result.is_empty() { meets_limits(design, terrain, decks, i) }
 
@@ -328,7 +246,7 @@ fn landing_problems(
   turn: Room?,
 ) -> List<Problem> {
   require i < decks.size
-  proved require turn is some(:tight(_)) or has_room_if_needed(design, terrain, decks, i)
+  proved require turn is some(:tight(_)) or crossing.has_room_if_needed(design, terrain, decks, i)
 
   claim if result.is_empty() { is_good_landing(design, terrain, decks, i) }
 
@@ -338,7 +256,7 @@ fn landing_problems(
   length = if is_corner { min(piece.length, piece.width) } else { piece.length }
 
   var found = List<Problem>()
-  if length_to_cross(design, terrain, decks, i) is some(needed)
+  if crossing.length_to_cross(design, terrain, decks, i) is some(needed)
       and needed > design.limits.min_landing {
     found.push(:short_landing(piece.length, needed))
   } else if length < design.limits.min_landing {
@@ -348,89 +266,6 @@ fn landing_problems(
   if rails.has_rail_in_swing(decks, i, design.door) { found.push(:door_hits_rail) }
   if turn is some(:tight(why)) { found.push(why) }
   found
-}
-
-// The way across a landing that can't be crossed straight is as wide as the landing is long.
-// Returns the length that this one needs, if it's too short for that.
-fn length_to_cross(design: Plan, terrain: Terrain, decks: [Deck], i: Size) -> Int? {
-  require i < decks.size
-
-  claim if result is some(needed) { decks[i].piece.length < needed }
-  claim if result is none { has_way_across(design, decks, i) }
-
-  var first: Size = if i == 0 { 0 } else { start_of_line(design, decks, i) + 1 }
-  var needed: Int = design.limits.min_width
-  while decks[i].piece.length < needed {
-    invariant needed >= design.limits.min_width - length_of(decks[first..i])
-    invariant needed == design.limits.min_width
-      or i == decks.size - 1
-      or every done in first + 1..=i { leads_straight_on(design, decks, done, i) }
-
-    way_in = if first == 0 { [doorstep(design)] + decks[..i] } else { copy decks[first - 1..i] }
-    if has_to_steer(design, terrain, decks, way_in, i) { return needed }
-    if first == 0 or decks[first].piece.turn is not :straight { break }
-
-    // A step sideways can use the pieces just above too, so together they need the least width.
-    first -= 1
-    needed = design.limits.min_width - decks[first..i].sum(deck => Int(deck.piece.length))
-  }
-
-  none
-}
-
-// The doorway, as the piece from which the first landing is entered.
-fn doorstep(design: Plan) -> Deck {
-  piece = Piece { kind: :landing, length: 1, width: design.door.width }
-  Deck { piece, place: layout.doorway(design), top: design.door.height, rise: 0 }
-}
-
-// A wheelchair turns at the door, wherever it has to dodge the door, where the ramp changes
-// direction, and where the way across a landing isn't a straight line. Returns the room that it has
-// on this deck, or none if it needn't turn there.
-fn turn_on(design: Plan, terrain: Terrain, decks: [Deck], i: Size) -> Room? {
-  require i < decks.size
-
-  claim result is some(:tight(_)) or has_room_if_needed(design, terrain, decks, i)
-
-  area = decks[i].place.area
-  if decks[i].piece.kind is :run { return none }
-  if i == 0 { return turning.room_at_door(design, area) }
-
-  has_to_turn = turning.sweeps(design.door, area)
-    or has_to_steer(design, terrain, decks, decks[start_of_line(design, decks, i)..i], i)
-  if has_to_turn { turning.room_on(design, area) } else { none }
-}
-
-// Returns whether what follows a landing is out of line with any of the way in.
-fn has_to_steer(design: Plan, terrain: Terrain, decks: [Deck], way_in: [Deck], i: Size) -> Bool {
-  require i < decks.size
-
-  place = decks[i].place
-  below =
-    decks.get(i + 1) else return way_out.is_to_one_side(design, terrain, decks, way_in, decks[i])
-  below.piece.turn is not :straight
-    or way_in.any(
-      above => above.place.area.common_breadth(below.place.area, place.heading)
-        < min(design.limits.min_width, min(above.piece.width, below.piece.width))
-    )
-}
-
-// A wheelchair keeps to its line across a landing that has no room to turn. Returns the deck from
-// which it has had to do that, by the time it reaches this one.
-fn start_of_line(design: Plan, decks: [Deck], i: Size) -> Size {
-  require 0 < i < decks.size
-
-  claim is_start_of_line(design, decks, result, i)
-
-  var start = i - 1
-  while start > 0
-      and decks[start].piece.kind is :landing
-      and decks[start + 1].piece.turn is :straight
-      and turning.room_on(design, decks[start].place.area) is :tight(_) {
-    start -= 1
-  }
-
-  start
 }
 
 fn joint_problem(design: Plan, decks: [Deck], i: Size) -> Problem? {
@@ -465,7 +300,7 @@ fn joint_width(above: Deck, below: Deck, limits: Limits) -> Int {
 proof fn stay_in_line(design: Plan, terrain: Terrain, decks: [Deck], from: Int, to: Int) {
   require 0 <= from < to < decks.size and layout.is_chain(decks)
   require every i in 0..decks.size { meets_limits(design, terrain, decks, i) }
-  require is_cramped_between(design, decks, from, to)
+  require crossing.is_cramped_between(design, decks, from, to)
 
   claim geometry.are_in_line(
     decks[from].place.area,
@@ -489,7 +324,7 @@ proof fn good_decks_need_no_sidestep(design: Plan, terrain: Terrain, decks: [Dec
 
   prove every to in 1..decks.size {
     every from in 0..to {
-      if is_cramped_between(design, decks, from, to) {
+      if crossing.is_cramped_between(design, decks, from, to) {
         geometry.are_in_line(
           decks[from].place.area,
           decks[to].place.area,
@@ -499,24 +334,24 @@ proof fn good_decks_need_no_sidestep(design: Plan, terrain: Terrain, decks: [Dec
       }
     }
   } by {
-    if is_cramped_between(design, decks, from, to) {
+    if crossing.is_cramped_between(design, decks, from, to) {
       stay_in_line(design, terrain, decks, from, to)
     }
   }
 
   spec last = decks.size - 1
   prove meets_limits(design, terrain, decks, last)
-  if is_cramped(design, decks[last]) {
-    prove is_crossed_without_turning(design, terrain, decks, last)
+  if crossing.is_cramped(design, decks[last]) {
+    prove crossing.is_crossed_without_turning(design, terrain, decks, last)
     prove every start in 0..last {
-      if is_start_of_line(design, decks, start, last) {
+      if crossing.is_start_of_line(design, decks, start, last) {
         way_out.is_straight(decks[start..last], decks[last].place, design.limits.min_width)
           and every from in 0..last {
-            if is_cramped_between(design, decks, from, decks.size) { start <= from }
+            if crossing.is_cramped_between(design, decks, from, decks.size) { start <= from }
           }
       }
     } by {
-      if is_start_of_line(design, decks, start, last) {
+      if crossing.is_start_of_line(design, decks, start, last) {
         line_is_straight(design, terrain, decks, start, last)
       }
     }
@@ -524,7 +359,7 @@ proof fn good_decks_need_no_sidestep(design: Plan, terrain: Terrain, decks: [Dec
 }
 
 proof fn line_is_straight(design: Plan, terrain: Terrain, decks: [Deck], start: Int, i: Int) {
-  require layout.is_chain(decks) and is_start_of_line(design, decks, start, i)
+  require layout.is_chain(decks) and crossing.is_start_of_line(design, decks, start, i)
   require every j in 0..decks.size { meets_limits(design, terrain, decks, j) }
 
   claim way_out.is_straight(decks[start..i], decks[i].place, design.limits.min_width)
