@@ -1,8 +1,8 @@
 // How a wheelchair crosses a landing: straight on, or else with the room and the length to turn.
-import ./geometry { Heading }
+import ./geometry { Heading, Rect }
 import ./ground { Terrain }
 import ./layout { Deck }
-import ./plan { Limits, Piece, Plan }
+import ./plan { Length, Limits, Plan }
 import ./turning { Room }
 import ./way_out
 
@@ -31,7 +31,7 @@ pub spec fn is_crossed_without_turning(
   any start in 0..i {
     is_start_of_line(design, decks, start, i)
       and if i == decks.size - 1 {
-        way_out.has_straight_way_out(design, terrain, decks, decks[start..i], decks[i])
+        way_out.has_straight_way_out(design, terrain, decks, areas_of(decks[start..i]), decks[i])
       } else {
         decks[i + 1].piece.turn is :straight and every j in start..i {
           is_ahead_of(decks[j], decks[i + 1], decks[i].place.heading, design.limits)
@@ -39,6 +39,8 @@ pub spec fn is_crossed_without_turning(
       }
   }
 }
+
+pub spec fn areas_of(row: [Deck]) -> [Rect] { row.map(deck => deck.place.area) }
 
 pub spec fn is_start_of_line(design: Plan, decks: [Deck], start: Int, i: Int) -> Bool {
   0 <= start < i < decks.size
@@ -108,7 +110,7 @@ pub fn turn_on(design: Plan, terrain: Terrain, decks: [Deck], i: Size) -> Room? 
   if i == 0 { return turning.room_at_door(design, area) }
 
   has_to_turn = turning.sweeps(design.door, area)
-    or has_to_steer(design, terrain, decks, decks[start_of_line(design, decks, i)..i], i)
+    or has_to_steer(design, terrain, decks, first_in_line(design, decks, i), i)
   if has_to_turn { turning.room_on(design, area) } else { none }
 }
 
@@ -120,60 +122,89 @@ pub fn length_to_cross(design: Plan, terrain: Terrain, decks: [Deck], i: Size) -
   claim if result is some(needed) { decks[i].piece.length < needed }
   claim if result is none { has_way_across(design, decks, i) }
 
-  var first: Size = if i == 0 { 0 } else { start_of_line(design, decks, i) + 1 }
-  var needed: Int = design.limits.min_width
-  while decks[i].piece.length < needed {
-    invariant needed >= design.limits.min_width - length_of(decks[first..i])
-    invariant needed == design.limits.min_width
-      or i == decks.size - 1
-      or every done in first + 1..=i { leads_straight_on(design, decks, done, i) }
+  if decks[i].piece.length >= design.limits.min_width { return none }
 
-    way_in = if first == 0 { [doorstep(design)] + decks[..i] } else { copy decks[first - 1..i] }
-    if has_to_steer(design, terrain, decks, way_in, i) { return needed }
-    if first == 0 or decks[first].piece.turn is not :straight { break }
+  first = first_in_line(design, decks, i)
+  if has_to_steer(design, terrain, decks, first, i) { return design.limits.min_width }
+  length_to_end_row(design, terrain, decks, first, i)
+}
 
-    // A step sideways can use the pieces just above too, so together they need the least width.
+// A step sideways may be spread over several pieces in a row, if together they're the least width
+// long. The landing is crossed straight from `straight_from`, so this tries the rows that start
+// further up. Returns the length that would make up the first one that's too short.
+fn length_to_end_row(
+  design: Plan,
+  terrain: Terrain,
+  decks: [Deck],
+  straight_from: Size,
+  i: Size,
+) -> Int? {
+  require straight_from <= i < decks.size
+  proved require i == decks.size - 1
+    or every first in straight_from..=i { leads_straight_on(design, decks, first, i) }
+
+  claim if result is some(needed) { decks[i].piece.length < needed }
+  claim if result is none { has_way_across(design, decks, i) }
+
+  var first = straight_from
+  while first > 0 and decks[first].piece.turn is :straight {
+    invariant i == decks.size - 1
+      or every done in first..=i { leads_straight_on(design, decks, done, i) }
+
     first -= 1
     needed = design.limits.min_width - decks[first..i].sum(deck => Int(deck.piece.length))
+    if decks[i].piece.length >= needed { return none }
+    if has_to_steer(design, terrain, decks, first, i) { return needed }
   }
 
   none
 }
 
-// The doorway, as the piece from which the first landing is entered.
-fn doorstep(design: Plan) -> Deck {
-  piece = Piece { kind: :landing, length: 1, width: design.door.width }
-  Deck { piece, place: layout.doorway(design), top: design.door.height, rise: 0 }
-}
-
-// Returns whether what follows a landing is out of line with any of the way in.
-fn has_to_steer(design: Plan, terrain: Terrain, decks: [Deck], way_in: [Deck], i: Size) -> Bool {
+// A wheelchair keeps to its line across a landing that has no room to turn. Returns the first deck
+// that it enters on the line by which it reaches this one.
+fn first_in_line(design: Plan, decks: [Deck], i: Size) -> Size {
   require i < decks.size
 
-  place = decks[i].place
-  below =
-    decks.get(i + 1) else return way_out.is_to_one_side(design, terrain, decks, way_in, decks[i])
-  below.piece.turn is not :straight
-    or way_in.any(
-      above => above.place.area.common_breadth(below.place.area, place.heading)
-        < min(design.limits.min_width, min(above.piece.width, below.piece.width))
-    )
-}
+  claim if i == 0 { result == 0 } else { is_start_of_line(design, decks, result - 1, i) }
 
-// A wheelchair keeps to its line across a landing that has no room to turn. Returns the deck from
-// which it has had to do that, by the time it reaches this one.
-fn start_of_line(design: Plan, decks: [Deck], i: Size) -> Size {
-  require 0 < i < decks.size
-
-  claim is_start_of_line(design, decks, result, i)
-
-  var start = i - 1
-  while start > 0
-      and decks[start].piece.kind is :landing
-      and decks[start + 1].piece.turn is :straight
-      and turning.room_on(design, decks[start].place.area) is :tight(_) {
-    start -= 1
+  var first = i
+  while first > 1
+      and decks[first - 1].piece.kind is :landing
+      and decks[first].piece.turn is :straight
+      and turning.room_on(design, decks[first - 1].place.area) is :tight(_) {
+    first -= 1
   }
 
-  start
+  first
+}
+
+// What a deck is entered from, which is the doorway or else the piece above.
+data Approach { area: Rect, width: Length }
+
+fn approach_to(design: Plan, decks: [Deck], i: Size) -> Approach {
+  if i == 0 {
+    return Approach { area: design.door.threshold(), width: design.door.width }
+  }
+
+  Approach { area: decks[i - 1].place.area, width: decks[i - 1].piece.width }
+}
+
+// Returns whether what follows a landing is out of line with any of the way in, which is the
+// approach to each deck from `first` down to that landing.
+fn has_to_steer(design: Plan, terrain: Terrain, decks: [Deck], first: Size, i: Size) -> Bool {
+  require first <= i < decks.size
+
+  way_in = List.filled_by(i + 1 - first, step => approach_to(design, decks, first + step))
+  below = decks.get(i + 1) else return way_out.is_to_one_side(
+    design,
+    terrain,
+    decks,
+    way_in.map(above => above.area),
+    decks[i],
+  )
+  below.piece.turn is not :straight
+    or way_in.any(
+      above => above.area.common_breadth(below.place.area, decks[i].place.heading)
+        < min(design.limits.min_width, min(above.width, below.piece.width))
+    )
 }

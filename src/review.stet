@@ -345,7 +345,11 @@ proof fn good_decks_need_no_sidestep(design: Plan, terrain: Terrain, decks: [Dec
     prove crossing.is_crossed_without_turning(design, terrain, decks, last)
     prove every start in 0..last {
       if crossing.is_start_of_line(design, decks, start, last) {
-        way_out.is_straight(decks[start..last], decks[last].place, design.limits.min_width)
+        way_out.is_straight(
+          crossing.areas_of(decks[start..last]),
+          decks[last].place,
+          design.limits.min_width,
+        )
           and every from in 0..last {
             if crossing.is_cramped_between(design, decks, from, decks.size) { start <= from }
           }
@@ -362,7 +366,11 @@ proof fn line_is_straight(design: Plan, terrain: Terrain, decks: [Deck], start: 
   require layout.is_chain(decks) and crossing.is_start_of_line(design, decks, start, i)
   require every j in 0..decks.size { meets_limits(design, terrain, decks, j) }
 
-  claim way_out.is_straight(decks[start..i], decks[i].place, design.limits.min_width)
+  claim way_out.is_straight(
+    crossing.areas_of(decks[start..i]),
+    decks[i].place,
+    design.limits.min_width,
+  )
 
   prove every to in start + 1..=i {
     every from in start..to {

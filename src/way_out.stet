@@ -103,25 +103,21 @@ pub spec fn has_straight_way_out(
   design: Plan,
   terrain: Terrain,
   decks: [Deck],
-  way_in: [Deck],
+  way_in: [Rect],
   last: Deck,
 ) -> Bool {
   (place, side) = (last.place, design.limits.min_width)
   not is_straight(way_in, place, side) or any exit: Rect {
     is_at_far_end(exit, place, side)
-      and (every above in way_in {
-        geometry.are_in_line(exit, above.place.area, place.heading, side)
-      })
+      and (every above in way_in { geometry.are_in_line(exit, above, place.heading, side) })
       and (exit == square_beyond(place, side) or is_clear(exit, design, terrain, decks, last))
   }
 }
 
-pub spec fn is_straight(way_in: [Deck], last: Place, width: Int) -> Bool {
+pub spec fn is_straight(way_in: [Rect], last: Place, width: Int) -> Bool {
   last.area.breadth(last.heading) >= width and every above in way_in {
-    geometry.are_in_line(above.place.area, last.area, last.heading, width)
-      and every other in way_in {
-        geometry.are_in_line(above.place.area, other.place.area, last.heading, width)
-      }
+    geometry.are_in_line(above, last.area, last.heading, width)
+      and every other in way_in { geometry.are_in_line(above, other, last.heading, width) }
   }
 }
 
@@ -213,12 +209,12 @@ pub fn excess_at(point: Point, limits: Limits, terrain: Terrain, last: Deck) -> 
 }
 
 // Returns whether someone who comes straight across the last landing is stopped, and has to move
-// sideways to reach the way out.
+// sideways to reach the way out. `way_in` has the areas that they have to keep in line with.
 pub fn is_to_one_side(
   design: Plan,
   terrain: Terrain,
   decks: [Deck],
-  way_in: [Deck],
+  way_in: [Rect],
   last: Deck,
 ) -> Bool {
   claim result or has_straight_way_out(design, terrain, decks, way_in, last)
@@ -228,12 +224,11 @@ pub fn is_to_one_side(
   var ahead = exit
   for at, above in way_in {
     invariant if is_straight(way_in, place, side) {
-      is_at_far_end(ahead, place, side) and every done in way_in[..at] {
-        geometry.are_in_line(ahead, done.place.area, place.heading, side)
-      }
+      is_at_far_end(ahead, place, side)
+        and every done in way_in[..at] { geometry.are_in_line(ahead, done, place.heading, side) }
     }
 
-    ahead = ahead.lined_up_with(above.place.area, place.heading)
+    ahead = ahead.lined_up_with(above, place.heading)
   }
 
   ahead != exit and hindrance_in(ahead, design, terrain, decks, last) is not none
