@@ -41,7 +41,7 @@ spec fn is_good_landing(design: Plan, terrain: Terrain, decks: [Deck], i: Int) -
   is_left_by_side = i + 1 < decks.size and decks[i + 1].piece.turn is :left | :right
   piece.length >= design.limits.min_landing
     and (piece.width >= design.limits.min_landing or not is_left_by_side)
-    and (not layout.is_chain(decks) or rails.lets_door_open(decks, i, design.door))
+    and rails.lets_door_open(decks, i, design.door)
     and crossing.has_way_across(design, decks, i)
     and crossing.has_room_if_needed(design, terrain, decks, i)
 }
@@ -81,6 +81,7 @@ pub fn problems_of(
   turn: Room?,
 ) -> List<Problem> {
   require i < decks.size
+  proved require layout.is_chain(decks)
   proved require turn is some(:tight(_)) or crossing.has_room_if_needed(design, terrain, decks, i)
 
   claim if result.is_empty() { meets_limits(design, terrain, decks, i) }
@@ -126,6 +127,9 @@ fn landing_problems(
 ) -> List<Problem> {
   require i < decks.size
   proved require turn is some(:tight(_)) or crossing.has_room_if_needed(design, terrain, decks, i)
+
+  // The gaps in a landing's handrails are only right if its neighbours lie against it.
+  proved require layout.is_chain(decks)
 
   claim if result.is_empty() { is_good_landing(design, terrain, decks, i) }
 
