@@ -1,8 +1,9 @@
 // The changes that one key makes to a plan. One that's refused may leave the plan half changed, so
 // make them to a copy.
 import ./geometry { Heading }
+import ./landings
 import ./layout
-import ./plan { Distance, Length, Limits, Piece, Plan, Shift }
+import ./plan { Distance, Length, Piece, Plan, Shift }
 import ./review { Review }
 
 // Something in a plan that can be selected.
@@ -27,7 +28,6 @@ pub table Refusal | message: Str {
 }
 
 const new_run_length = 3000
-const least_gap_in_fold = 100
 
 fn length(value: Int) -> Length { Length.of(value) else fail Refusal.out_of_range }
 fn distance(value: Int) -> Distance { Distance.of(value) else fail Refusal.out_of_range }
@@ -87,14 +87,9 @@ pub fn turn(edit design: Plan, item: Item) {
 // Swaps left and right, from this piece down.
 pub fn mirror(edit design: Plan, item: Item) {
   for i in piece_index(item)..design.pieces.size {
-    design.pieces[i] = mirrored(design.pieces[i], width_above(design, i))
+    design.pieces[i] =
+      design.pieces[i].mirrored(width_above(design, i)) else fail Refusal.out_of_range
   }
-}
-
-pub fn mirrored(piece: Piece, width_of_above: Length) -> Piece {
-  // A centred piece can have a millimetre more on one side, and that has to change sides too.
-  odd = if piece.turn is :straight { (width_of_above - piece.width) % 2 } else { 0 }
-  Piece { ..piece, turn: piece.turn.mirrored(), shift: shift(odd - piece.shift) }
 }
 
 // Returns what to select in its place.
@@ -137,21 +132,12 @@ pub fn add_run(edit design: Plan, selected: Item) -> Item {
   :piece(at)
 }
 
-// The new landing is large enough to turn on, even at the door, and holds all of the door's swing.
 pub fn add_landing(edit design: Plan, selected: Item) -> Item {
   at = insertion_point(design, selected)
-  sweep = if at == 0 and design.door.swing is not :inward { design.door.width } else { 0 }
-  side = landing_side(design.limits)
-  var landing = Piece {
-    kind: :landing,
-    length: length(side + sweep),
-    width: max(side, width_above(design, at)),
-  }
-
-  // A door that folds back swings to both sides of its hinge, so the landing is centred on that.
-  if at == 0 and design.door.swing.folds_back {
-    landing.width = length(max(side, 2 * sweep))
-    landing.shift = if design.door.swing.hinge is :west { sweep / 2 } else { -sweep.ceil_div(2) }
+  landing = if at == 0 {
+    landings.at_door(design.door, design.limits) else fail Refusal.out_of_range
+  } else {
+    landings.below(width_above(design, at), design.limits)
   }
 
   design.pieces.insert(at, landing)
@@ -177,10 +163,6 @@ fn insertion_point(design: Plan, selected: Item) -> Size {
   if selected is :piece(i) { i + 1 } else { design.pieces.size }
 }
 
-pub fn landing_side(limits: Limits) -> Length {
-  max(limits.min_width, max(limits.min_landing, limits.turning_room))
-}
-
 // Folds a run in half around a new landing, to whichever side leaves fewer problems.
 pub fn fold(edit design: Plan, item: Item) -> Item {
   :piece(i) = item else fail Refusal.not_a_run
@@ -200,7 +182,7 @@ pub fn fold(edit design: Plan, item: Item) -> Item {
 
 fn folded_right(design: Plan, i: Size) -> Plan {
   run = design.pieces[i]
-  landing = landing_for_right_fold(run.width, design.limits)
+  landing = landings.for_right_fold(run.width, design.limits) else fail Refusal.out_of_range
   half = length(run.length / 2)
 
   var folded = copy design
@@ -214,13 +196,4 @@ fn folded_right(design: Plan, i: Size) -> Plan {
   })
 
   folded
-}
-
-pub fn landing_for_right_fold(run_width: Length, limits: Limits) -> Piece {
-  side = landing_side(limits)
-
-  // The gap between the halves leaves room for the edge of a landing that's added below them.
-  gap = max((side - run_width).ceil_div(2), least_gap_in_fold)
-  width = length(max(2 * run_width + gap, side))
-  Piece { kind: :landing, length: side, width, shift: (width - run_width) / 2 }
 }

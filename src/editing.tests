@@ -1,4 +1,4 @@
-import ./plan { Door, Obstacle, Spot, Yard }
+import ./plan { Door, Limits, Obstacle, Spot, Yard }
 import ./samples { landing, run, switchback }
 
 test "an arrow moves a piece's far end, and a run takes the pieces below with it" {

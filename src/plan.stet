@@ -110,6 +110,13 @@ pub data Piece {
   shift: Shift = 0,
 }
 
+// Returns the piece with left and right swapped, or none if that takes too great a shift.
+pub fn Piece.mirrored(self, width_of_above: Length) -> Piece? {
+  // A centred piece can have a millimetre more on one side, and that has to change sides too.
+  odd = if @turn is :straight { (width_of_above - @width) % 2 } else { 0 }
+  Piece { ..self, turn: @turn.mirrored(), shift: try Shift.of(odd - @shift) }
+}
+
 pub data Plan {
   yard: Yard = Yard {},
   door: Door = Door {},

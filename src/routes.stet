@@ -1,5 +1,5 @@
 // The ways in which a suggestion can go on from the last kept landing.
-import ./editing
+import ./landings
 import ./plan { Length, Limits, Piece, Turn }
 
 pub const shortest_run = 1000
@@ -20,7 +20,7 @@ pub fn all_from(top: Piece, limits: Limits) -> List<Route> {
     choices = choices.flat_map(above => Turn.all.map(turn => above + [turn]))
     for turns in choices {
       // A fold that's wider than any piece can be wouldn't fit in a yard either.
-      route = Route.of(turns, limits) catch editing.Refusal(_) { continue }
+      route = Route.of(turns, limits) else continue
       if turns[0] is :left | :right { routes.push(route.at_near_end_of(top)) }
       routes.push(route)
     }
@@ -29,24 +29,25 @@ pub fn all_from(top: Piece, limits: Limits) -> List<Route> {
   routes
 }
 
-fn Route.of(turns: [Turn], limits: Limits) -> Route {
+fn Route.of(turns: [Turn], limits: Limits) -> Route? {
   var legs = List<Leg>()
   for i, turn in turns {
     run = Piece { kind: :run, length: shortest_run, width: limits.min_width, turn }
-    legs.push(Leg { run, landing: landing_before(turns.get(i + 1) else :straight, limits) })
+    landing = try landing_before(turns.get(i + 1) else :straight, limits)
+    legs.push(Leg { run, landing })
   }
 
   Route { legs }
 }
 
 // Returns the landing below a run of the least width, given how it will be left.
-fn landing_before(turn: Turn, limits: Limits) -> Piece {
-  (width, side) = (limits.min_width, editing.landing_side(limits))
+fn landing_before(turn: Turn, limits: Limits) -> Piece? {
+  width = limits.min_width
   match turn {
     :straight => Piece { kind: :landing, length: limits.min_landing, width }
-    :right => Piece { kind: :landing, length: side, width: side, shift: (side - width) / 2 }
-    :back_right => editing.landing_for_right_fold(width, limits)
-    :back_left | :left => editing.mirrored(landing_before(turn.mirrored(), limits), width)
+    :right => landings.for_right_corner(width, limits)
+    :back_right => landings.for_right_fold(width, limits)
+    :back_left | :left => (try landing_before(turn.mirrored(), limits)).mirrored(width)
   }
 }
 

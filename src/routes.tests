@@ -1,3 +1,4 @@
+import ./editing
 import ./geometry { Rect }
 import ./plan { Plan }
 import ./samples { landing }
@@ -10,6 +11,10 @@ const top = landing(2400)
 const odd_limits = Limits { min_width: 915, min_landing: 1400, turning_room: 1500 }
 
 fn Route.turns(self) -> List<Turn> { @legs.map(leg => leg.run.turn) }
+
+fn route_of(turns: [Turn], limits: Limits) -> Route {
+  Route.of(turns, limits) else panic("its landings aren't too large")
+}
 
 // Returns where the new pieces lie, for each route that has these turns.
 fn areas(turns: [Turn]) -> List<List<Rect>> {
@@ -48,11 +53,11 @@ test "a corner is a square that's flush with the outer sides of both runs" {
 
 test "a fold is as f makes it, to either side" {
   turn = each(Turn.back_right, Turn.back_left)
-  route = Route.of([:straight, turn], odd_limits)
+  route = route_of([:straight, turn], odd_limits)
   var design = Plan {
     door: plan.Door { x: if turn is :back_right { 10_500 } else { 300 } },
     limits: odd_limits,
-    pieces: [top] + Route.of([:straight], odd_limits).pieces([2000]),
+    pieces: [top] + route_of([:straight], odd_limits).pieces([2000]),
   }
 
   _ = editing.fold(edit design, :piece(1))
@@ -64,8 +69,8 @@ test "there are no folds if one would be over 100 m wide" {
 }
 
 test "a shape has the first turn, and the later ones that aren't straight" {
-  expect Route.of([:straight, :straight, :left], Limits {}).shape() == [:straight, :left]
-  expect Route.of([:left, :straight], Limits {}).shape() == [:left]
+  expect route_of([:straight, :straight, :left], Limits {}).shape() == [:straight, :left]
+  expect route_of([:left, :straight], Limits {}).shape() == [:left]
 }
 
 test "a route's area is that of its pieces" {
