@@ -4,12 +4,9 @@ import ./editing { Item }
 import ./form { Form }
 import ./geometry { Heading }
 import ./plan { Distance, Obstacle, Plan, Spot }
-import ./review { Review }
 import ./schedule
-import ./search { Search }
-import ./suggestions { Suggestions }
+import ./suggester { Suggester, is_good_suggestion }
 import ./units { Units }
-import ./wording
 
 // Each level of zoom doubles the size of the plan's drawing.
 pub type Zoom = Int where 0 <= it <= 6
@@ -33,10 +30,7 @@ pub data App {
   saving: Saving = :off,
   // Why the last command did nothing, or what else it did.
   notice: Text = "",
-  // A search that's under way.
-  search: Search? = none,
-  // What the last search found, so that it isn't repeated for each suggestion.
-  found: Frozen<Suggestions>? = none,
+  suggester: Suggester = Suggester.new(),
 }
 
 pub type Command =
@@ -98,59 +92,23 @@ fn App.carry_out(edit self, command: Command) {
   @document.change_to(design, item)
 }
 
-// Draws the next suggestion if they're known, and otherwise starts a search for them.
 fn App.suggest(edit self) {
   claim @document.plan == old @document.plan or is_good_suggestion(@document, old @document)
 
-  kept = editing.kept_part(@document.plan, @document.selected)
-  known = copy @found
-  if known is some(found) and found.kept == kept {
-    @draw_next(found)
-  } else {
-    @search = Search.new(kept)
-  }
+  @notice = @suggester.suggest(edit @document)
 }
 
-// It passes, on the same site, and has the same pieces down to the one that was selected.
-spec fn is_good_suggestion(after: Document, before: Document) -> Bool {
-  after.review.passes()
-    and suggestions.has_site_of(after.plan, before.plan)
-    and every i, piece in before.plan.pieces {
-      if before.selected is :piece(last_kept) and i <= last_kept {
-        after.plan.pieces.get(i) == some(piece)
-      }
-    }
-}
-
-fn App.draw_next(edit self, found: Suggestions) {
-  at = found.next_after(@document.plan) else {
-    @notice =
-      wording.first_overlap(found.kept, Review.of(found.kept)) else fail editing.Refusal.none_found
-    return
-  }
-
-  @document.change_to(found.plans[at], :piece(found.kept.pieces.size - 1))
-  @notice = "Suggestion {at + 1} of {found.plans.size}"
-}
+pub fn App.is_searching(self) -> Bool { @suggester.search is not none }
 
 // Takes one short step. The plan only changes after the last.
 pub fn App.continue_search(edit self) {
   claim @document.plan == old @document.plan or is_good_suggestion(@document, old @document)
-  claim @search is none or @document.plan == old @document.plan
+  claim not @is_searching() or @document.plan == old @document.plan
 
-  edit under_way = @search else return
-  under_way.step()
-  if not under_way.is_done() { return }
-
-  @found = Frozen.of(under_way.found)
-  @search = none
-  @apply(:suggest)
+  if @suggester.continue_search(edit @document) is some(notice) { @notice = notice }
 }
 
-pub fn App.cancel_search(edit self) {
-  @search = none
-  @notice = "The search was cancelled."
-}
+pub fn App.cancel_search(edit self) { @notice = @suggester.cancel_search() }
 
 pub fn App.show(edit self, take page: Page) { @page = page }
 

@@ -157,7 +157,7 @@ fn type_in(edit state: App, figures: [Int]) {
 // Returns what it says when the search is over.
 fn suggest(edit state: App) -> Text {
   state.apply(:suggest)
-  while state.search is not none { state.continue_search() }
+  while state.is_searching() { state.continue_search() }
   state.notice
 }
 
@@ -239,7 +239,7 @@ test "suggestions are only remembered while the site and the kept pieces are the
   var state = App.new(Plan {})
   _ = suggest(edit state)
   state.apply(:suggest)
-  expect state.search is none and state.notice == "Suggestion 2 of 5"
+  expect not state.is_searching() and state.notice == "Suggestion 2 of 5"
 
   state.apply(:open(:door))
   type_in(edit state, [300])

@@ -22,8 +22,6 @@ pub table Refusal | message: Str {
   permanent       | "This can't be removed."
   not_a_piece     | "Select a run or a landing first."
   not_a_run       | "Select a run to fold."
-  not_a_landing   | "Select a landing to go on from, or else the door to start afresh."
-  none_found      | "No ramp to suggest: none was found that passes. One drawn by hand may."
   no_landing      | "Only a piece that leaves a landing can turn."
 }
 
@@ -142,20 +140,6 @@ pub fn add_landing(edit design: Plan, selected: Item) -> Item {
 
   design.pieces.insert(at, landing)
   :piece(at)
-}
-
-// Returns the plan with just the pieces that a suggestion keeps.
-pub fn kept_part(design: Plan, selected: Item) -> Plan {
-  var kept = copy design
-  if selected is :piece(i) {
-    if design.pieces[i].kind is :run { fail Refusal.not_a_landing }
-    kept.pieces.truncate(i + 1)
-  } else {
-    kept.pieces.clear()
-    _ = add_landing(edit kept, :door) catch :out_of_range { fail Refusal.none_found }
-  }
-
-  kept
 }
 
 // A new piece goes below the selected one, or else at the bottom.

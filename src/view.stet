@@ -104,7 +104,7 @@ fn drawing(edit state: App) {
   ui.canvas(height: :percent(30), (edit frame) => side_view.draw(edit frame, state.document))
   messages(state)
   if state.saving is :off { ui.label(no_file, style: faint) }
-  if state.search is not none { return search_line(edit state) }
+  if state.is_searching() { return search_line(edit state) }
 
   line_of_keys()
   handle_keys(edit state)
@@ -126,7 +126,7 @@ fn line_of_keys() {
 }
 
 fn search_line(edit state: App) {
-  count = state.search?.found.plans.size else return
+  count = state.suggester.search?.found.plans.size else return
   ui.spinner(title: "Searching for ramps, with {count} found so far.  Esc cancel  q quit")
   if ui.is_pressed(:escape) { state.cancel_search() }
   if ui.every("search", 1ms) { search_for_a_while(edit state) }
@@ -134,7 +134,7 @@ fn search_line(edit state: App) {
 
 fn search_for_a_while(edit state: App) {
   end = Clock.monotonic() + search_slice
-  while state.search is not none and Clock.monotonic() < end { state.continue_search() }
+  while state.is_searching() and Clock.monotonic() < end { state.continue_search() }
 }
 
 fn handle_keys(edit state: App) {
