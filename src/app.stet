@@ -3,9 +3,10 @@ import ./document { Document }
 import ./editing { Item }
 import ./form { Form }
 import ./geometry { Heading }
-import ./plan { Distance, Obstacle, Plan, Spot }
+import ./plan { Obstacle, Plan }
 import ./schedule
 import ./suggester { Suggester, is_good_suggestion }
+import ./survey
 import ./units { Units }
 
 // Each level of zoom doubles the size of the plan's drawing.
@@ -76,7 +77,7 @@ fn App.carry_out(edit self, command: Command) {
       return @open(design, :obstacle(design.obstacles.size - 1))
     }
     :add_spot => {
-      design.spots.push(new_spot(@document))
+      design.spots.push(survey.new_spot(@document.review.ramp))
       return @open(design, :spot(design.spots.size - 1))
     }
     :nudge(toward, step) => editing.nudge(edit design, item, toward, step)
@@ -140,12 +141,11 @@ pub fn App.submit_form(edit self) {
   var design = draft.form.submit(draft.plan) else return
   var item = draft.form.item
   if item is :spot(i) {
-    typed = design.spots[i]
-    if design.spots.any(spot => spot.point() == typed.point() and spot.height != typed.height) {
+    outcome = survey.keep_typed(edit design, i)
+    item = :spot(outcome.at)
+    if outcome.has_replaced {
       @notice = "This replaces the height that was there. Press u to get that back."
     }
-
-    item = :spot(editing.drop_older_heights(edit design, i))
   }
 
   @document.change_to(design, item)
@@ -154,13 +154,4 @@ pub fn App.submit_form(edit self) {
 
 fn new_obstacle(design: Plan) -> Obstacle {
   Obstacle { x: design.yard.width / 2, y: design.yard.depth / 2, width: 1000, depth: 1000 }
-}
-
-// The height that matters most is the one at the ramp's foot, so the form offers that place.
-fn new_spot(current: Document) -> Spot {
-  foot = current.review.ramp.foot
-  match (Distance.of(foot.x), Distance.of(foot.y)) {
-    (some(x), some(y)) => Spot { x, y, height: current.review.ramp.terrain.height_at(foot) }
-    else => Spot { x: 0, y: 0, height: 0 }
-  }
 }

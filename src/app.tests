@@ -1,4 +1,4 @@
-import ./plan { Door, Piece, Yard }
+import ./plan { Door, Piece, Spot, Yard }
 import ./samples { behind_the_door, landing, run, switchback }
 import ./example
 import ./layout

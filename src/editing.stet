@@ -111,17 +111,6 @@ pub fn remove(edit design: Plan, item: Item) -> Item {
   if was_only { :door } else { before }
 }
 
-// Removes any other height for the same place as this one. Returns this one's new position. If it
-// was there already, that one stays where it is in the list, so that the plan doesn't change.
-pub fn drop_older_heights(edit design: Plan, i: Size) -> Size {
-  latest = design.spots[i]
-  at = design.spots[..i].find(latest) else i
-  before = design.spots[..at].filter(spot => spot.point() != latest.point())
-  after = design.spots[at + 1..].filter(spot => spot.point() != latest.point())
-  design.spots = before + [latest] + after
-  before.size
-}
-
 pub fn add_run(edit design: Plan, selected: Item) -> Item {
   at = insertion_point(design, selected)
   limits = design.limits
