@@ -1,12 +1,12 @@
 // Draws the yard from above. Each thing has its own character, so it can be read without color.
-import extra/tui { Color, Frame, Style }
+import extra/tui { Frame, Style }
 import ./app { Zoom }
 import ./document { Document }
 import ./geometry { Heading, Point, Rect }
+import ./styles { deck_color, faint }
 import ./survey_view { Mark }
 import ./turning
 
-const faint = Style { dim: true }
 const warning = Style { color: :white, background: :red, bold: true }
 
 // `origin` is the point at the frame's top left corner. A row is as tall as two columns are wide.
@@ -137,12 +137,6 @@ fn draw_deck(edit frame: Frame, scale: Scale, current: Document, i: Size) {
 
   downhill = deck.place.heading.turned_clockwise(if deck.rise < 0 { 2 } else { 0 })
   fill(edit frame, scale.cells(deck.place.area), downhill_arrow(downhill), Style { color })
-}
-
-pub fn deck_color(current: Document, i: Size) -> Color {
-  if current.selected == :piece(i) { return :yellow }
-  if not current.review.problems[i].is_empty() { return :red }
-  if current.plan.pieces[i].kind is :run { :green } else { :cyan }
 }
 
 // A landing where a wheelchair has to turn is marked as having the room, or as tight.

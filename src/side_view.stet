@@ -4,10 +4,8 @@ import extra/tui { Frame, Style }
 import ./document { Document }
 import ./geometry { Point }
 import ./layout { Deck }
-import ./plan_view
+import ./styles { deck_color, faint }
 import ./wording
-
-const faint = Style { dim: true }
 
 // The heights in one column of dots.
 data Slice { deck: Size, surface: Int, ground: Int }
@@ -126,7 +124,7 @@ fn draw_cell(
   style = match strongest {
     :ground => faint
     :rail => Style {}
-    :deck => Style { color: plan_view.deck_color(current, slices[2 * cell.x].deck), bold: true }
+    :deck => Style { color: deck_color(current, slices[2 * cell.x].deck), bold: true }
   }
 
   glyph = Char.of(braille_blank + bits) else panic("every pattern of dots is a character")
@@ -144,7 +142,7 @@ fn draw_labels(edit frame: Frame, current: Document, slices: [Slice], margin: In
     first = if deck.piece.kind is :run { 0 } else { 1 }
     if labels[first..].first_where(label => label.size <= part.size / 2 - 1) is some(label) {
       column = margin + (start + part.size / 2 - label.size) / 2
-      frame.put(column, frame.rows - 1, label, Style { color: plan_view.deck_color(current, i) })
+      frame.put(column, frame.rows - 1, label, Style { color: deck_color(current, i) })
     }
 
     start += part.size

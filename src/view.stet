@@ -8,6 +8,7 @@ import ./form { Form }
 import ./geometry { Heading }
 import ./plan_view
 import ./side_view
+import ./styles { bad, faint }
 import ./wording
 
 const list_width = 33
@@ -16,9 +17,6 @@ const message_rows = 2
 
 // A search lets the screen and the keys have their turn this often.
 const search_slice = 100ms
-
-const bad = Style { color: :red, bold: true }
-const faint = Style { dim: true }
 
 const first_steps: List<Text> = [
   "Enter the door (d), yard (y), limits (i), ground heights (g) and obstacles (o).",
