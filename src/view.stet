@@ -4,7 +4,7 @@ import extra/tui { Frame, Key, Mods, Run, Style }
 import ./app { App, Command }
 import ./document { Document }
 import ./editing
-import ./form { Form }
+import ./form_view
 import ./geometry { Heading }
 import ./plan_view
 import ./side_view
@@ -12,7 +12,7 @@ import ./styles { bad, faint }
 import ./wording
 
 const list_width = 33
-const form_width = 60
+const list_gap = 1
 const message_rows = 2
 
 // A search lets the screen and the keys have their turn this often.
@@ -94,7 +94,7 @@ fn reader(name: Str, lines: [Text], own_keys: Str = "") -> Bool {
 
 fn drawing(edit state: App) {
   heading(state.document)
-  ui.row(gap: 1, () => {
+  ui.row(gap: list_gap, () => {
     ui.canvas((edit frame) => draw_plan(edit frame, state))
     ui.canvas(width: :fixed(list_width), (edit frame) => draw_items(edit frame, state.document))
   })
@@ -106,14 +106,12 @@ fn drawing(edit state: App) {
 
   line_of_keys()
   handle_keys(edit state)
-  if state.draft is not none { form_dialog(edit state) }
+  form_view.show(edit state)
 }
 
-// An open form is centred on the screen, and its sides could hide part of a height.
 fn draw_plan(edit frame: Frame, state: App) {
-  left = (frame.columns + 1 + list_width - form_width) / 2
-  cuts: List<Int> = if state.draft is none { [] } else { [left, left + form_width - 1] }
-  plan_view.draw(edit frame, state.document, state.zoom, cuts)
+  form_sides = form_view.sides(state, frame.columns + list_gap + list_width)
+  plan_view.draw(edit frame, state.document, state.zoom, form_sides)
 }
 
 // There's only room for single spaces, so the keys are told from their names by being brighter.
@@ -214,57 +212,4 @@ fn problem_lines(current: Document) -> List<Text> {
     .filled_by(current.plan.pieces.size, i => i)
     .sorted_by(i => current.selected != :piece(i))
     .flat_map(i => wording.problems_of(current.plan, current.review, i))
-}
-
-fn form_dialog(edit state: App) {
-  draft = state.draft else return
-  ui.dialog("form", wording.name(draft.plan, draft.form.item), width: :fixed(form_width), () => {
-    for i, field in draft.form.fields { field_row(draft.form, i, field) }
-    ui.text(draft.form.complaint, style: bad)
-    ui.label("↑↓ field  Enter keep  Esc cancel", style: faint)
-
-    if edit state.draft is some(open) { handle_form_keys(edit open.form) }
-    if ui.is_pressed(:enter) { state.submit_form() }
-    if ui.is_pressed(:escape) { state.draft = none }
-  })
-}
-
-fn field_row(sheet: Form, i: Size, field: form.Field) {
-  is_current = i == sheet.at
-  (value, unit) = match field.entry {
-    :swing => ("← {field.text} →", "")
-    :gradient => (field.text, "")
-    else => (field.text, " mm")
-  }
-
-  ui.styled_text(
-    runs: [
-      Run { text: (if is_current { "> " } else { "  " }) + field.label.pad_end(26) },
-      Run {
-        text: value,
-        style: Style { reverse: is_current and sheet.is_untouched, bold: is_current },
-      },
-      Run { text: if is_current and not sheet.is_untouched { "_" } else { "" } },
-      Run { text: unit, style: faint },
-    ],
-    wraps: false,
-  )
-}
-
-fn handle_form_keys(edit sheet: Form) {
-  ui.intercept_keys(event => {
-    match event {
-      :key(:char(char), :plain) => sheet.type_char(char)
-      :paste(text) => for char in text.trim().chars { sheet.type_char(char) }
-      else => return false
-    }
-
-    true
-  })
-
-  if ui.is_pressed(:backspace) { sheet.erase_char() }
-  if ui.is_pressed(:down) or ui.is_pressed(:tab) { sheet.move(1) }
-  if ui.is_pressed(:up) or ui.is_pressed(:tab, mods: :shift) { sheet.move(-1) }
-  if ui.is_pressed(:right) { sheet.choose(1) }
-  if ui.is_pressed(:left) { sheet.choose(-1) }
 }
