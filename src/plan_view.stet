@@ -1,49 +1,15 @@
 // Draws the yard from above. Each thing has its own character, so it can be read without color.
 import extra/tui { Frame, Style }
-import ./app { Zoom }
 import ./document { Document }
 import ./geometry { Heading, Point, Rect }
+import ./plan_scale { Scale }
 import ./styles { deck_color, faint }
-import ./survey_view { Mark }
 import ./turning
 
 const warning = Style { color: :white, background: :red, bold: true }
 
-// `origin` is the point at the frame's top left corner. A row is as tall as two columns are wide.
-data Scale { origin: Point, column_width: Int }
-
-fn Scale.row_height(self) -> Int { 2 * @column_width }
-
-// These give the nearest line between cells.
-fn Scale.column(self, x: Int) -> Int {
-  (x - @origin.x + @column_width / 2).floor_div(@column_width)
-}
-
-fn Scale.row(self, y: Int) -> Int { (y - @origin.y + @column_width).floor_div(@row_height()) }
-
-// Returns the cells that show an area. However small it is, it gets one.
-fn Scale.cells(self, area: Rect) -> Rect {
-  (west, north) = (@column(area.west), @row(area.north))
-  Rect {
-    west,
-    north,
-    east: max(@column(area.east), west + 1),
-    south: max(@row(area.south), north + 1),
-  }
-}
-
-fn Scale.middle_of_cell(self, column: Int, row: Int) -> Point {
-  Point {
-    x: @origin.x + column * @column_width + @column_width / 2,
-    y: @origin.y + row * @row_height() + @column_width,
-  }
-}
-
-// `cuts` are the columns in which the side of something will be drawn over it.
-pub fn draw(edit frame: Frame, current: Document, zoom: Zoom, cuts: [Int] = []) {
-  if frame.columns < 3 or frame.rows < 3 { return }
-
-  scale = scale_for(frame, current, zoom)
+// Draws all but the ground heights. Returns the cells that have text, which those keep clear of.
+pub fn draw(edit frame: Frame, scale: Scale, current: Document) -> Set<Point> {
   draw_yard(edit frame, scale, current)
   var labels = Set<Point>()
   caption = " 1 column = {scale.column_width} mm "
@@ -52,33 +18,7 @@ pub fn draw(edit frame: Frame, current: Document, zoom: Zoom, cuts: [Int] = []) 
   for i in 0..current.plan.obstacles.size { draw_obstacle(edit frame, scale, current, i) }
   draw_door(edit frame, scale, current)
   for i in 0..current.plan.pieces.size { label_deck(edit frame, edit labels, scale, current, i) }
-  survey_view.draw(edit frame, height_marks(scale, current), labels, cuts)
-}
-
-// Fits the yard and the ramp inside a margin of one cell, or zooms in on the selected item.
-fn scale_for(frame: Frame, current: Document, zoom: Zoom) -> Scale {
-  var whole = current.plan.yard.area()
-  for deck in current.review.ramp.decks { whole = whole.joined_with(deck.place.area) }
-
-  fitted = max(
-    whole.breadth(:north).ceil_div(frame.columns - 2),
-    whole.breadth(:east).ceil_div(2 * (frame.rows - 2)),
-  )
-  width = fitted.ceil_div(1 << zoom)
-  focus = focus_of(current)
-  x = if zoom == 0 { whole.west - width } else { focus.x - frame.columns * width / 2 }
-  y = if zoom == 0 { whole.north - 2 * width } else { focus.y - frame.rows * width }
-  Scale { origin: Point { x, y }, column_width: width }
-}
-
-fn focus_of(current: Document) -> Point {
-  match current.selected {
-    :piece(i) => current.review.ramp.decks[i].place.area.center()
-    :obstacle(i) => current.plan.obstacles[i].area().center()
-    :spot(i) => current.plan.spots[i].point()
-    :door => current.plan.door.threshold().center()
-    :yard | :limits => current.plan.yard.area().center()
-  }
+  labels
 }
 
 fn on_screen(frame: Frame, cells: Rect) -> Rect {
@@ -93,7 +33,6 @@ fn fill(edit frame: Frame, cells: Rect, glyph: Str, style: Style) {
   for row in shown.north..shown.south { frame.put(shown.west, row, line, style) }
 }
 
-// Adds its cells to `labels`, so that the heights can keep clear of them.
 fn put_label(edit frame: Frame, edit labels: Set<Point>, start: Point, text: Str, style: Style) {
   frame.put(start.x, start.y, text, style)
   for i in 0..text.char_count() { labels.add(Point { ..start, x: start.x + i }) }
@@ -177,21 +116,4 @@ fn draw_door(edit frame: Frame, scale: Scale, current: Document) {
       }
     }
   }
-}
-
-// The selected height comes first, and then the latest.
-fn height_marks(scale: Scale, current: Document) -> List<Mark> {
-  var marks = List<Mark>()
-  for i, spot in reverse current.plan.spots {
-    is_selected = current.selected == :spot(i)
-    mark = Mark {
-      cell: Point { x: scale.column(spot.x), y: scale.row(spot.y) },
-      height: spot.height,
-      style: Style { color: if is_selected { :yellow } else { :usual }, reverse: is_selected },
-    }
-
-    marks.insert(if is_selected { 0 } else { marks.size }, mark)
-  }
-
-  marks
 }

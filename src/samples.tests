@@ -27,6 +27,16 @@ pub fn with_post_at(x: u16, y: u16) -> Plan {
   Plan { ..switchback(), obstacles: [Obstacle { x, y, width: 100, depth: 100 }] }
 }
 
+// The switchback, in a yard that just fills a small drawing.
+pub fn small_yard() -> Plan {
+  Plan {
+    ..switchback(),
+    yard: Yard { width: 9000, depth: 4800 },
+    obstacles: [Obstacle { x: 8100, y: 0, width: 900, depth: 10 }],
+    spots: [Spot { x: 9000, y: 4200, height: 0 }],
+  }
+}
+
 // Goes straight out from the door, to a far end from 1200,11200 to 2700,11200. Each ground height
 // is given as x, y and the height.
 pub fn straight(heights: [(Int, Int, Int)] = []) -> Plan {

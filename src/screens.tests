@@ -1,7 +1,8 @@
 // Runs the interface with no terminal, for tests that press keys and read what's shown.
 import extra/term_ui as ui
 import extra/tui { Frame }
-import ./app { App }
+import ./app { App, Zoom }
+import ./document { Document }
 import ./plan { Plan }
 import ./view
 
@@ -43,4 +44,13 @@ pub fn Screen.press_any(edit self, choice: u8) {
 pub fn screen_after(design: Plan, keys: Str) -> Text {
   var screen = Screen.of(design)
   screen.press(keys)
+}
+
+pub fn small_frame() -> Frame { Frame.new((32, 10)) }
+
+// Returns just the plan's drawing, with its ground heights.
+pub fn drawing(current: Document, zoom: Zoom = 0) -> Text {
+  var frame = small_frame()
+  view.draw_plan(edit frame, App { document: current, zoom })
+  frame.text()
 }

@@ -6,12 +6,14 @@ import ./document { Document }
 import ./editing
 import ./form_view
 import ./geometry { Heading }
+import ./plan_scale { Scale }
 import ./plan_view
 import ./side_view
 import ./styles { bad, faint }
+import ./survey_view
 import ./wording
 
-const list_width = 33
+pub const list_width = 33
 const list_gap = 1
 const message_rows = 2
 
@@ -109,9 +111,11 @@ fn drawing(edit state: App) {
   form_view.show(edit state)
 }
 
-fn draw_plan(edit frame: Frame, state: App) {
+pub fn draw_plan(edit frame: Frame, state: App) {
+  scale = Scale.of(frame, state.document, state.zoom) else return
+  labels = plan_view.draw(edit frame, scale, state.document)
   form_sides = form_view.sides(state, frame.columns + list_gap + list_width)
-  plan_view.draw(edit frame, state.document, state.zoom, form_sides)
+  survey_view.draw(edit frame, scale, state.document, labels, form_sides)
 }
 
 // There's only room for single spaces, so the keys are told from their names by being brighter.

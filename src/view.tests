@@ -1,5 +1,4 @@
 import clock { FakeClock }
-import ./figures
 import ./plan { Piece, Plan, Spot }
 import ./samples { in_whole_inches, landing, run, straight, switchback }
 import ./screens { Screen, back_tab, ctrl_right, left, right, screen_after, shift_left }
@@ -267,32 +266,4 @@ test "q quits during a search" {
   start_search(edit screen)
   _ = screen.press("q")
   expect screen.session.has_quit() and screen.state.document.plan == switchback()
-}
-
-// The warning takes a row from the drawing, so this is tried both with a file and without.
-fn new_plan_after(keys: Str) -> Text {
-  var screen = Screen.of(Plan {})
-  screen.state.saving = each(app.Saving.off, :automatic)
-  screen.press(keys)
-}
-
-test "a landing's number doesn't run into the height at its foot" {
-  screen = new_plan_after("y20000\rd600\rlrtttt\r8000\rflg-80\r")
-  expect figures.heights_in(screen) == ["-80"] and screen.contains("░5")
-}
-
-test "heights that are close together don't cut each other short" {
-  screen = new_plan_after("g-120\t5000\t3000\rg-150\t6000\t3000\r")
-  expect figures.heights_in(screen) == ["-120", "-150"]
-}
-
-test "a form doesn't cut a height short" {
-  columns = each(80, 81, 200)
-  spots: List<Spot> = [Spot { x: 400 * each(0..=100), y: 7000, height: -88_888 }]
-  var screen = Screen.of(Plan { yard: plan.Yard { width: 40_000 }, spots }, (columns, 24))
-  for figure in figures.all_in(screen.press("i")) {
-    if figure.column < columns - list_width and figure.text.trim_chars(ascii_set("-8")).is_empty() {
-      expect figure.text == "-88888"
-    }
-  }
 }
