@@ -195,13 +195,11 @@ fn has_to_steer(design: Plan, terrain: Terrain, decks: [Deck], first: Size, i: S
   require first <= i < decks.size
 
   way_in = List.filled_by(i + 1 - first, step => approach_to(design, decks, first + step))
-  below = decks.get(i + 1) else return way_out.is_to_one_side(
-    design,
-    terrain,
-    decks,
-    way_in.map(above => above.area),
-    decks[i],
-  )
+  below = decks.get(i + 1) else {
+    areas = way_in.map(above => above.area)
+    return way_out.is_to_one_side(design, terrain, decks, areas, decks[i])
+  }
+
   below.piece.turn is not :straight
     or way_in.any(
       above => above.area.common_breadth(below.place.area, decks[i].place.heading)
