@@ -44,7 +44,7 @@ spec fn is_within_depth(deck: Deck, terrain: Terrain, spots: [Spot], depth: Int)
   }) and every side in Heading.all { is_edge_within_depth(deck, terrain, area.side(side), depth) }
 }
 
-// Every 250 mm of the edge has a point that's no deeper. The figure is that of NOTES.md.
+// Every 250 mm of the edge has a point that's no deeper. The figure is that of README.md.
 spec fn is_edge_within_depth(deck: Deck, terrain: Terrain, edge: Line, depth: Int) -> Bool {
   every from in 0..=edge.length {
     any point: Point {

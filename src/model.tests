@@ -1,6 +1,7 @@
-// A slow, plain verdict, written from NOTES.md. The claims in review.stet say that a bad ramp never
-// passes, and this also shows that a good one does. It counts square millimetres, so its plans are
-// tiny. It only shares the pieces' places and heights, and the ground's, with the real code.
+// A slow, plain verdict, written from README.md and NOTES.md. The claims in review.stet say that a
+// bad ramp never passes, and this also shows that a good one does. It counts square millimetres, so
+// its plans are tiny. It only shares the pieces' places and heights, and the ground's, with the
+// real code.
 import ./geometry { Heading, Point, Rect }
 import ./ground { Terrain }
 import ./layout { Deck }
